@@ -1,0 +1,24 @@
+# Notes
+
+## Open questions about the spec
+- **The mine's old Rust module wasn't supplied.** src/old_dispatch.rs is written from the spec's
+  description of it, so "the old plan" means that file's plan. To compare with the real module, call
+  it from that file's two functions.
+- **Can the old module run loaders on separate routes at once?** Here it can: "one machine at a
+  time" is read as one for each route, and not one in the whole mine.
+- **Where does a trip begin and end?** Here it's always at a station, such as a drawpoint or an ore
+  pass, which has room for any number of loaders. Each loader makes one trip.
+- **How much clearance do loaders need?** Here a loader is a point, and the next one may enter a
+  section or a junction one second after it has left. No time is allowed for braking, or for
+  pulling into a bay. A real mine will want a wider margin.
+
+## Rules that must always hold
+1. Two loaders are never in one tunnel section in the same second.
+2. Two loaders never pass one junction, or one bay's mouth, in the same second.
+3. No bay ever holds more loaders than it has room for.
+4. Every plan that's printed brings every loader to its destination. It leaves no sooner than it's
+   ready, keeps the old module's route and travel times, and stops only in bays and stations.
+5. The last load never arrives later than it does in the old plan.
+
+## Other rules
+- A bay is a pocket beside the tunnel. A loader that drives past without stopping takes no room in it.
