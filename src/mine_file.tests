@@ -1,0 +1,44 @@
+const one_bay: [u8] = embed "../examples/one-bay.json"
+
+test "names become positions, and a loader is ready at once unless it says otherwise" {
+  expect parse(one_bay) == Mine {
+    places: [
+      Place { name: "face", kind: :station },
+      Place { name: "tip", kind: :station },
+      Place { name: "bay", kind: :bay(1) },
+    ],
+    sections: [Section { from: 0, to: 2, metres: 300 }, Section { from: 2, to: 1, metres: 200 }],
+    loaders: [
+      Loader { name: "L1", from: 0, to: 1, kmh: 12, ready: 0 },
+      Loader { name: "L2", from: 1, to: 0, kmh: 12, ready: 10 },
+    ],
+  }
+}
+
+fn parse_changed(before: Str, after: Str) -> Mine { parse(one_bay.replace(before, after)) }
+
+test "names have to make sense together" {
+  expect parse_changed(`"name": "bay"`, `"name": "tip"`) fails Mistake.repeated_place("tip")
+  expect parse_changed("L2", "L1") fails Mistake.repeated_loader("L1")
+  expect parse_changed(`"to": "bay"`, `"to": "by"`) fails Mistake.unknown_place("by")
+  expect parse_changed(`"from": "tip"`, `"from": "top"`) fails Mistake.unknown_place("top")
+  expect parse_changed(`"to": "bay"`, `"to": "face"`) fails Mistake.section_to_itself("face")
+  expect parse_changed(`"from": "tip"`, `"from": "bay"`) fails Mistake.not_a_station("L2", "bay")
+  expect parse_changed(`"to": "face"`, `"to": "bay"`) fails Mistake.not_a_station("L2", "bay")
+}
+
+test "a bad value is refused with its path" {
+  expect parse_changed("300", each("0", "-1", "1.5", "4294967296")) fails json.Error {
+    path: "sections[0].metres",
+    ..,
+  }
+}
+
+test "so are an empty bay, a standing loader, a bad time, a bad name and a misspelled field" {
+  expect parse_changed(`"holds": 1`, `"holds": 0`) fails json.Error { path: "bays[0].holds", .. }
+  expect parse_changed("12", "0") fails json.Error { path: "loaders[0].kmh", .. }
+  expect parse_changed("10", "-1") fails json.Error { path: "loaders[1].ready", .. }
+  expect parse_changed("L1", " ") fails json.Error { path: "loaders[0].name", .. }
+  expect parse_changed("L1", `L\n1`) fails json.Error { path: "loaders[0].name", .. }
+  expect parse_changed("ready", "redy") fails json.Error { .. }
+}
