@@ -1,0 +1,60 @@
+//! The mine's old dispatcher. It answers the port in old_dispatch.stet.
+
+mod stet;
+use std::cmp::Reverse;
+use std::collections::BinaryHeap;
+use std::error::Error;
+use stet::*;
+
+/// Returns each loader's shortest route, with its travel times.
+pub fn find_routes(mine: &Mine) -> Result<Vec<Route>, Box<dyn Error>> {
+    // For each place, the sections that leave it and where they lead.
+    let mut exits = vec![Vec::new(); mine.places.len()];
+    for (index, section) in mine.sections.iter().enumerate() {
+        exits[section.from].push((index, section.to));
+        exits[section.to].push((index, section.from));
+    }
+
+    let mut routes = Vec::new();
+    for (index, loader) in mine.loaders.iter().enumerate() {
+        routes.push(shortest_route(mine, &exits, loader).ok_or(NoRoute { loader: index })?);
+    }
+    Ok(routes)
+}
+
+/// Dijkstra's algorithm, by length.
+fn shortest_route(mine: &Mine, exits: &[Vec<(usize, usize)>], loader: &Loader) -> Option<Route> {
+    let mut metres_to = vec![u64::MAX; mine.places.len()];
+    let mut reached_by: Vec<Option<Step>> = vec![None; mine.places.len()];
+    let mut frontier = BinaryHeap::from([Reverse((0, loader.from))]);
+    metres_to[loader.from] = 0;
+
+    while let Some(Reverse((metres, from))) = frontier.pop() {
+        if from == loader.to {
+            let mut steps: Vec<Step> =
+                std::iter::successors(reached_by[from], |step| reached_by[step.from]).collect();
+            steps.reverse();
+            return Some(Route { steps });
+        }
+        if metres > metres_to[from] {
+            continue;
+        }
+        for &(section, to) in &exits[from] {
+            let length = mine.sections[section].metres;
+            let total = metres + u64::from(length);
+            if total < metres_to[to] {
+                let seconds = travel_seconds(length, loader.kmh);
+                metres_to[to] = total;
+                reached_by[to] = Some(Step { section, from, to, seconds });
+                frontier.push(Reverse((total, to)));
+            }
+        }
+    }
+    None
+}
+
+/// Rounds up, so that no timetable asks a loader to go faster than it can.
+fn travel_seconds(metres: u32, kmh: u32) -> i64 {
+    let metres_per_hour = i64::from(kmh) * 1000;
+    (i64::from(metres) * 3600 + metres_per_hour - 1) / metres_per_hour
+}
