@@ -58,3 +58,39 @@ fn travel_seconds(metres: u32, kmh: u32) -> i64 {
     let metres_per_hour = i64::from(kmh) * 1000;
     (i64::from(metres) * 3600 + metres_per_hour - 1) / metres_per_hour
 }
+
+/// Returns the second in which each loader leaves, having waited until its entire route is clear.
+///
+/// A loader holds every section, junction and bay on its route from when it leaves until it
+/// arrives. If several could leave at once, the one that has waited longest goes first.
+pub fn reserve_routes(mine: &Mine, routes: &[Route]) -> Vec<i64> {
+    // Sections are numbered first, and then places.
+    let mut clear_from = vec![0; mine.sections.len() + mine.places.len()];
+    let reservations: Vec<Vec<usize>> = routes.iter().map(|route| parts(mine, route)).collect();
+    let mut departures = vec![0; routes.len()];
+    let mut waiting: Vec<usize> = (0..routes.len()).collect();
+
+    loop {
+        let candidates = waiting.iter().map(|&loader| {
+            let ready = i64::from(mine.loaders[loader].ready);
+            let clear = reservations[loader].iter().map(|&part| clear_from[part]);
+            (clear.fold(ready, i64::max), ready, loader)
+        });
+        let Some((departure, _, loader)) = candidates.min() else { return departures };
+
+        let arrival = departure + routes[loader].steps.iter().map(|step| step.seconds).sum::<i64>();
+        for &part in &reservations[loader] {
+            clear_from[part] = arrival + 1;
+        }
+        departures[loader] = departure;
+        waiting.retain(|&other| other != loader);
+    }
+}
+
+/// The sections and places that a route reserves. Stations have room for everyone.
+fn parts(mine: &Mine, route: &Route) -> Vec<usize> {
+    let places = route.steps.iter().map(|step| step.to);
+    let narrow_places = places.filter(|&place| mine.places[place].kind != Kind::Station);
+    let sections = route.steps.iter().map(|step| step.section);
+    sections.chain(narrow_places.map(|place| mine.sections.len() + place)).collect()
+}

@@ -15,4 +15,7 @@ pub data NoRoute { loader: Size }
 pub port OldDispatch {
   // Returns each loader's shortest route, with its travel times.
   find_routes(mine: Mine) readonly -> List<Route> fails NoRoute
+
+  // Returns the second in which each loader leaves, having waited until its entire route is clear.
+  reserve_routes(mine: Mine, routes: [Route]) readonly -> List<Int>
 }

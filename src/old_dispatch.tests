@@ -1,6 +1,6 @@
 // These tests call the real Rust code.
 import ./mine { Loader, Place, Section }
-import ./samples { one_bay, random_mine }
+import ./samples { crossroads, one_bay, random_mine }
 
 test "a route runs either way through a section" {
   routes = OldDispatch.find_routes(one_bay())
@@ -51,4 +51,27 @@ test "no route is longer than it has to be" (seed: u64) {
     metres = route.steps.sum(step => Int(mine.sections[step.section].metres))
     expect metres == plain_distance(mine, mine.loaders[index])
   }
+}
+
+fn departures(mine: Mine) -> List<Int> {
+  OldDispatch.reserve_routes(mine, OldDispatch.find_routes(mine))
+}
+
+test "a loader waits until its entire route is clear, and whoever was ready first goes first" {
+  var mine = one_bay()
+  expect departures(mine) == [0, 151]
+  mine.loaders[0].ready = 11
+  expect departures(mine) == [161, 10]
+}
+
+test "routes that cross at a junction take turns, but routes that meet at a station don't" {
+  expect departures(crossroads(:junction)) == [0, 21]
+  expect departures(crossroads(:station)) == [0, 0]
+}
+
+test "a loader whose route is clear doesn't wait behind one that's held up" {
+  var mine = crossroads(:station)
+  mine.loaders[1].from = 1
+  mine.loaders.push(Loader { name: "L3", from: 2, to: 3, kmh: 36, ready: 1 })
+  expect departures(mine) == [0, 22, 1]
 }

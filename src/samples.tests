@@ -8,6 +8,21 @@ const one_bay_file: [u8] = embed "../examples/one-bay.json"
 // face -90 s- bay -60 s- tip. L1 drives from the face, and L2 from the tip once it's ready at 10 s.
 pub fn one_bay() -> Mine { mine_file.parse(one_bay_file) }
 
+// Four stations are each 10 s from the middle. L1 drives from north to south, and L2 from east to
+// west.
+pub fn crossroads(middle: Kind) -> Mine {
+  names: List<Text> = ["north", "south", "east", "west"]
+  Mine {
+    places: names.map(name => Place { name, kind: :station })
+      + [Place { name: "middle", kind: middle }],
+    sections: List.filled_by(4, from => Section { from, to: 4, metres: 100 }),
+    loaders: [
+      Loader { name: "L1", from: 0, to: 1, kmh: 36, ready: 0 },
+      Loader { name: "L2", from: 2, to: 3, kmh: 36, ready: 0 },
+    ],
+  }
+}
+
 // Makes a connected mine: a branching tunnel through `stops` places of any kind, with three
 // stations off it and sometimes a loop. Its times are only a few seconds, so that ties are common.
 pub fn random_mine(seed: u64, stops: Size, loader_count: Size) -> Mine {
