@@ -1,0 +1,66 @@
+// Replays a timetable against the mine, whoever made it, and refuses it if it breaks a rule.
+import ./mine { Loader, Mine }
+import ./old_dispatch { Route, Step }
+import ./rules
+import ./timetable { Move, Timetable }
+
+pub type Violation = wrong_loader_count | broken_trip(loader: Size)
+
+pub fn replay(mine: Mine, routes: [Route], timetable: Timetable) {
+  claim succeeds == rules.delivers_everyone(mine, routes, timetable)
+
+  if routes.size != mine.loaders.size or timetable.journeys.size != mine.loaders.size {
+    fail Violation.wrong_loader_count
+  }
+
+  for index, loader in mine.loaders {
+    if not drives_route(mine, loader, routes[index].steps, timetable.journeys[index].moves) {
+      fail Violation.broken_trip(index)
+    }
+  }
+}
+
+// Follows one loader from its start, keeping track of where it is and since when.
+fn drives_route(mine: Mine, loader: Loader, steps: [Step], moves: [Move]) -> Bool {
+  claim result == rules.completes_trip(mine, loader, steps, moves)
+
+  if moves.size != steps.size { return false }
+  var place = loader.from, since = Int(loader.ready)
+  for index, move in moves {
+    invariant if index == 0 {
+      place == loader.from and since == loader.ready
+    } else {
+      place == moves[index - 1].to
+        and since == moves[index - 1].leaves
+        and moves[0].from == loader.from
+        and moves[0].enters >= loader.ready
+    }
+
+    invariant every i in 1..index { rules.carries_on(mine, moves[i - 1], moves[i]) }
+
+    if move.from != place or move.enters < since { return false }
+    if not drives_step(mine, steps[index], move) { return false }
+    if index > 0 {
+      stop = mine.places.get(place) else return false
+      if move.enters > since and stop.kind is :junction { return false }
+    }
+
+    place = move.to
+    since = move.leaves
+  }
+
+  place == loader.to
+}
+
+fn drives_step(mine: Mine, step: Step, move: Move) -> Bool {
+  claim result == rules.is_drive(mine, step, move)
+
+  section = mine.sections.get(step.section) else return false
+  is_forward = step.from == section.from and step.to == section.to
+  is_backward = step.from == section.to and step.to == section.from
+  (is_forward or is_backward)
+    and move.section == step.section
+    and move.from == step.from
+    and move.to == step.to
+    and move.enters.checked_add(step.seconds) == move.leaves
+}

@@ -1,0 +1,60 @@
+import ./old_dispatch { OldDispatch }
+import ./samples { one_bay, random_mine }
+import ./timetable { Journey }
+
+// Makes a timetable from the seconds in which each loader enters each section of its route.
+fn entering_at(routes: [Route], entries: [List<Int>]) -> Timetable {
+  Timetable {
+    journeys: List.filled_by(entries.size, loader => Journey {
+      moves: List.filled_by(
+        entries[loader].size,
+        at => Move.through(routes[loader].steps[at], entries[loader][at]),
+      ),
+    }),
+  }
+}
+
+fn replay_entries(mine: Mine, entries: [List<Int>]) {
+  routes = OldDispatch.find_routes(mine)
+  replay(mine, routes, entering_at(routes, entries))
+}
+
+test "one loader can wait in a bay while another passes" {
+  replay_entries(one_bay(), [[0, 90], [10, 91]])
+}
+
+test "nobody can stop at a junction" {
+  var mine = one_bay()
+  mine.places[2].kind = :junction
+  expect replay_entries(mine, [[0, 90], [200, 261]]) fails :broken_trip(1)
+}
+
+test "nobody can leave early, be in two sections, stop short or be left out" {
+  expect replay_entries(one_bay(), [[200, 290], [9, 69]]) fails :broken_trip(1)
+  expect replay_entries(one_bay(), [[0, 89], [200, 260]]) fails :broken_trip(0)
+  expect replay_entries(one_bay(), [[0], [200, 260]]) fails :broken_trip(0)
+  expect replay_entries(one_bay(), [[0, 90]]) fails :wrong_loader_count
+}
+
+test "nobody can drive faster than the old module says" {
+  routes = OldDispatch.find_routes(one_bay())
+  var timetable = Timetable.nonstop(routes, [0, 200])
+  timetable.journeys[1].moves[1].leaves -= 1
+  expect replay(one_bay(), routes, timetable) fails :broken_trip(1)
+}
+
+test "a route that goes through rock, or ends in the wrong place, is refused" {
+  var routes = OldDispatch.find_routes(one_bay())
+  routes[0].steps = each(
+    [Step { section: 0, from: 0, to: 1, seconds: 90 }],
+    [Step { section: 9, from: 0, to: 1, seconds: 90 }],
+    [Step { section: 0, from: 0, to: 2, seconds: 90 }],
+  )
+  expect replay(one_bay(), routes, Timetable.nonstop(routes, [0, 200])) fails :broken_trip(0)
+}
+
+test "the old plan always passes" (seed: u64) {
+  mine = random_mine(seed, 8, 6)
+  routes = OldDispatch.find_routes(mine)
+  replay(mine, routes, Timetable.nonstop(routes, OldDispatch.reserve_routes(mine, routes)))
+}
