@@ -15,3 +15,7 @@ pub data Section { from: Size, to: Size, metres: Positive }
 pub data Loader { name: Text, from: Size, to: Size, kmh: Positive, ready: u32 }
 
 pub data Mine { places: List<Place>, sections: List<Section>, loaders: List<Loader> }
+
+// Somewhere that only has room for so many loaders. A place's mouth is where its sections meet, so
+// a loader is there in the second that it arrives and in the second that it leaves.
+pub type Spot = section(Size) | mouth(Size) | bay(Size)

@@ -1,12 +1,35 @@
 // Replays a timetable against the mine, whoever made it, and refuses it if it breaks a rule.
-import ./mine { Loader, Mine }
+import ./mine { Loader, Mine, Spot }
+import ./occupancy
 import ./old_dispatch { Route, Step }
 import ./rules
 import ./timetable { Move, Timetable }
 
-pub type Violation = wrong_loader_count | broken_trip(loader: Size)
+pub type Violation =
+  | wrong_loader_count
+  | broken_trip(loader: Size)
+  | crowded(spot: Spot, second: Int)
 
 pub fn replay(mine: Mine, routes: [Route], timetable: Timetable) {
+  claim succeeds == rules.is_safe(mine, routes, timetable)
+
+  check_trips(mine, routes, timetable)
+  for section in 0..mine.sections.size { check_room(timetable, :section(section), 1) }
+  for index, place in mine.places {
+    if place.kind is not :station { check_room(timetable, :mouth(index), 1) }
+    if place.kind is :bay(holds) { check_room(timetable, :bay(index), holds) }
+  }
+}
+
+fn check_room(timetable: Timetable, spot: Spot, room: Size) {
+  claim succeeds == rules.never_over(timetable, spot, room)
+
+  if occupancy.crowded_second(timetable, spot, room) is some(second) {
+    fail Violation.crowded(spot, second)
+  }
+}
+
+fn check_trips(mine: Mine, routes: [Route], timetable: Timetable) {
   claim succeeds == rules.delivers_everyone(mine, routes, timetable)
 
   if routes.size != mine.loaders.size or timetable.journeys.size != mine.loaders.size {

@@ -1,5 +1,5 @@
 import ./old_dispatch { OldDispatch }
-import ./samples { one_bay, random_mine }
+import ./samples { crossroads, one_bay, random_mine }
 import ./timetable { Journey }
 
 // Makes a timetable from the seconds in which each loader enters each section of its route.
@@ -21,6 +21,31 @@ fn replay_entries(mine: Mine, entries: [List<Int>]) {
 
 test "one loader can wait in a bay while another passes" {
   replay_entries(one_bay(), [[0, 90], [10, 91]])
+}
+
+test "two loaders can't meet in a section, or follow each other into one" {
+  expect replay_entries(one_bay(), [[0, 90], [10, 70]]) fails :crowded(:section(0), 70)
+  var mine = one_bay()
+  mine.loaders[1] = mine.loaders[0]
+  expect replay_entries(mine, [[0, 90], [90, 180]]) fails :crowded(:section(0), 90)
+  replay_entries(mine, [[0, 90], [91, 181]])
+}
+
+test "two loaders can't swap sections in the same second" {
+  expect replay_entries(one_bay(), [[0, 90], [30, 90]]) fails :crowded(:section(0), 90)
+}
+
+test "two loaders can cross in the same second only at a station" {
+  narrow = crossroads(each(:junction, :bay(2)))
+  expect replay_entries(narrow, [[0, 10], [0, 10]]) fails :crowded(:mouth(4), 10)
+  replay_entries(narrow, [[0, 10], [1, 11]])
+  replay_entries(crossroads(:station), [[0, 10], [0, 10]])
+}
+
+test "a bay takes as many as it holds, and no more" {
+  expect replay_entries(crossroads(:bay(1)), [[0, 20], [5, 30]]) fails :crowded(:bay(4), 15)
+  replay_entries(crossroads(:bay(2)), [[0, 20], [5, 30]])
+  replay_entries(crossroads(:bay(1)), [[0, 20], [11, 30]])
 }
 
 test "nobody can stop at a junction" {

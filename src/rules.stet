@@ -1,6 +1,6 @@
 // The rules of NOTES.md, stated for proofs. Nothing here runs: replay.stet has the code that's
 // proved to agree with it.
-import ./mine { Loader, Mine }
+import ./mine { Loader, Mine, Spot }
 import ./old_dispatch { Route, Step }
 import ./timetable { Move, Timetable }
 
@@ -42,4 +42,58 @@ pub spec fn carries_on(mine: Mine, last: Move, next: Move) -> Bool {
     and next.from < mine.places.size
     and (last.leaves == next.enters
       or (last.leaves < next.enters and mine.places[next.from].kind is :bay(_) | :station))
+}
+
+// No section ever has two loaders in it.
+pub spec fn keeps_sections_single(mine: Mine, timetable: Timetable) -> Bool {
+  every section in 0..mine.sections.size { never_over(timetable, :section(section), 1) }
+}
+
+// No junction, and no bay's mouth, ever has two loaders passing it.
+pub spec fn keeps_mouths_single(mine: Mine, timetable: Timetable) -> Bool {
+  every place in 0..mine.places.size {
+    if mine.places[place].kind is not :station { never_over(timetable, :mouth(place), 1) }
+  }
+}
+
+// No bay ever holds more than it can.
+pub spec fn fits_in_bays(mine: Mine, timetable: Timetable) -> Bool {
+  every place in 0..mine.places.size {
+    if mine.places[place].kind is :bay(holds) { never_over(timetable, :bay(place), holds) }
+  }
+}
+
+pub spec fn is_safe(mine: Mine, routes: [Route], timetable: Timetable) -> Bool {
+  delivers_everyone(mine, routes, timetable)
+    and keeps_sections_single(mine, timetable)
+    and keeps_mouths_single(mine, timetable)
+    and fits_in_bays(mine, timetable)
+}
+
+pub spec fn never_over(timetable: Timetable, spot: Spot, room: Int) -> Bool {
+  every second: Int { headcount(timetable, spot, second) <= room }
+}
+
+pub spec fn headcount(timetable: Timetable, spot: Spot, second: Int) -> Int {
+  timetable.journeys.count(journey => is_at(journey.moves, spot, second))
+}
+
+pub spec fn is_at(moves: [Move], spot: Spot, second: Int) -> Bool {
+  any i in 0..moves.size { move_is_at(moves, i, spot, second) }
+}
+
+// Says whether move i, or the wait before it, puts the loader at the spot in that second.
+pub spec fn move_is_at(moves: [Move], i: Int, spot: Spot, second: Int) -> Bool {
+  require 0 <= i < moves.size
+
+  move = moves[i]
+  match spot {
+    :section(section) => move.section == section and move.enters <= second <= move.leaves
+    :mouth(place) =>
+      (move.from == place and second == move.enters) or (move.to == place and second == move.leaves)
+    :bay(place) => i > 0
+      and move.from == place
+      and moves[i - 1].leaves < move.enters
+      and moves[i - 1].leaves <= second <= move.enters
+  }
 }
