@@ -1,0 +1,79 @@
+// Writes plans for people to read.
+import unicode
+import ./mine { Mine }
+import ./replay { Violation }
+import ./timetable { Timetable }
+
+// Writes seconds as H:MM:SS. The hours go on past 24.
+pub fn clock(seconds: Int) -> Text {
+  "{seconds / 3600}:{(seconds / 60 % 60).zero_pad(2)}:{(seconds % 60).zero_pad(2)}"
+}
+
+data Activity { from: Int, until: Int, words: Text }
+
+pub fn movements(mine: Mine, timetable: Timetable) -> Text {
+  var rows: List<List<Text>> = [["Loader", "From", "Until", "Movement"]]
+  for index, loader in mine.loaders {
+    for row, activity in activities(mine, timetable, index) {
+      name: Text = if row == 0 { loader.name } else { "" }
+      rows.push([name, clock(activity.from), clock(activity.until), activity.words])
+    }
+  }
+
+  unicode.format_table(rows, [:left, :right, :right])
+}
+
+// Lists what a loader does from when it's ready until it arrives.
+fn activities(mine: Mine, timetable: Timetable, index: Size) -> List<Activity> {
+  loader = mine.loaders[index]
+  moves = timetable.journeys[index].moves
+  var since = Int(loader.ready)
+  if moves.is_empty() {
+    words = "is already at {mine.places[loader.to].name}"
+    return [Activity { from: since, until: since, words }]
+  }
+
+  var list = List<Activity>()
+  for move in moves {
+    if since < move.enters {
+      words = describe_wait(mine, timetable, move.from, since, move.enters)
+      list.push(Activity { from: since, until: move.enters, words })
+    }
+
+    words = "drives {mine.places[move.from].name} -> {mine.places[move.to].name}"
+    list.push(Activity { from: move.enters, until: move.leaves, words })
+    since = move.leaves
+  }
+
+  list
+}
+
+fn describe_wait(mine: Mine, timetable: Timetable, place: Size, from: Int, until: Int) -> Text {
+  name = mine.places[place].name
+  if mine.places[place].kind is :station { return "waits at {name}" }
+
+  var passers = List<Text>()
+  for index, journey in timetable.journeys {
+    if journey.moves.any(move => move.from == place and from < move.enters < until) {
+      passers.push(mine.loaders[index].name)
+    }
+  }
+
+  if passers.is_empty() { return "waits in {name}" }
+  "waits in {name}, passed by {passers.join(", ")}"
+}
+
+pub fn violation(mine: Mine, broken: Violation) -> Text {
+  match broken {
+    :wrong_loader_count => "it doesn't have one trip for each loader"
+    :broken_trip(loader) => "{mine.loaders[loader].name} can't make its trip as planned"
+    :crowded(:section(index), second) => {
+      section = mine.sections[index]
+      ends = "{mine.places[section.from].name} and {mine.places[section.to].name}"
+      "two loaders are between {ends} at {clock(second)}"
+    }
+    :crowded(:mouth(place), second) =>
+      "two loaders pass {mine.places[place].name} at {clock(second)}"
+    :crowded(:bay(place), second) => "{mine.places[place].name} is overfull at {clock(second)}"
+  }
+}

@@ -1,0 +1,33 @@
+import ./old_dispatch { OldDispatch }
+import ./samples { one_bay }
+import ./timetable { Move }
+
+expect clock(0) == "0:00:00"
+expect clock(3599) == "0:59:59"
+expect clock(90_061) == "25:01:01"
+
+// L2 reaches the bay at 0:01:10, and waits there until `until`. L1 goes by at 0:01:30.
+fn with_wait(until: Int) -> Text {
+  routes = OldDispatch.find_routes(one_bay())
+  var timetable = Timetable.nonstop(routes, [0, 10])
+  timetable.journeys[1].moves[1] = Move.through(routes[1].steps[1], until)
+  movements(one_bay(), timetable)
+}
+
+test "a wait in a bay names whoever goes by during it" {
+  expect with_wait(91).contains("0:01:10  0:01:31  waits in bay, passed by L1\n")
+  expect with_wait(80).contains("0:01:10  0:01:20  waits in bay\n")
+}
+
+test "a loader with nowhere to go still has a row" {
+  var mine = one_bay()
+  mine.loaders[1].to = mine.loaders[1].from
+  text = movements(mine, Timetable.nonstop(OldDispatch.find_routes(mine), [0, 10]))
+  expect text.ends_with("L2      0:00:10  0:00:10  is already at tip\n")
+}
+
+test "a violation is told by name" {
+  expect violation(one_bay(), :broken_trip(1)) == "L2 can't make its trip as planned"
+  expect violation(one_bay(), :crowded(:mouth(2), 61)) == "two loaders pass bay at 0:01:01"
+  expect violation(one_bay(), :crowded(:bay(2), 61)) == "bay is overfull at 0:01:01"
+}
