@@ -1,0 +1,116 @@
+// Cuts routes into legs. A leg runs from one place where a loader may wait to the next, so the
+// second in which it starts fixes all of its moves. A plan is then just a start for each leg.
+import ./mine { Mine }
+import ./old_dispatch { Route, Step }
+import ./timetable { Journey, Move, Timetable }
+
+// A leg's use of a section or a mouth, in seconds from the leg's start, including both ends.
+// `resource` is a position in Legs.holds_by_resource.
+pub data Hold { resource: Size, loader: Size, leg: Size, first: Int, last: Int }
+
+pub data Leg {
+  loader: Size,
+  steps: List<Step>,
+  seconds: Int,
+  holds: List<Hold>,
+  ends_in_bay: Size?,  // a position in Legs.bays
+}
+
+// A loader's legs are those from `first_leg` up to, but not including, `end_leg`.
+pub data Trip { ready: Int, first_leg: Size, end_leg: Size }
+
+// Each of `arriving_legs` ends here, and the leg after it starts here.
+pub data Bay { room: Size, arriving_legs: List<Size> }
+
+pub data Legs {
+  all: List<Leg>,
+  trips: List<Trip>,
+  holds_by_resource: List<List<Hold>>,  // every section, and then every place's mouth
+  bays: List<Bay>,
+}
+
+// The routes have to have passed a replay.
+pub fn Legs.of(mine: Mine, routes: [Route]) -> Legs {
+  var legs = Legs {
+    all: [],
+    trips: [],
+    holds_by_resource: List.filled(mine.sections.size + mine.places.size, List<Hold>()),
+    bays: [],
+  }
+
+  var bay_at = Map<Size, Size>()
+  for index, place in mine.places {
+    if place.kind is :bay(room) {
+      bay_at[index] = legs.bays.size
+      legs.bays.push(Bay { room, arriving_legs: [] })
+    }
+  }
+
+  for loader, route in routes {
+    first_leg = legs.all.size
+    var first_step = 0
+    for index, step in route.steps {
+      if mine.places[step.to].kind is :junction { continue }
+      legs.add(mine, loader, route.steps[first_step..index + 1], bay_at.get(step.to))
+      first_step = index + 1
+    }
+
+    legs.trips.push(Trip { ready: mine.loaders[loader].ready, first_leg, end_leg: legs.all.size })
+  }
+
+  legs
+}
+
+fn Legs.add(edit self, mine: Mine, loader: Size, steps: [Step], ends_in_bay: Size?) {
+  leg = @all.size
+  var holds = List<Hold>(), seconds = 0
+  if mouth(mine, steps[0].from) is some(resource) {
+    holds.push(Hold { resource, loader, leg, first: 0, last: 0 })
+  }
+
+  for step in steps {
+    end = seconds + step.seconds
+    holds.push(Hold { resource: step.section, loader, leg, first: seconds, last: end })
+    if mouth(mine, step.to) is some(resource) {
+      holds.push(Hold { resource, loader, leg, first: end, last: end })
+    }
+
+    seconds = end
+  }
+
+  for hold in holds { @holds_by_resource[hold.resource].push(hold) }
+  if ends_in_bay is some(bay) { @bays[bay].arriving_legs.push(leg) }
+  @all.push(Leg { loader, steps, seconds, holds, ends_in_bay })
+}
+
+// A station has room for everyone, so there's nothing to hold there.
+fn mouth(mine: Mine, place: Size) -> Size? {
+  if mine.places[place].kind is :station { none } else { mine.sections.size + place }
+}
+
+pub fn Legs.timetable(self, starts: [Int]) -> Timetable {
+  var journeys = List.filled(@trips.size, Journey { moves: [] })
+  for index, leg in @all {
+    var now = starts[index]
+    for step in leg.steps {
+      journeys[leg.loader].moves.push(Move.through(step, now))
+      now += step.seconds
+    }
+  }
+
+  Timetable { journeys }
+}
+
+// Returns the second in which each leg starts, in a timetable for the same routes.
+pub fn Legs.starts_in(self, timetable: Timetable) -> List<Int> {
+  var starts = List<Int>()
+  for loader, trip in @trips {
+    var move = 0
+    for leg in @all[trip.first_leg..trip.end_leg] {
+      starts.push(timetable.journeys[loader].moves[move].enters)
+      move += leg.steps.size
+    }
+  }
+
+  starts
+}
