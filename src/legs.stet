@@ -8,13 +8,7 @@ import ./timetable { Journey, Move, Timetable }
 // `resource` is a position in Legs.holds_by_resource.
 pub data Hold { resource: Size, loader: Size, leg: Size, first: Int, last: Int }
 
-pub data Leg {
-  loader: Size,
-  steps: List<Step>,
-  seconds: Int,
-  holds: List<Hold>,
-  ends_in_bay: Size?,  // a position in Legs.bays
-}
+pub data Leg { loader: Size, steps: List<Step>, seconds: Int, holds: List<Hold> }
 
 // A loader's legs are those from `first_leg` up to, but not including, `end_leg`.
 pub data Trip { ready: Int, first_leg: Size, end_leg: Size }
@@ -80,7 +74,7 @@ fn Legs.add(edit self, mine: Mine, loader: Size, steps: [Step], ends_in_bay: Siz
 
   for hold in holds { @holds_by_resource[hold.resource].push(hold) }
   if ends_in_bay is some(bay) { @bays[bay].arriving_legs.push(leg) }
-  @all.push(Leg { loader, steps, seconds, holds, ends_in_bay })
+  @all.push(Leg { loader, steps, seconds, holds })
 }
 
 // A station has room for everyone, so there's nothing to hold there.

@@ -1,0 +1,84 @@
+// Finds a conflict in a schedule, and the decisions that could settle it. Every safe plan meets at
+// least one of a conflict's choices, so a search that tries them all misses no plan.
+import ./legs { Bay, Hold, Legs }
+import ./schedule { Decision }
+
+pub data Conflict { choices: List<Decision> }
+
+// Looks along each of these loaders' routes in turn. Conflicts between other loaders are only found
+// in bays.
+pub fn find(legs: Legs, starts: [Int], loaders: [Size]) -> Conflict? {
+  for loader in loaders {
+    trip = legs.trips[loader]
+    for leg in legs.all[trip.first_leg..trip.end_leg] {
+      for hold in leg.holds {
+        if clash(legs, starts, hold) is some(conflict) { return conflict }
+      }
+    }
+  }
+
+  for bay in legs.bays {
+    if overflow(legs, starts, bay) is some(conflict) { return conflict }
+  }
+
+  none
+}
+
+// The second hold begins only after the first has ended.
+pub fn goes_first(first: Hold, second: Hold) -> Decision {
+  Decision { earlier: first.leg, later: second.leg, gap: first.last + 1 - second.first }
+}
+
+// If two loaders want a section or a mouth at once, either may go first.
+fn clash(legs: Legs, starts: [Int], hold: Hold) -> Conflict? {
+  first = starts[hold.leg] + hold.first
+  last = starts[hold.leg] + hold.last
+  for other in legs.holds_by_resource[hold.resource] {
+    start = starts[other.leg]
+    if start + other.first <= last and first <= start + other.last and other.loader != hold.loader {
+      return Conflict { choices: [goes_first(other, hold), goes_first(hold, other)] }
+    }
+  }
+
+  none
+}
+
+// A wait in a bay, between the end of `leg` and the start of the next.
+data Wait { leg: Size, arrives: Int, leaves: Int }
+
+// If a bay has one loader too many, either one of them drives past without stopping, or one leaves
+// before another arrives.
+fn overflow(legs: Legs, starts: [Int], bay: Bay) -> Conflict? {
+  var choices = List<Decision>()
+  crowd = try first_crowd(legs, starts, bay)
+  for wait in crowd {
+    drive = legs.all[wait.leg].seconds
+    choices.push(Decision { earlier: wait.leg + 1, later: wait.leg, gap: -drive })
+    for other in crowd {
+      if other.leg != wait.leg {
+        choices.push(Decision { earlier: other.leg + 1, later: wait.leg, gap: 1 - drive })
+      }
+    }
+  }
+
+  Conflict { choices }
+}
+
+// Returns the waits that are under way when the bay first overflows.
+fn first_crowd(legs: Legs, starts: [Int], bay: Bay) -> List<Wait>? {
+  var waits = List<Wait>()
+  for leg in bay.arriving_legs {
+    wait = Wait { leg, arrives: starts[leg] + legs.all[leg].seconds, leaves: starts[leg + 1] }
+    if wait.arrives < wait.leaves { waits.push(wait) }
+  }
+
+  waits.sort_by(wait => wait.arrives)
+  var present = List<Wait>()
+  for wait in waits {
+    present.retain(other => other.leaves >= wait.arrives)
+    present.push(wait)
+    if present.size > bay.room { return present }
+  }
+
+  none
+}

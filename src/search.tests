@@ -1,0 +1,68 @@
+import ./mine { Loader }
+import ./model
+import ./old_dispatch { OldDispatch }
+import ./replay { replay }
+import ./samples { crossroads, one_bay, random_mine }
+
+// Improves the old plan, and replays the result.
+fn plan(mine: Mine, max_branches: Size = 1_000_000) -> Found {
+  routes = OldDispatch.find_routes(mine)
+  baseline = Timetable.nonstop(routes, OldDispatch.reserve_routes(mine, routes))
+  found = improve(mine, routes, baseline, max_branches)
+  replay(mine, routes, found.timetable)
+  expect found.timetable.last_arrival(mine) <= baseline.last_arrival(mine)
+  found
+}
+
+fn entries(found: Found) -> List<List<Int>> {
+  found.timetable.journeys.map(journey => journey.moves.map(move => move.enters))
+}
+
+test "the loader that reaches the bay first waits in it" {
+  expect entries(plan(one_bay())) == [[0, 90], [10, 91]]
+}
+
+test "with no bay, one loader waits for the other at its station" {
+  var mine = one_bay()
+  mine.places[2].kind = :junction
+  expect entries(plan(mine)) == [[0, 90], [151, 211]]
+}
+
+test "loaders cross a junction a second apart" {
+  expect plan(crossroads(:junction)).timetable.last_arrival(crossroads(:junction)) == 21
+}
+
+// Two quick loaders could both reach the bay while a slow one is still on its way there.
+fn with_bay_for(holds: u32) -> Int {
+  var mine = one_bay()
+  mine.places[2].kind = :bay(holds)
+  mine.loaders[0].kmh = 2
+  mine.loaders.push(Loader { ..mine.loaders[1], name: "L3" })
+  plan(mine).timetable.last_arrival(mine)
+}
+
+test "a larger bay lets more loaders wait" {
+  expect with_bay_for(2) == 900
+  expect with_bay_for(1) > 900
+}
+
+test "with no branches to spend, the old plan stands" {
+  found = plan(one_bay(), 0)
+  expect entries(found) == [[0, 90], [151, 211]] and not found.is_best
+}
+
+type FewLoaders = Int where 0 <= it <= 4
+
+test "it finds the best plan that there is" (seed: u64, loaders: FewLoaders) {
+  var mine = random_mine(seed, 3, loaders)
+  for edit section in mine.sections { section.metres = section.metres / 2 + 1 }
+  found = plan(mine)
+  arrivals = List.filled_by(loaders, i => found.timetable.journeys[i].arrival(mine.loaders[i]))
+  expect found.is_best
+  expect (arrivals.max() else 0, arrivals.sum())
+    == model.best_arrivals(mine, OldDispatch.find_routes(mine))
+}
+
+test "wherever it's stopped, its plan is safe and no later" (seed: u64, max_branches: u8) {
+  _ = plan(random_mine(seed, 8, 7), max_branches)
+}
