@@ -1,23 +1,23 @@
-// who-waits MINE
+// who-waits [--branches N] MINE
 //
 // Decides where driverless loaders pass each other in single-lane tunnels.
 import cli
 import io
 import json
 import system
+import ./comparison { Comparison, Rejected }
 import ./mine { Mine }
 import ./mine_file
-import ./old_dispatch { OldDispatch }
-import ./replay { replay }
+import ./old_dispatch { NoRoute }
 import ./report
-import ./timetable { Timetable }
 
 // Plans who waits where in a mine's single-lane tunnels.
 data Options {
-  mine: cli.File,  // a JSON file of places, sections and loaders
+  mine: cli.File,            // a JSON file of places, sections and loaders
+  branches: Size = 200_000,  // stop searching after this many conflicts
 }
 
-Options is cli.Cli { mine as "MINE" }
+Options is cli.Cli { mine as "MINE", branches as "--branches N" }
 
 table Cause   | exit_code: u8 {
   no_plan     | 1
@@ -41,19 +41,16 @@ fn read_mine(file: cli.File) -> Mine {
 
 fn run(options: Options) {
   mine = read_mine(options.mine)
-  routes = OldDispatch.find_routes(mine) catch e {
-    loader = mine.loaders[e.loader]
-    ends = "from {mine.places[loader.from].name} to {mine.places[loader.to].name}"
-    fail Failure { cause: :no_plan, message: "{loader.name} has no route {ends}" }
-  }
+  comparison = Comparison.plan(mine, options.branches) catch e {
+    message = match e {
+      NoRoute(no_route) => report.no_route(mine, no_route.loader)
+      Rejected(rejected) => report.rejection(mine, rejected)
+    }
 
-  timetable = Timetable.nonstop(routes, OldDispatch.reserve_routes(mine, routes))
-  replay(mine, routes, timetable) catch violation {
-    message = "the old plan failed its replay: {report.violation(mine, violation)}"
     fail Failure { cause: :no_plan, message }
   }
 
-  io.write_stdout(report.movements(mine, timetable)) catch e {
+  io.write_stdout(report.write(comparison)) catch e {
     fail Failure { cause: :lost_output, message: "the output is incomplete: {e}" }
   }
 }

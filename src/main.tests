@@ -1,4 +1,5 @@
 import system { FakeDisk, FakeEnv, FakeLog, FakeStdout }
+import ./old_dispatch { OldDispatch }
 
 const one_bay: [u8] = embed "../examples/one-bay.json"
 
@@ -15,9 +16,11 @@ fn run_on(contents: [u8]) -> u8 {
 
 fn complains(message: Str) -> Bool { Stdout.out == "" and Log.lines == ["who-waits: {message}"] }
 
-test "the timetable is printed" {
+test "both timetables are printed and compared" {
   expect run_on(one_bay) == 0
   expect Stdout.out == """
+    Old plan: each loader waits until its entire route is clear
+
     Loader     From    Until  Movement
     L1      0:00:00  0:01:30  drives face -> bay
             0:01:30  0:02:30  drives bay -> tip
@@ -25,7 +28,41 @@ test "the timetable is printed" {
             0:02:31  0:03:31  drives tip -> bay
             0:03:31  0:05:01  drives bay -> face
 
+    New plan: loaders may wait in bays
+
+    Loader     From    Until  Movement
+    L1      0:00:00  0:01:30  drives face -> bay
+            0:01:30  0:02:30  drives bay -> tip
+    L2      0:00:10  0:01:10  drives tip -> bay
+            0:01:10  0:01:31  waits in bay, passed by L1
+            0:01:31  0:03:01  drives bay -> face
+
+    Arrivals, with both plans replayed and found safe
+
+    Loader  Old plan  New plan
+    L1       0:02:30   0:02:30
+    L2       0:05:01   0:03:01
+
+    The last load arrives at 0:03:01, 0:02:00 sooner than the old plan's 0:05:01.
+    No plan on these routes finishes sooner.
+
     """
+}
+
+test "a search that's cut short says so" {
+  Fs.files["mine.json"] = one_bay
+  Env.arguments = ["--branches", "0", "mine.json"]
+  expect main() == 0
+  expect Stdout.out.ends_with("""
+    The last load arrives at 0:05:01, the same as in the old plan.
+    The search stopped at its limit. A higher --branches may find a better plan.
+
+    """)
+}
+
+test "a mine with no loaders has nothing to wait for" {
+  expect run_on(`{"stations": [], "sections": [], "loaders": []}`) == 0
+  expect Stdout.out.contains("The last load arrives at 0:00:00, the same as in the old plan.")
 }
 
 test "a missing file exits with 2" {

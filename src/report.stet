@@ -1,17 +1,61 @@
 // Writes plans for people to read.
 import unicode
+import ./comparison { Comparison, Rejected }
 import ./mine { Mine }
 import ./replay { Violation }
 import ./timetable { Timetable }
 
+pub fn write(comparison: Comparison) -> Text {
+  sections: List<Text> = [
+    "Old plan: each loader waits until its entire route is clear\n",
+    movements(comparison.mine, comparison.old_plan),
+    "New plan: loaders may wait in bays\n",
+    movements(comparison.mine, comparison.new_plan),
+    "Arrivals, with both plans replayed and found safe\n",
+    arrivals(comparison),
+    verdict(comparison),
+  ]
+
+  sections.join("\n")
+}
+
+fn arrivals(comparison: Comparison) -> Text {
+  var rows: List<List<Text>> = [["Loader", "Old plan", "New plan"]]
+  for index, loader in comparison.mine.loaders {
+    before = comparison.old_plan.journeys[index].arrival(loader)
+    after = comparison.new_plan.journeys[index].arrival(loader)
+    rows.push([loader.name, clock(before), clock(after)])
+  }
+
+  unicode.format_table(rows, [:left, :right, :right])
+}
+
+fn verdict(comparison: Comparison) -> Text {
+  before = comparison.old_plan.last_arrival(comparison.mine)
+  after = comparison.new_plan.last_arrival(comparison.mine)
+  gain: Text = if after == before {
+    "the same as in the old plan"
+  } else {
+    "{clock(before - after)} sooner than the old plan's {clock(before)}"
+  }
+
+  outlook = if comparison.is_best {
+    "No plan on these routes finishes sooner."
+  } else {
+    "The search stopped at its limit. A higher --branches may find a better plan."
+  }
+
+  "The last load arrives at {clock(after)}, {gain}.\n{outlook}\n"
+}
+
 // Writes seconds as H:MM:SS. The hours go on past 24.
-pub fn clock(seconds: Int) -> Text {
+fn clock(seconds: Int) -> Text {
   "{seconds / 3600}:{(seconds / 60 % 60).zero_pad(2)}:{(seconds % 60).zero_pad(2)}"
 }
 
 data Activity { from: Int, until: Int, words: Text }
 
-pub fn movements(mine: Mine, timetable: Timetable) -> Text {
+fn movements(mine: Mine, timetable: Timetable) -> Text {
   var rows: List<List<Text>> = [["Loader", "From", "Until", "Movement"]]
   for index, loader in mine.loaders {
     for row, activity in activities(mine, timetable, index) {
@@ -63,7 +107,21 @@ fn describe_wait(mine: Mine, timetable: Timetable, place: Size, from: Int, until
   "waits in {name}, passed by {passers.join(", ")}"
 }
 
-pub fn violation(mine: Mine, broken: Violation) -> Text {
+pub fn no_route(mine: Mine, index: Size) -> Text {
+  loader = mine.loaders[index]
+  from = mine.places[loader.from].name
+  "{loader.name} has no route from {from} to {mine.places[loader.to].name}"
+}
+
+pub fn rejection(mine: Mine, rejected: Rejected) -> Text {
+  match rejected {
+    :old_plan(broken) => "the old plan failed its replay: {violation(mine, broken)}"
+    :new_plan(broken) => "the new plan failed its replay: {violation(mine, broken)}"
+    :later_than_old => "the new plan finishes later than the old one"
+  }
+}
+
+fn violation(mine: Mine, broken: Violation) -> Text {
   match broken {
     :wrong_loader_count => "it doesn't have one trip for each loader"
     :broken_trip(loader) => "{mine.loaders[loader].name} can't make its trip as planned"

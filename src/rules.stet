@@ -97,3 +97,23 @@ pub spec fn move_is_at(moves: [Move], i: Int, spot: Spot, second: Int) -> Bool {
       and moves[i - 1].leaves <= second <= move.enters
   }
 }
+
+// Whenever every load has arrived in the old plan, every load has arrived in the new one.
+pub spec fn is_no_later(mine: Mine, new_plan: Timetable, old_plan: Timetable) -> Bool {
+  every second: Int {
+    if second >= 0 and all_arrive_by(mine, old_plan, second) {
+      all_arrive_by(mine, new_plan, second)
+    }
+  }
+}
+
+pub spec fn all_arrive_by(mine: Mine, timetable: Timetable, second: Int) -> Bool {
+  timetable.journeys.size <= mine.loaders.size and every i in 0..timetable.journeys.size {
+    moves = timetable.journeys[i].moves
+    if moves.size == 0 {
+      mine.loaders[i].ready <= second
+    } else {
+      moves[moves.size - 1].leaves <= second
+    }
+  }
+}

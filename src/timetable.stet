@@ -1,6 +1,7 @@
 // A timetable says where each loader is in every second. It's only a proposal until it's replayed.
 import ./mine { Loader, Mine }
 import ./old_dispatch { Route, Step }
+import ./rules
 
 // The loader is in the section from the second it enters to the second it leaves, including both.
 pub data Move { section: Size, from: Size, to: Size, enters: Int, leaves: Int }
@@ -44,6 +45,9 @@ pub fn Timetable.nonstop(routes: [Route], departures: [Int]) -> Timetable {
 
 // This is 0 for a mine with no loaders.
 pub fn Timetable.last_arrival(self, mine: Mine) -> Int {
+  claim result >= 0 and rules.all_arrive_by(mine, self, result)
+  claim result == 0 or not rules.all_arrive_by(mine, self, result - 1)
+
   var last = 0
   for index, journey in @journeys { last = max(last, journey.arrival(mine.loaders[index])) }
   last

@@ -1,0 +1,48 @@
+// The old plan and the new one, side by side. Neither the Rust module nor the search is proved, so
+// both plans are replayed here, and the claims say that no Comparison can skip that.
+import ./mine { Mine }
+import ./old_dispatch { OldDispatch, Route }
+import ./replay { Violation, replay }
+import ./rules
+import ./search
+import ./timetable { Timetable }
+
+pub type Comparison {
+  pub readonly mine: Mine,
+  routes: List<Route>,
+  pub readonly old_plan: Timetable,
+  pub readonly new_plan: Timetable,
+  pub readonly is_best: Bool,
+}
+  claim rules.is_safe(@mine, @routes, @old_plan)
+  claim rules.is_safe(@mine, @routes, @new_plan)
+  claim rules.is_no_later(@mine, @new_plan, @old_plan)
+
+// Only a bug in the Rust module or the search can cause one of these.
+pub type Rejected = old_plan(Violation) | new_plan(Violation) | later_than_old
+
+pub fn Comparison.plan(mine: Mine, max_branches: Size) -> Comparison {
+  claim if succeeds { result.mine == mine }
+
+  routes = OldDispatch.find_routes(mine)
+  departures = OldDispatch.reserve_routes(mine, routes)
+  if departures.size != routes.size { fail Rejected.old_plan(:wrong_loader_count) }
+  old_plan = Timetable.nonstop(routes, departures)
+  replay(mine, routes, old_plan) catch violation { fail Rejected.old_plan(violation) }
+  Comparison.accept(mine, routes, old_plan, search.improve(mine, routes, old_plan, max_branches))
+}
+
+fn Comparison.accept(
+  mine: Mine,
+  routes: [Route],
+  old_plan: Timetable,
+  found: search.Found,
+) -> Comparison {
+  proved require rules.is_safe(mine, routes, old_plan)
+  claim if succeeds { result.mine == mine }
+
+  new_plan = found.timetable
+  replay(mine, routes, new_plan) catch violation { fail Rejected.new_plan(violation) }
+  if new_plan.last_arrival(mine) > old_plan.last_arrival(mine) { fail Rejected.later_than_old }
+  Comparison { mine, routes, old_plan, new_plan, is_best: found.is_best }
+}
