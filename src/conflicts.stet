@@ -5,8 +5,7 @@ import ./schedule { Decision }
 
 pub data Conflict { choices: List<Decision> }
 
-// Looks along each of these loaders' routes in turn. Conflicts between other loaders are only found
-// in bays.
+// Looks along each of these loaders' routes in turn, and returns none if they're all in the clear.
 pub fn find(legs: Legs, starts: [Int], loaders: [Size]) -> Conflict? {
   for loader in loaders {
     trip = legs.trips[loader]
@@ -14,11 +13,10 @@ pub fn find(legs: Legs, starts: [Int], loaders: [Size]) -> Conflict? {
       for hold in leg.holds {
         if clash(legs, starts, hold) is some(conflict) { return conflict }
       }
-    }
-  }
 
-  for bay in legs.bays {
-    if overflow(legs, starts, bay) is some(conflict) { return conflict }
+      bay = legs.bays.get(leg.steps[0].from) else continue
+      if overflow(legs, starts, bay) is some(conflict) { return conflict }
+    }
   }
 
   none
@@ -27,6 +25,16 @@ pub fn find(legs: Legs, starts: [Int], loaders: [Size]) -> Conflict? {
 // The second hold begins only after the first has ended.
 pub fn goes_first(first: Hold, second: Hold) -> Decision {
   Decision { earlier: first.leg, later: second.leg, gap: first.last + 1 - second.first }
+}
+
+// The loader doesn't stop at the end of this leg.
+pub fn drives_past(legs: Legs, leg: Size) -> Decision {
+  Decision { earlier: leg + 1, later: leg, gap: -legs.all[leg].seconds }
+}
+
+// Both legs end at one bay. The first one's loader has left it before the second one's arrives.
+pub fn makes_room(legs: Legs, first: Size, second: Size) -> Decision {
+  Decision { earlier: first + 1, later: second, gap: 1 - legs.all[second].seconds }
 }
 
 // If two loaders want a section or a mouth at once, either may go first.
@@ -52,12 +60,9 @@ fn overflow(legs: Legs, starts: [Int], bay: Bay) -> Conflict? {
   var choices = List<Decision>()
   crowd = try first_crowd(legs, starts, bay)
   for wait in crowd {
-    drive = legs.all[wait.leg].seconds
-    choices.push(Decision { earlier: wait.leg + 1, later: wait.leg, gap: -drive })
+    choices.push(drives_past(legs, wait.leg))
     for other in crowd {
-      if other.leg != wait.leg {
-        choices.push(Decision { earlier: other.leg + 1, later: wait.leg, gap: 1 - drive })
-      }
+      if other.leg != wait.leg { choices.push(makes_room(legs, other.leg, wait.leg)) }
     }
   }
 

@@ -20,7 +20,7 @@ pub data Legs {
   all: List<Leg>,
   trips: List<Trip>,
   holds_by_resource: List<List<Hold>>,  // every section, and then every place's mouth
-  bays: List<Bay>,
+  bays: Map<Size, Bay>,                 // by place
 }
 
 // The routes have to have passed a replay.
@@ -29,15 +29,11 @@ pub fn Legs.of(mine: Mine, routes: [Route]) -> Legs {
     all: [],
     trips: [],
     holds_by_resource: List.filled(mine.sections.size + mine.places.size, List<Hold>()),
-    bays: [],
+    bays: Map(),
   }
 
-  var bay_at = Map<Size, Size>()
   for index, place in mine.places {
-    if place.kind is :bay(room) {
-      bay_at[index] = legs.bays.size
-      legs.bays.push(Bay { room, arriving_legs: [] })
-    }
+    if place.kind is :bay(room) { legs.bays[index] = Bay { room, arriving_legs: [] } }
   }
 
   for loader, route in routes {
@@ -45,7 +41,7 @@ pub fn Legs.of(mine: Mine, routes: [Route]) -> Legs {
     var first_step = 0
     for index, step in route.steps {
       if mine.places[step.to].kind is :junction { continue }
-      legs.add(mine, loader, route.steps[first_step..index + 1], bay_at.get(step.to))
+      legs.add(mine, loader, route.steps[first_step..index + 1])
       first_step = index + 1
     }
 
@@ -55,7 +51,7 @@ pub fn Legs.of(mine: Mine, routes: [Route]) -> Legs {
   legs
 }
 
-fn Legs.add(edit self, mine: Mine, loader: Size, steps: [Step], ends_in_bay: Size?) {
+fn Legs.add(edit self, mine: Mine, loader: Size, steps: [Step]) {
   leg = @all.size
   var holds = List<Hold>(), seconds = 0
   if mouth(mine, steps[0].from) is some(resource) {
@@ -73,13 +69,18 @@ fn Legs.add(edit self, mine: Mine, loader: Size, steps: [Step], ends_in_bay: Siz
   }
 
   for hold in holds { @holds_by_resource[hold.resource].push(hold) }
-  if ends_in_bay is some(bay) { @bays[bay].arriving_legs.push(leg) }
+  if edit @bays.get(steps[steps.size - 1].to) is some(bay) { bay.arriving_legs.push(leg) }
   @all.push(Leg { loader, steps, seconds, holds })
 }
 
 // A station has room for everyone, so there's nothing to hold there.
 fn mouth(mine: Mine, place: Size) -> Size? {
   if mine.places[place].kind is :station { none } else { mine.sections.size + place }
+}
+
+pub fn Legs.section_count(self, loader: Size) -> Int {
+  trip = @trips[loader]
+  @all[trip.first_leg..trip.end_leg].sum(leg => leg.steps.size)
 }
 
 pub fn Legs.timetable(self, starts: [Int]) -> Timetable {

@@ -11,7 +11,7 @@ test "a leg runs on through a junction, and holds it for one second" {
 }
 
 test "a leg ends at a bay or a station" {
-  expect legs_of(crossroads(:bay(2))).bays == [Bay { room: 2, arriving_legs: [0, 2] }]
+  expect legs_of(crossroads(:bay(2))).bays.values() == [Bay { room: 2, arriving_legs: [0, 2] }]
   expect legs_of(crossroads(:station)).all.map(leg => leg.holds.size) == [1, 1, 1, 1]
 }
 

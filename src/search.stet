@@ -1,10 +1,15 @@
 // Looks for a better plan on the same routes, by branch and bound. Loaders start out driving as if
 // they were alone. At each conflict the search tries every choice of who goes first, and drops a
 // choice that deadlocks or can't beat the best plan so far.
+//
+// Beyond about ten loaders that tree is too large, and most of it is deadlocks. So the same search
+// first runs many times on a few loaders, while the others keep their order.
+import random
 import ./conflicts
 import ./legs { Legs }
 import ./mine { Mine }
 import ./old_dispatch { Route }
+import ./running_order
 import ./schedule { Cost, Decision, Schedule }
 import ./timetable { Timetable }
 
@@ -16,44 +21,82 @@ type Search { best_starts: List<Int>, best_cost: Cost, branches_left: Size }
 // A choice that's still to be tried, from the schedule as it was at `mark`.
 data Branch { mark: Size, decision: Decision, cost: Cost }
 
+// Where a search of these loaders' conflicts has got to.
+type Tree { schedule: Schedule, loaders: List<Size>, pending: List<Branch> = [] }
+
+type Outcome = improved | nothing_better | gave_up
+
+// These two were chosen by timing mines with 8 to 200 loaders.
+const branches_per_obstacle = 4
+const idle_rounds_per_loader = 2
+
 // Returns `baseline`, which has to have passed a replay, unless it finds something better.
 pub fn improve(mine: Mine, routes: [Route], baseline: Timetable, max_branches: Size) -> Found {
   legs = Legs.of(mine, routes)
-  best_starts = legs.starts_in(baseline)
-  var search = Search {
-    best_starts,
-    best_cost: Cost.of(legs, best_starts),
-    branches_left: max_branches,
-  }
-
-  everyone = List.filled_by(legs.trips.size, loader => Size(loader))
-  is_best = search.explore(legs, Schedule.new(legs), everyone)
+  var search = Search.new(legs, baseline, max_branches)
+  search.replan_groups(legs)
+  is_best = search.replan_everyone(legs)
   Found { timetable: legs.timetable(search.best_starts), is_best }
 }
 
-// Searches depth first, cheapest choice first. Returns false if it ran out of branches.
-fn Search.explore(edit self, legs: Legs, take schedule: Schedule, loaders: [Size]) -> Bool {
-  var pending = List<Branch>()
-  loop {
-    if conflicts.find(legs, schedule.starts, loaders) is some(conflict) {
-      if @branches_left == 0 { return false }
-      @branches_left -= 1
-      pending.append(branches(legs, edit schedule, conflict.choices))
-    } else {
-      @offer(legs, schedule.starts)
-    }
+fn Search.new(legs: Legs, baseline: Timetable, max_branches: Size) -> Search {
+  best_starts = legs.starts_in(baseline)
+  Search { best_starts, best_cost: Cost.of(legs, best_starts), branches_left: max_branches }
+}
 
-    branch = pop_promising(edit pending, @best_cost) else return true
-    schedule.undo_to(branch.mark)
-    if not schedule.decide(branch.decision) { panic("a branch was tried when it was made") }
+fn everyone(legs: Legs) -> List<Size> { List.filled_by(legs.trips.size, loader => Size(loader)) }
+
+// Plans a few loaders at a time around the rest, and takes larger groups as the gains dry up.
+fn Search.replan_groups(edit self, legs: Legs) {
+  var rng = random.new(1)  // The seed is fixed, so that one mine always gets the same plan.
+  var loaders = everyone(legs), largest_group = 1, idle_rounds = 0
+  while largest_group < loaders.size and @branches_left > 0 {
+    @branches_left -= 1  // The choice of a group is a branch too, so every round costs something.
+    rng.shuffle(edit loaders)
+    group = loaders[..rng.between(1, largest_group)]
+
+    // A loader has to get past each of the others, and through each section of its route.
+    obstacles = group.sum(loader => loaders.size + legs.section_count(loader))
+    var tree = Tree { schedule: running_order.keep(legs, @best_starts, group), loaders: group }
+    outcome = @descend(legs, edit tree, branches_per_obstacle * obstacles)
+    idle_rounds = if outcome is :improved { 0 } else { idle_rounds + 1 }
+    if idle_rounds == idle_rounds_per_loader * loaders.size {
+      idle_rounds = 0
+      largest_group += 1
+    }
   }
 }
 
-fn Search.offer(edit self, legs: Legs, starts: [Int]) {
-  cost = Cost.of(legs, starts)
-  if cost < @best_cost {
-    @best_cost = cost
-    @best_starts = starts
+// Returns true if it tried everything, so that the best plan so far is the best there is.
+fn Search.replan_everyone(edit self, legs: Legs) -> Bool {
+  var tree = Tree { schedule: Schedule.new(legs), loaders: everyone(legs) }
+  loop {
+    match @descend(legs, edit tree, @branches_left) {
+      :improved => if not tree.advance(@best_cost) { return true }
+      :nothing_better => return true
+      :gave_up => return false
+    }
+  }
+}
+
+// Settles conflicts depth first, cheapest choice first, until it reaches a better plan.
+fn Search.descend(edit self, legs: Legs, edit tree: Tree, max_branches: Int) -> Outcome {
+  stop_at = max(@branches_left - max_branches, 0)
+  loop {
+    if conflicts.find(legs, tree.schedule.starts, tree.loaders) is some(conflict) {
+      if @branches_left == stop_at { return :gave_up }
+      @branches_left -= 1
+      tree.pending.append(branches(legs, edit tree.schedule, conflict.choices))
+    } else {
+      cost = Cost.of(legs, tree.schedule.starts)
+      if cost < @best_cost {
+        @best_cost = cost
+        @best_starts = tree.schedule.starts
+        return :improved
+      }
+    }
+
+    if not tree.advance(@best_cost) { return :nothing_better }
   }
 }
 
@@ -72,9 +115,14 @@ fn branches(legs: Legs, edit schedule: Schedule, choices: [Decision]) -> List<Br
   possible
 }
 
-fn pop_promising(edit pending: List<Branch>, best_cost: Cost) -> Branch? {
-  loop {
-    branch = try pending.pop()
-    if branch.cost < best_cost { return branch }
+// Moves to the latest choice that could still beat `best_cost`. Returns false if there's none.
+fn Tree.advance(edit self, best_cost: Cost) -> Bool {
+  while @pending.pop() is some(branch) {
+    if branch.cost >= best_cost { continue }
+    @schedule.undo_to(branch.mark)
+    if not @schedule.decide(branch.decision) { panic("a branch was tried when it was made") }
+    return true
   }
+
+  false
 }

@@ -58,11 +58,31 @@ test "it finds the best plan that there is" (seed: u64, loaders: FewLoaders) {
   for edit section in mine.sections { section.metres = section.metres / 2 + 1 }
   found = plan(mine)
   arrivals = List.filled_by(loaders, i => found.timetable.journeys[i].arrival(mine.loaders[i]))
-  expect found.is_best
-  expect (arrivals.max() else 0, arrivals.sum())
-    == model.best_arrivals(mine, OldDispatch.find_routes(mine))
+  routes = OldDispatch.find_routes(mine)
+  best = model.best_arrivals(mine, routes)
+  expect found.is_best and (arrivals.max() else 0, arrivals.sum()) == best
+
+  // The full tree has to get there alone too, since `is_best` relies on that.
+  legs = Legs.of(mine, routes)
+  baseline = Timetable.nonstop(routes, OldDispatch.reserve_routes(mine, routes))
+  var search = Search.new(legs, baseline, 1_000_000)
+  expect search.replan_everyone(legs)
+  expect (search.best_cost.last_arrival, search.best_cost.total) == best
 }
 
 test "wherever it's stopped, its plan is safe and no later" (seed: u64, max_branches: u8) {
   _ = plan(random_mine(seed, 8, 7), max_branches)
+}
+
+test "more branches never give a worse plan" (seed: u64, fewer: u8, extra: u8) {
+  mine = random_mine(seed, 8, 7)
+  later = plan(mine, fewer).timetable.last_arrival(mine)
+  expect plan(mine, Int(fewer) + extra).timetable.last_arrival(mine) <= later
+}
+
+test "a busy mine gains, though its tree is far too large to finish" {
+  mine = random_mine(each(1, 2, 3), 20, 20)
+  found = plan(mine, 10_000)
+  expect not found.is_best
+  expect found.timetable.last_arrival(mine) * 2 < plan(mine, 0).timetable.last_arrival(mine)
 }

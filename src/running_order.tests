@@ -1,0 +1,26 @@
+import ./old_dispatch { OldDispatch }
+import ./replay { replay }
+import ./samples { one_bay, random_mine }
+import ./search
+import ./timetable { Timetable }
+
+test "a kept loader moves up into the gap that a freed one leaves" {
+  legs = Legs.of(one_bay(), OldDispatch.find_routes(one_bay()))
+  expect keep(legs, [0, 90, 500, 560], []).starts == [0, 90, 151, 211]
+  expect keep(legs, [0, 90, 500, 560], [0]).starts == [0, 90, 10, 70]
+}
+
+test "kept loaders have no conflicts with each other, and are no later" (seed: u64) {
+  var mine = random_mine(seed, 8, 8), routes = OldDispatch.find_routes(mine)
+  baseline = Timetable.nonstop(routes, OldDispatch.reserve_routes(mine, routes))
+  legs = Legs.of(mine, routes)
+  before = legs.starts_in(search.improve(mine, routes, baseline, 500).timetable)
+  after = keep(legs, before, [7]).starts
+  for leg, start in after { expect start <= before[leg] }
+
+  var timetable = legs.timetable(after)
+  mine.loaders.truncate(7)
+  routes.truncate(7)
+  timetable.journeys.truncate(7)
+  replay(mine, routes, timetable)
+}
