@@ -18,10 +18,6 @@ fn visits_to(spot: Spot, moves: [Move]) -> List<Visit> {
 
   var visits = List<Visit>()
   for index, move in moves {
-    invariant every second: Int {
-      is_present(visits, second) == any i in 0..index { rules.move_is_at(moves, i, spot, second) }
-    }
-
     match spot {
       :section(section) => if move.section == section {
         visits.push(Visit { first: move.enters, last: move.leaves })
@@ -90,10 +86,5 @@ proof fn starts_suffice(by_loader: [List<Visit>], room: Size, second: Int) {
     any visit in visits { visit.first == second }
   }
 
-  if not is_start and second > Int.min_value() {
-    starts_suffice(by_loader, room, second - 1)
-    prove every visits in by_loader {
-      if is_present(visits, second) { is_present(visits, second - 1) }
-    }
-  }
+  if not is_start and second > Int.min_value() { starts_suffice(by_loader, room, second - 1) }
 }

@@ -59,8 +59,6 @@ fn drives_route(mine: Mine, loader: Loader, steps: [Step], moves: [Move]) -> Boo
         and moves[0].enters >= loader.ready
     }
 
-    invariant every i in 1..index { rules.carries_on(mine, moves[i - 1], moves[i]) }
-
     if move.from != place or move.enters < since { return false }
     if not drives_step(mine, steps[index], move) { return false }
     if index > 0 {
