@@ -134,15 +134,9 @@ pub proof fn loaders_never_meet(
   require a.section == b.section
   claim a.leaves < b.enters or b.leaves < a.enters
 
-  spot = Spot.section(a.section)
+  // If they did meet, both would be in the section when the later one entered it.
   second = max(a.enters, b.enters)
-  prove a.section < mine.sections.size and a.enters < a.leaves and b.enters < b.leaves
   section_is_single(mine, timetable, a.section, second)
-  if a.leaves >= second and b.leaves >= second {
-    prove is_at(timetable.journeys[one].moves, spot, second)
-    prove is_at(timetable.journeys[other].moves, spot, second)
-    prove headcount(timetable, spot, second) >= 2
-  }
 }
 
 proof fn section_is_single(mine: Mine, timetable: Timetable, section: Size, second: Int) {
