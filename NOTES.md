@@ -22,3 +22,13 @@
 
 ## Other rules
 - A bay is a pocket beside the tunnel. A loader that drives past without stopping takes no room in it.
+- A loader may also wait at a station that its route passes through.
+- A route is the shortest by length. The time through each section is rounded up to a whole second.
+- In the old plan, a loader holds its route's sections, junctions and bays until it arrives. If
+  several could leave at once, the one that was ready first goes, and then the first in the file.
+- Of two plans with the same last arrival, the one with the lower total of arrival times is better.
+  A particular loader may arrive later than it does in the old plan.
+- The same file and `--branches` always give the same plan, and more branches never give a worse one.
+- A loader whose start is its destination arrives when it's ready.
+- A mine file is refused if it has an unknown field or place, a repeated place or loader name, a name
+  that's blank or has control characters, or a section from a place to itself.
