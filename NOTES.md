@@ -19,6 +19,8 @@
 4. Every plan that's printed brings every loader to its destination. It leaves no sooner than it's
    ready, keeps the old module's route and travel times, and stops only in bays and stations.
 5. The last load never arrives later than it does in the old plan.
+6. No plan that's printed gives a loader less time for a section than its metres take at the
+   loader's speed, whatever the old module says.
 
 ## Other rules
 - A bay is a pocket beside the tunnel. A loader that drives past without stopping takes no room in it.

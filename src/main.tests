@@ -92,3 +92,13 @@ test "an unsafe plan from the old module isn't printed" {
     "the old plan failed its replay: two loaders are between face and bay at 0:01:10"
   )
 }
+
+test "a plan isn't printed if the old module's travel time is too short" {
+  var routes = OldDispatch.find_routes(mine_file.parse(one_bay))
+  routes[0].steps[1].seconds = 59
+  OldDispatch.find_routes.answer_next(routes)
+  expect run_on(one_bay) == 1
+  expect complains(
+    "the old plan failed its replay: L1 has too little time to drive between bay and tip"
+  )
+}

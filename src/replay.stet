@@ -8,6 +8,7 @@ import ./timetable { Move, Timetable }
 pub type Violation =
   | wrong_loader_count
   | broken_trip(loader: Size)
+  | too_fast(loader: Size, section: Size)
   | crowded(spot: Spot, second: Int)
 
 pub fn replay(mine: Mine, routes: [Route], timetable: Timetable) {
@@ -37,10 +38,23 @@ fn check_trips(mine: Mine, routes: [Route], timetable: Timetable) {
   }
 
   for index, loader in mine.loaders {
-    if not drives_route(mine, loader, routes[index].steps, timetable.journeys[index].moves) {
+    moves = timetable.journeys[index].moves
+    if not drives_route(mine, loader, routes[index].steps, moves) {
       fail Violation.broken_trip(index)
     }
+
+    if moves.first_where(move => is_too_fast(mine, loader, move)) is some(move) {
+      fail Violation.too_fast(index, move.section)
+    }
   }
+}
+
+// A longer time is safe, so the old module is free to allow more than the loader needs.
+fn is_too_fast(mine: Mine, loader: Loader, move: Move) -> Bool {
+  claim result == not rules.keeps_to_speed(mine, loader, move)
+
+  metres = Int(mine.sections[move.section].metres)
+  move.leaves - move.enters < (metres * 3600).ceil_div(Int(loader.kmh) * 1000)
 }
 
 // Follows one loader from its start, keeping track of where it is and since when.

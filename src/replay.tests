@@ -68,6 +68,21 @@ test "nobody can drive faster than the old module says" {
   expect replay(one_bay(), routes, timetable) fails :broken_trip(1)
 }
 
+// The old module gives L2 this long for the 300 m from the bay to the face.
+fn replay_with_time(kmh: Int, seconds: Int) {
+  var mine = one_bay()
+  mine.loaders[1].kmh = u32(kmh)
+  var routes = OldDispatch.find_routes(mine)
+  routes[1].steps[1].seconds = seconds
+  replay(mine, routes, Timetable.nonstop(routes, [0, 200]))
+}
+
+test "nobody can drive faster than its own speed, whatever the old module says" {
+  (kmh, enough) = each((12, 90), (7, 155), (1, 1080), (1079, 2))
+  expect replay_with_time(kmh, enough - 1) fails :too_fast(1, 0)
+  replay_with_time(kmh, each(enough, enough + 1, Int.max_value() / 2))
+}
+
 test "a route that goes through rock, or ends in the wrong place, is refused" {
   var routes = OldDispatch.find_routes(one_bay())
   routes[0].steps = each(

@@ -125,13 +125,17 @@ fn violation(mine: Mine, broken: Violation) -> Text {
   match broken {
     :wrong_loader_count => "it doesn't have one trip for each loader"
     :broken_trip(loader) => "{mine.loaders[loader].name} can't make its trip as planned"
-    :crowded(:section(index), second) => {
-      section = mine.sections[index]
-      ends = "{mine.places[section.from].name} and {mine.places[section.to].name}"
-      "two loaders are between {ends} at {clock(second)}"
-    }
+    :too_fast(loader, section) =>
+      "{mine.loaders[loader].name} has too little time to drive {between_ends(mine, section)}"
+    :crowded(:section(section), second) =>
+      "two loaders are {between_ends(mine, section)} at {clock(second)}"
     :crowded(:mouth(place), second) =>
       "two loaders pass {mine.places[place].name} at {clock(second)}"
     :crowded(:bay(place), second) => "{mine.places[place].name} is overfull at {clock(second)}"
   }
+}
+
+fn between_ends(mine: Mine, index: Size) -> Text {
+  section = mine.sections[index]
+  "between {mine.places[section.from].name} and {mine.places[section.to].name}"
 }

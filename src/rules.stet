@@ -4,12 +4,14 @@ import ./mine { Loader, Mine, Spot }
 import ./old_dispatch { Route, Step }
 import ./timetable { Move, Timetable }
 
-// Every loader drives from its start to its destination, by its route.
+// Every loader drives from its start to its destination, by its route, and no faster than it can.
 pub spec fn delivers_everyone(mine: Mine, routes: [Route], timetable: Timetable) -> Bool {
   routes.size == mine.loaders.size
     and timetable.journeys.size == mine.loaders.size
     and every i in 0..mine.loaders.size {
-      completes_trip(mine, mine.loaders[i], routes[i].steps, timetable.journeys[i].moves)
+      moves = timetable.journeys[i].moves
+      completes_trip(mine, mine.loaders[i], routes[i].steps, moves)
+        and every move in moves { keeps_to_speed(mine, mine.loaders[i], move) }
     }
 }
 
@@ -34,6 +36,12 @@ pub spec fn is_drive(mine: Mine, step: Step, move: Move) -> Bool {
     and move.leaves - move.enters == step.seconds
     and ((move.from, move.to) == (section.from, section.to)
       or (move.from, move.to) == (section.to, section.from))
+}
+
+// At its speed, the loader can cover the section in the move's time. A km/h is 1,000 m in 3,600 s.
+pub spec fn keeps_to_speed(mine: Mine, loader: Loader, move: Move) -> Bool {
+  move.section < mine.sections.size
+    and (move.leaves - move.enters) * loader.kmh * 1000 >= mine.sections[move.section].metres * 3600
 }
 
 // The next move begins where the last one ended: at once, or after a wait in a bay or a station.
