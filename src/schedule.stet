@@ -8,7 +8,7 @@ pub fn Decision.is_met(self, starts: [Int]) -> Bool { starts[@later] >= starts[@
 
 // Plans are ranked by their last arrival, and then by the total of their arrivals. A decision can
 // only delay loaders, so it never lowers a cost.
-pub data Cost { last_arrival: Int, total: Int }
+pub data Cost { last_arrival: Int, total: i128 }
 
 Cost is Ordered
 

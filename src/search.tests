@@ -86,3 +86,14 @@ test "a busy mine gains, though its tree is far too large to finish" {
   expect not found.is_best
   expect found.timetable.last_arrival(mine) * 2 < plan(mine, 0).timetable.last_arrival(mine)
 }
+
+// These arrivals add up to more than 2^63. From a mine file, that takes thousands of loaders.
+test "the total of arrivals can't overflow" {
+  var mine = one_bay()
+  mine.loaders = List.filled(5, mine.loaders[0])
+  var routes = OldDispatch.find_routes(mine)
+  for edit route in routes { route.steps[0].seconds = 1 << 60 }
+  baseline = Timetable.nonstop(routes, OldDispatch.reserve_routes(mine, routes))
+  found = improve(mine, routes, baseline, 1_000_000)
+  expect found.is_best and found.timetable.last_arrival(mine) == 5 * (1 << 60) + 64
+}
