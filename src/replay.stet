@@ -61,6 +61,10 @@ fn is_too_fast(mine: Mine, loader: Loader, move: Move) -> Bool {
 fn drives_route(mine: Mine, loader: Loader, steps: [Step], moves: [Move]) -> Bool {
   claim result == rules.completes_trip(mine, loader, steps, moves)
 
+  for end in [loader.from, loader.to] {
+    if mine.places.get(end)?.kind != :station { return false }
+  }
+
   if moves.size != steps.size { return false }
   var place = loader.from, since = Int(loader.ready)
   for index, move in moves {

@@ -54,6 +54,12 @@ test "nobody can stop at a junction" {
   expect replay_entries(mine, [[0, 90], [200, 261]]) fails :broken_trip(1)
 }
 
+test "a trip can't begin or end where the loader would stand uncounted" {
+  var mine = one_bay()
+  mine.places[each(0, 1)].kind = each(:junction, :bay(1))
+  expect replay_entries(mine, [[0, 90], [10, 91]]) fails :broken_trip(0)
+}
+
 test "nobody can leave early, be in two sections, stop short or be left out" {
   expect replay_entries(one_bay(), [[200, 290], [9, 69]]) fails :broken_trip(1)
   expect replay_entries(one_bay(), [[0, 89], [200, 260]]) fails :broken_trip(0)

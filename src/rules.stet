@@ -16,7 +16,9 @@ pub spec fn delivers_everyone(mine: Mine, routes: [Route], timetable: Timetable)
 }
 
 pub spec fn completes_trip(mine: Mine, loader: Loader, steps: [Step], moves: [Move]) -> Bool {
-  moves.size == steps.size
+  is_station(mine, loader.from)
+    and is_station(mine, loader.to)
+    and moves.size == steps.size
     and (every i in 0..moves.size { is_drive(mine, steps[i], moves[i]) })
     and (every i in 1..moves.size { carries_on(mine, moves[i - 1], moves[i]) })
     and if moves.size == 0 {
@@ -26,6 +28,11 @@ pub spec fn completes_trip(mine: Mine, loader: Loader, steps: [Step], moves: [Mo
         and moves[0].enters >= loader.ready
         and moves[moves.size - 1].to == loader.to
     }
+}
+
+// Nobody is counted before its first move or after its last, so both have to be at a station.
+pub spec fn is_station(mine: Mine, place: Size) -> Bool {
+  place < mine.places.size and mine.places[place].kind is :station
 }
 
 // The move is the route's step, takes the step's time, and goes through a real section.
