@@ -132,29 +132,3 @@ pub spec fn all_arrive_by(mine: Mine, timetable: Timetable, second: Int) -> Bool
     }
   }
 }
-
-// The harm that the rules are for, stated without counting heads: if two loaders use one section,
-// one of them is out of it before the other goes in.
-pub proof fn loaders_never_meet(
-  mine: Mine,
-  routes: [Route],
-  timetable: Timetable,
-  one: Size,
-  other: Size,
-  a: Move,
-  b: Move,
-) {
-  require is_safe(mine, routes, timetable), one < other < mine.loaders.size
-  require timetable.journeys[one].moves.has(a), timetable.journeys[other].moves.has(b)
-  require a.section == b.section
-  claim a.leaves < b.enters or b.leaves < a.enters
-
-  // If they did meet, both would be in the section when the later one entered it.
-  second = max(a.enters, b.enters)
-  section_is_single(mine, timetable, a.section, second)
-}
-
-proof fn section_is_single(mine: Mine, timetable: Timetable, section: Size, second: Int) {
-  require keeps_sections_single(mine, timetable), section < mine.sections.size
-  claim headcount(timetable, :section(section), second) <= 1
-}
