@@ -1,5 +1,6 @@
 // These tests call the real Rust code.
-import ./mine { Loader, Place, Section }
+import random
+import ./mine { Loader, Place, Positive, Section }
 import ./samples { crossroads, one_bay, random_mine }
 
 test "a route runs either way through a section" {
@@ -31,9 +32,11 @@ test "travel times are rounded up, and fit at the ends of their range" {
   expect seconds == [[15_461_882_262, 4], [1, 4]]
 }
 
+const unreached = 1_000_000
+
 // Finds the distance by trying every section over and over.
 fn plain_distance(mine: Mine, loader: Loader) -> Int {
-  var metres = List.filled(mine.places.size, 1_000_000)
+  var metres = List.filled(mine.places.size, unreached)
   metres[loader.from] = 0
   for _ in mine.places {
     for section in mine.sections {
@@ -51,6 +54,27 @@ test "no route is longer than it has to be" (seed: u64) {
     metres = route.steps.sum(step => Int(mine.sections[step.section].metres))
     expect metres == plain_distance(mine, mine.loaders[index])
   }
+}
+
+test "a loader is said to have no route only if it's the first that's cut off" (
+  seed: u64,
+  cut: u8,
+) {
+  var mine = random_mine(seed, 8, 4)
+  mine.sections.remove(cut % mine.sections.size)
+  if mine.loaders.find_where(loader => plain_distance(mine, loader) == unreached) is some(loader) {
+    expect OldDispatch.find_routes(mine) fails NoRoute(no_route) and no_route.loader == loader
+  } else {
+    expect OldDispatch.find_routes(mine).size == 4
+  }
+}
+
+test "a travel time is the fewest whole seconds that are enough" (metres: Positive, kmh: Positive) {
+  var mine = one_bay()
+  mine.sections[0].metres = metres
+  mine.loaders[1].kmh = kmh
+  seconds = OldDispatch.find_routes(mine)[1].steps[1].seconds
+  expect (seconds - 1) * kmh * 1000 < Int(metres) * 3600 <= seconds * kmh * 1000
 }
 
 fn departures(mine: Mine) -> List<Int> {
@@ -74,4 +98,60 @@ test "a loader whose route is clear doesn't wait behind one that's held up" {
   mine.loaders[1].from = 1
   mine.loaders.push(Loader { name: "L3", from: 2, to: 3, kmh: 36, ready: 1 })
   expect departures(mine) == [0, 22, 1]
+}
+
+// Routes get in each other's way if they share a section, a junction or a bay.
+fn overlap(mine: Mine, one: Route, other: Route) -> Bool {
+  one.steps.any(
+    a => other.steps.any(
+      b => a.section == b.section or (a.to == b.to and mine.places[a.to].kind is not :station)
+    )
+  )
+}
+
+// Follows the rule in NOTES.md a second at a time. Each loader that's ready gets its turn, and
+// leaves unless one whose route overlaps its own is still under way, or is just arriving.
+fn plain_departures(mine: Mine, routes: [Route]) -> List<Int> {
+  turns = List.filled_by(routes.size, i => i).sorted_by(i => (mine.loaders[i].ready, i))
+  var left_at = Map<Int, Int>(), now = 0
+  while left_at.size < routes.size {
+    for loader in turns {
+      if left_at.has(loader) or now < mine.loaders[loader].ready { continue }
+      is_blocked = left_at.any(
+        (other, left) => now <= left + routes[other].steps.sum(step => step.seconds)
+          and overlap(mine, routes[loader], routes[other])
+      )
+      if not is_blocked { left_at[loader] = now }
+    }
+
+    now += 1
+  }
+
+  List.filled_by(routes.size, loader => left_at.get(loader) else panic("everyone has left"))
+}
+
+type SomeLoaders = Int where 0 <= it <= 10
+
+// An old plan that waited too long would still be safe, but would make the gain look too large.
+test "each loader leaves in the very second that the old rule says" (
+  seed: u64,
+  loaders: SomeLoaders,
+) {
+  var mine = random_mine(seed, 8, loaders), rng = random.new(seed)
+
+  // Short trips between any two stations leave room for several at once.
+  stations =
+    List.filled_by(mine.places.size, i => Size(i)).filter(i => mine.places[i].kind is :station)
+  for edit loader in mine.loaders {
+    if rng.chance(0.5) { loader.to = stations[rng.below(stations.size)] }
+    if rng.chance(0.5) { loader.from = stations[rng.below(stations.size)] }
+    if rng.chance(0.3) { loader.ready = u32(rng.below(60)) }
+  }
+
+  routes = OldDispatch.find_routes(mine)
+  expect OldDispatch.reserve_routes(mine, routes) == plain_departures(mine, routes)
+}
+
+test "routes that cross at a bay take turns, however many it holds" {
+  expect departures(crossroads(:bay(each(1, 2)))) == [0, 21]
 }
