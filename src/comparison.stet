@@ -24,6 +24,17 @@ pub type Rejected = old_plan(Violation) | new_plan(Violation) | later_than_old
 pub fn Comparison.plan(mine: Mine, max_branches: Size) -> Comparison {
   claim if succeeds { result.mine == mine }
 
+  // The routes and the old plan are the old module's own answers for this mine.
+  claim if succeeds {
+    any OldDispatch.find_routes(asked) returned found { asked == mine and found == result.routes }
+  }
+
+  claim if succeeds {
+    any OldDispatch.reserve_routes(asked, given) returned seconds {
+      asked == mine and given == result.routes and rules.runs_nonstop(result.old_plan, seconds)
+    }
+  }
+
   routes = OldDispatch.find_routes(mine)
   departures = OldDispatch.reserve_routes(mine, routes)
   if departures.size != routes.size { fail Rejected.old_plan(:wrong_loader_count) }
@@ -39,7 +50,16 @@ fn Comparison.accept(
   found: search.Found,
 ) -> Comparison {
   proved require rules.is_safe(mine, routes, old_plan)
-  claim if succeeds { result.mine == mine }
+  claim succeeds
+    == (rules.is_safe(mine, routes, found.timetable)
+      and rules.is_no_later(mine, found.timetable, old_plan))
+  claim if succeeds {
+    result.mine == mine and result.routes == routes and result.old_plan == old_plan
+  }
+
+  claim if succeeds {
+    result.new_plan == found.timetable and result.is_best == found.is_best
+  }
 
   new_plan = found.timetable
   replay(mine, routes, new_plan) catch violation { fail Rejected.new_plan(violation) }

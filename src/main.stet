@@ -11,6 +11,16 @@ import ./mine_file
 import ./old_dispatch { NoRoute }
 import ./report
 
+// Apart from --help, all that's ever printed is the report of a Comparison of the mine that was
+// read.
+claim never uses Stdout except [io.write_stdout, cli.read, cli.report]
+
+claim before io.write_stdout(printed) {
+  any report.write(comparison) returned text {
+    printed == text.bytes and any mine_file.parse(_) returned mine { comparison.mine == mine }
+  }
+}
+
 // Plans who waits where in a mine's single-lane tunnels.
 data Options {
   mine: cli.File,            // a JSON file of places, sections and loaders

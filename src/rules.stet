@@ -113,6 +113,19 @@ pub spec fn move_is_at(moves: [Move], i: Int, spot: Spot, second: Int) -> Bool {
   }
 }
 
+// Each loader leaves in the second that it was given, and doesn't stop until it arrives.
+pub spec fn runs_nonstop(timetable: Timetable, departures: [Int]) -> Bool {
+  timetable.journeys.size <= departures.size and every i in 0..timetable.journeys.size {
+    is_nonstop(timetable.journeys[i].moves, departures[i])
+  }
+}
+
+pub spec fn is_nonstop(moves: [Move], departure: Int) -> Bool {
+  every i in 0..moves.size {
+    moves[i].enters == if i == 0 { departure } else { moves[i - 1].leaves }
+  }
+}
+
 // Whenever every load has arrived in the old plan, every load has arrived in the new one.
 pub spec fn is_no_later(mine: Mine, new_plan: Timetable, old_plan: Timetable) -> Bool {
   every second: Int {

@@ -29,6 +29,8 @@ pub fn Journey.arrival(self, loader: Loader) -> Int {
 
 // Each loader leaves at its departure, and drives its whole route without stopping.
 pub fn Timetable.nonstop(routes: [Route], departures: [Int]) -> Timetable {
+  claim rules.runs_nonstop(result, departures)
+
   var journeys = List<Journey>()
   for index, route in routes {
     var moves = List<Move>(), now = departures[index]
