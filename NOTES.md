@@ -24,6 +24,8 @@
 
 ## Other rules
 - A bay is a pocket beside the tunnel. A loader that drives past without stopping takes no room in it.
+- "Passed by" names, in the file's order, every loader that drives on from the bay during the wait.
+  That includes one that had been waiting there too.
 - A loader may also wait at a station that its route passes through.
 - A route is the shortest by length. The time through each section is rounded up to a whole second.
 - In the old plan, a loader holds its route's sections, junctions and bays until it arrives. If
