@@ -1,7 +1,8 @@
-import ./mine { Mine }
-import ./old_dispatch { OldDispatch }
+import ./mine { Loader, Mine, Place, Section }
+import ./old_dispatch { OldDispatch, Route }
 import ./replay { replay }
 import ./samples { crossroads }
+import ./timetable { Timetable }
 
 // Two loaders cross at a bay for one, and each of their four legs takes a second.
 fn small_crossroads() -> Mine {
@@ -10,30 +11,59 @@ fn small_crossroads() -> Mine {
   mine
 }
 
-// Every way to start the four legs within the first few seconds.
-fn all_starts() -> List<List<Int>> {
-  var trips = List<List<Int>>()
+// A third loader crosses by two more sections, and the bay holds two.
+fn three_way_crossroads() -> Mine {
+  var mine = small_crossroads()
+  mine.places[4].kind = :bay(2)
+  for name in ["up", "down"] {
+    mine.sections.push(Section { from: mine.places.size, to: 4, metres: 10 })
+    mine.places.push(Place { name, kind: :station })
+  }
+
+  mine.loaders.push(Loader { name: "L3", from: 5, to: 6, kmh: 36, ready: 0 })
+  mine
+}
+
+// Every way to start each loader's two legs within the first few seconds.
+fn all_starts(loaders: Size) -> List<List<Int>> {
+  var trips = List<List<Int>>(), plans: List<List<Int>> = [[]]
   for first in 0..6 {
     for second in first + 1..7 { trips.push([first, second]) }
   }
 
-  trips.flat_map(one => trips.map(other => one + other))
+  for _ in 0..loaders {
+    plans = plans.flat_map(plan => trips.map(trip => plan + trip))
+  }
+
+  plans
 }
 
 test "a conflict is found just when a replay fails, and its choices leave out no safe plan" {
-  mine = small_crossroads()
+  mine = each(small_crossroads(), three_way_crossroads())
   routes = OldDispatch.find_routes(mine)
   legs = Legs.of(mine, routes)
-  safe_plans = all_starts().filter(starts => {
-    replay(mine, routes, legs.timetable(starts)) catch _ { return false }
-    true
-  })
+  everyone = List.filled_by(mine.loaders.size, loader => Size(loader))
+  var safe_plans = List<List<Int>>(), conflicts = Set<Conflict>()
+  for starts in all_starts(mine.loaders.size) {
+    is_safe = passes_replay(mine, routes, legs.timetable(starts))
+    found = find(legs, starts, everyone)
+    expect (found is none) == is_safe
+    if found is some(conflict) {
+      expect not conflict.choices.any(choice => choice.is_met(starts))
+      conflicts.add(conflict)
+    } else {
+      safe_plans.push(starts)
+    }
+  }
 
-  for starts in all_starts() {
-    found = find(legs, starts, [0, 1])
-    expect (found is none) == safe_plans.has(starts)
-    conflict = found else continue
-    expect not conflict.choices.any(choice => choice.is_met(starts))
+  // A clash has two choices, so one with more is an overfull bay.
+  expect conflicts.any(conflict => conflict.choices.size > 2)
+  for conflict in conflicts {
     for safe in safe_plans { expect conflict.choices.any(choice => choice.is_met(safe)) }
   }
+}
+
+fn passes_replay(mine: Mine, routes: [Route], timetable: Timetable) -> Bool {
+  replay(mine, routes, timetable) catch _ { return false }
+  true
 }

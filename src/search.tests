@@ -10,8 +10,14 @@ fn plan(mine: Mine, max_branches: Size = 1_000_000) -> Found {
   baseline = Timetable.nonstop(routes, OldDispatch.reserve_routes(mine, routes))
   found = improve(mine, routes, baseline, max_branches)
   replay(mine, routes, found.timetable)
-  expect found.timetable.last_arrival(mine) <= baseline.last_arrival(mine)
+  expect rank(mine, found.timetable) <= rank(mine, baseline)
   found
+}
+
+// Returns the last arrival and the total of arrivals. The lower pair is the better plan.
+fn rank(mine: Mine, timetable: Timetable) -> (Int, Int) {
+  arrivals = List.filled_by(mine.loaders.size, i => timetable.journeys[i].arrival(mine.loaders[i]))
+  (arrivals.max() else 0, arrivals.sum())
 }
 
 fn entries(found: Found) -> List<List<Int>> {
@@ -53,14 +59,19 @@ test "with no branches to spend, the old plan stands" {
 
 type FewLoaders = Int where 0 <= it <= 4
 
-test "it finds the best plan that there is" (seed: u64, loaders: FewLoaders) {
+// It's small enough for the slow planner.
+fn tiny_mine(seed: u64, loaders: FewLoaders) -> Mine {
   var mine = random_mine(seed, 3, loaders)
   for edit section in mine.sections { section.metres = section.metres / 2 + 1 }
+  mine
+}
+
+test "it finds the best plan that there is" (seed: u64, loaders: FewLoaders) {
+  mine = tiny_mine(seed, loaders)
   found = plan(mine)
-  arrivals = List.filled_by(loaders, i => found.timetable.journeys[i].arrival(mine.loaders[i]))
   routes = OldDispatch.find_routes(mine)
   best = model.best_arrivals(mine, routes)
-  expect found.is_best and (arrivals.max() else 0, arrivals.sum()) == best
+  expect found.is_best and rank(mine, found.timetable) == best
 
   // The full tree has to get there alone too, since `is_best` relies on that.
   legs = Legs.of(mine, routes)
@@ -76,8 +87,30 @@ test "wherever it's stopped, its plan is safe and no later" (seed: u64, max_bran
 
 test "more branches never give a worse plan" (seed: u64, fewer: u8, extra: u8) {
   mine = random_mine(seed, 8, 7)
-  later = plan(mine, fewer).timetable.last_arrival(mine)
-  expect plan(mine, Int(fewer) + extra).timetable.last_arrival(mine) <= later
+  worse = rank(mine, plan(mine, fewer).timetable)
+  expect rank(mine, plan(mine, Int(fewer) + extra).timetable) <= worse
+}
+
+// This crosses the point where the groups end and the full tree begins, a branch at a time.
+test "no single branch makes it worse, and it's never called best too soon" {
+  mine = tiny_mine(u64(each(0..12)), 3)
+  best = model.best_arrivals(mine, OldDispatch.find_routes(mine))
+  var found = plan(mine, 0), max_branches = 0
+  while not found.is_best {
+    before = rank(mine, found.timetable)
+    max_branches += 1
+    found = plan(mine, max_branches)
+    expect rank(mine, found.timetable) <= before
+  }
+
+  expect rank(mine, found.timetable) == best
+}
+
+test "the total of arrivals settles a tie in the last arrival" {
+  var mine = one_bay()
+  mine.loaders.push(Loader { name: "L3", from: 0, to: 0, kmh: 12, ready: 1000 })
+  expect rank(mine, plan(mine, 0).timetable) == (1000, 150 + 301 + 1000)
+  expect rank(mine, plan(mine).timetable) == (1000, 150 + 181 + 1000)
 }
 
 test "a busy mine gains, though its tree is far too large to finish" {
