@@ -76,8 +76,27 @@ test "a bad number exits with 2" {
 }
 
 test "a mistake in the names exits with 2" {
-  expect run_on(one_bay.replace("L2", "L1")) == 2
-  expect complains("mine.json: two loaders are named L1")
+  (before, after, message) = each(
+    ("L2", "L1", "two loaders are named L1"),
+    (`"name": "bay"`, `"name": "tip"`, "two places are named tip"),
+    (`"to": "bay"`, `"to": "by"`, "no station, junction or bay is named by"),
+    (`"to": "bay"`, `"to": "face"`, "a section joins face to itself"),
+    (`"to": "face"`, `"to": "bay"`, "L2 begins or ends at bay, which isn't a station"),
+  )
+  expect run_on(one_bay.replace(before, after)) == 2
+  expect complains("mine.json: {message}")
+}
+
+test "a bad option exits with 2" {
+  Fs.files["mine.json"] = one_bay
+  Env.arguments = [each("--branches=-1", "--branches=many", "--twigs=1"), "mine.json"]
+  expect main() == 2 and Stdout.out == "" and Log.lines.size == 1
+}
+
+test "lost output exits with 3" {
+  Stdout.write_unbuffered.answer_next(:failed(:full))
+  expect run_on(one_bay) == 3
+  expect complains(`the output is incomplete: "standard output": the disk is full`)
 }
 
 test "a loader with no route exits with 1" {

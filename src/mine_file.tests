@@ -42,3 +42,18 @@ test "so are an empty bay, a standing loader, a bad time, a bad name and a missp
   expect parse_changed("L1", `L\n1`) fails json.Error { path: "loaders[0].name", .. }
   expect parse_changed("ready", "redy") fails json.Error { .. }
 }
+
+test "every kind of name is refused if it's blank or has control characters" {
+  var file = `{"stations": ["S"], "junctions": ["J"], "bays": [{"name": "B", "holds": 1}], `
+    + `"sections": [], "loaders": [{"name": "L", "from": "S", "to": "S", "kmh": 1}]}`
+  expect parse(file).places.size == 3
+
+  (name, path) = each(
+    (`"S"`, "stations[0]"),
+    (`"J"`, "junctions[0]"),
+    (`"B"`, "bays[0].name"),
+    (`"L"`, "loaders[0].name"),
+  )
+  bad = each(`""`, `"\u00a0"`, `"\u200b"`, `"a\u001b[2J"`, `"a\u202e"`)
+  expect parse(file.replace(name, bad)) fails json.Error(error) and error.path == path
+}

@@ -31,3 +31,9 @@ test "a violation is told by name" {
   expect violation(one_bay(), :crowded(:mouth(2), 61)) == "two loaders pass bay at 0:01:01"
   expect violation(one_bay(), :crowded(:bay(2), 61)) == "bay is overfull at 0:01:01"
 }
+
+test "a rejection says which plan was at fault" {
+  expect rejection(one_bay(), :new_plan(:wrong_loader_count))
+    == "the new plan failed its replay: it doesn't have one trip for each loader"
+  expect rejection(one_bay(), :later_than_old) == "the new plan finishes later than the old one"
+}
