@@ -33,8 +33,16 @@ The first example prints the old plan, and then:
     No plan on these routes finishes sooner.
 
 The search stops after `--branches` conflicts, 200,000 by default, and the last line says whether it
-had tried everything. It usually has with up to eight loaders. With the default, 30 loaders take
-about 2 seconds, and 200 take about 40.
+had tried everything. That depends on the layout as well as on the number of loaders. With the
+default, it finished on this many of 20 drawn mines (test/search_finishes.py):
+
+| Loaders | 5 | 6 | 7 | 8 |
+|-|-|-|-|-|
+| One tip, at the end of a drift with five faces, and five bays for one loader each | 20 | 16 | 8 | 1 |
+| A tip at each end of a drift with three faces, and six bays for one or two | 20 | 20 | 17 | 14 |
+
+A search that stops early still gives a safe plan that's no later than the old one. On a drift with
+two tips, 30 loaders take under 2 seconds, and 200 take about 40.
 
 It exits with 1 if a loader has no route or a plan is rejected, with 2 for a bad option or mine
 file, and with 3 if its output was lost.

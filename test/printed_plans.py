@@ -2,32 +2,13 @@
 """Runs the built program, and checks the rules again from nothing but the text that it prints."""
 import collections
 import json
-import os
 import pathlib
-import random
 import re
-import subprocess
+
+from mines import main_drift, run
 
 # How often each kind of line has been checked.
 seen = collections.Counter()
-
-
-def main_drift(seed, stops, loaders, longest):
-    """A long tunnel between two tips, with a bay at every other stop and faces off to the side."""
-    rng = random.Random(seed)
-    line = ["tipA"] + [f"P{i}" for i in range(stops)] + ["tipB"]
-    faces = {f"F{i}": f"P{i}" for i in range(0, stops, 4)}
-    ends = list(zip(line, line[1:])) + list(faces.items())
-    trips = [rng.sample([rng.choice(list(faces)), rng.choice(["tipA", "tipB"])], 2)
-             for _ in range(loaders)]
-    return {
-        "stations": ["tipA", "tipB", *faces],
-        "junctions": line[1:-1:2],
-        "bays": [{"name": name, "holds": rng.choice([1, 1, 2])} for name in line[2:-1:2]],
-        "sections": [{"from": a, "to": b, "metres": rng.randint(1, longest)} for a, b in ends],
-        "loaders": [{"name": f"L{i}", "from": a, "to": b, "kmh": rng.choice([9, 12, 15]),
-                     "ready": rng.randint(0, longest)} for i, (a, b) in enumerate(trips)],
-    }
 
 
 def seconds(clock):
@@ -141,13 +122,6 @@ def check_verdict(verdict, old_last, new_last):
     assert outlook in [
         "No plan on these routes finishes sooner.",
         "The search stopped at its limit. A higher --branches may find a better plan."]
-
-
-def run(mine, branches):
-    with open("mine.json", "w") as file:
-        json.dump(mine, file)
-    command = [os.environ["PROGRAM"], "--branches", str(branches), "mine.json"]
-    return subprocess.check_output(command, text=True)
 
 
 def check(mine, branches):

@@ -1,0 +1,46 @@
+"""Draws mines for the scripts, and runs the built program on them."""
+import json
+import os
+import random
+import subprocess
+
+
+def main_drift(seed, stops, loaders, longest):
+    """A long tunnel between two tips, with a bay at every other stop and faces off to the side."""
+    rng = random.Random(seed)
+    line = ["tipA"] + [f"P{i}" for i in range(stops)] + ["tipB"]
+    faces = {f"F{i}": f"P{i}" for i in range(0, stops, 4)}
+    ends = list(zip(line, line[1:])) + list(faces.items())
+    trips = [rng.sample([rng.choice(list(faces)), rng.choice(["tipA", "tipB"])], 2)
+             for _ in range(loaders)]
+    return {
+        "stations": ["tipA", "tipB", *faces],
+        "junctions": line[1:-1:2],
+        "bays": [{"name": name, "holds": rng.choice([1, 1, 2])} for name in line[2:-1:2]],
+        "sections": [{"from": a, "to": b, "metres": rng.randint(1, longest)} for a, b in ends],
+        "loaders": [{"name": f"L{i}", "from": a, "to": b, "kmh": rng.choice([9, 12, 15]),
+                     "ready": rng.randint(0, longest)} for i, (a, b) in enumerate(trips)],
+    }
+
+
+def dead_end_drift(seed, loaders):
+    """One tip, at the end of a tunnel that has five bays for one loader each, and five faces."""
+    rng = random.Random(seed)
+    line = ["tip"] + [place for i in range(5) for place in [f"B{i}", f"J{i}"]]
+    ends = list(zip(line, line[1:])) + [(f"J{i}", f"F{i}") for i in range(5)]
+    trips = [rng.sample(["tip", f"F{rng.randrange(5)}"], 2) for _ in range(loaders)]
+    return {
+        "stations": ["tip", *(f"F{i}" for i in range(5))],
+        "junctions": line[2::2],
+        "bays": [{"name": name, "holds": 1} for name in line[1::2]],
+        "sections": [{"from": a, "to": b, "metres": rng.randint(50, 300)} for a, b in ends],
+        "loaders": [{"name": f"L{i}", "from": a, "to": b, "kmh": rng.choice([9, 12, 15]),
+                     "ready": rng.randint(0, 60)} for i, (a, b) in enumerate(trips)],
+    }
+
+
+def run(mine, branches=None):
+    with open("mine.json", "w") as file:
+        json.dump(mine, file)
+    options = [] if branches is None else ["--branches", str(branches)]
+    return subprocess.check_output([os.environ["PROGRAM"], *options, "mine.json"], text=True)
