@@ -106,6 +106,21 @@ test "no single branch makes it worse, and it's never called best too soon" {
   expect rank(mine, found.timetable) == best
 }
 
+// The groups usually find the best plan first, which would hide a tree that boasts too soon.
+test "the full tree alone isn't called best too soon either" (seed: u64) {
+  mine = tiny_mine(seed, 3)
+  routes = OldDispatch.find_routes(mine)
+  legs = Legs.of(mine, routes)
+  baseline = Timetable.nonstop(routes, OldDispatch.reserve_routes(mine, routes))
+  var search = Search.new(legs, baseline, 0), max_branches = 0
+  while not search.replan_everyone(legs) {
+    max_branches += 1
+    search = Search.new(legs, baseline, max_branches)
+  }
+
+  expect rank(mine, legs.timetable(search.best_starts)) == model.best_arrivals(mine, routes)
+}
+
 test "the total of arrivals settles a tie in the last arrival" {
   var mine = one_bay()
   mine.loaders.push(Loader { name: "L3", from: 0, to: 0, kmh: 12, ready: 1000 })
