@@ -38,20 +38,72 @@ pub fn Mistake.message(self) -> Text {
   }
 }
 
-pub fn parse(source: [u8]) -> Mine {
-  file = json.decode_strict<MineFile>(source)
+// The stations come first, then the junctions, and then the bays.
+spec fn has_places(file: MineFile, places: [Place]) -> Bool {
+  first_junction = file.stations.size
+  first_bay = first_junction + file.junctions.size
+  places.size == first_bay + file.bays.size
+    and (every i, name in file.stations { places[i].name == name and places[i].kind is :station })
+    and (every i, name in file.junctions {
+      places[first_junction + i].name == name and places[first_junction + i].kind is :junction
+    })
+    and every i, bay in file.bays {
+      places[first_bay + i].name == bay.name and places[first_bay + i].kind == :bay(bay.holds)
+    }
+}
+
+spec fn has_unique_names(places: [Place]) -> Bool {
+  every i in 0..places.size {
+    every j in 0..i { places[i].name != places[j].name }
+  }
+}
+
+spec fn is_named(places: [Place], position: Size, name: Str) -> Bool {
+  position < places.size and places[position].name == name
+}
+
+spec fn is_section(entry: SectionEntry, section: Section, places: [Place]) -> Bool {
+  is_named(places, section.from, entry.from)
+    and is_named(places, section.to, entry.to)
+    and section.metres == entry.metres
+}
+
+spec fn is_loader(entry: LoaderEntry, loader: Loader, places: [Place]) -> Bool {
+  is_named(places, loader.from, entry.from)
+    and is_named(places, loader.to, entry.to)
+    and loader.name == entry.name
+    and loader.kmh == entry.kmh
+    and loader.ready == entry.ready
+}
+
+pub fn parse(source: [u8]) -> Mine { resolve_names(json.decode_strict<MineFile>(source)) }
+
+// The replay judges a plan by the Mine, so that has to have just what the file says.
+fn resolve_names(file: MineFile) -> Mine {
+  claim if succeeds { has_places(file, result.places) }
+  claim if succeeds {
+    result.sections.size == file.sections.size
+      and every i, entry in file.sections { is_section(entry, result.sections[i], result.places) }
+  }
+
+  claim if succeeds {
+    result.loaders.size == file.loaders.size
+      and every i, entry in file.loaders { is_loader(entry, result.loaders[i], result.places) }
+  }
+
+  claim if succeeds { has_unique_names(result.places) }
+
   places = file.stations.map(name => Place { name, kind: :station })
     + file.junctions.map(name => Place { name, kind: :junction })
     + file.bays.map(bay => Place { name: bay.name, kind: :bay(bay.holds) })
 
-  var positions = Map<Text, Size>()
-  for position, place in places {
-    if positions.has(place.name) { fail Mistake.repeated_place(place.name) }
-    positions[place.name] = position
-  }
+  positions = positions_by_name(places)
 
   var sections = List<Section>()
-  for entry in file.sections {
+  for index, entry in file.sections {
+    invariant sections.size == index
+      and every i in 0..index { is_section(file.sections[i], sections[i], places) }
+
     from = find_place(positions, entry.from)
     to = find_place(positions, entry.to)
     if from == to { fail Mistake.section_to_itself(entry.from) }
@@ -59,7 +111,10 @@ pub fn parse(source: [u8]) -> Mine {
   }
 
   var loaders = List<Loader>(), loader_names = Set<Text>()
-  for entry in file.loaders {
+  for index, entry in file.loaders {
+    invariant loaders.size == index
+      and every i in 0..index { is_loader(file.loaders[i], loaders[i], places) }
+
     if loader_names.has(entry.name) { fail Mistake.repeated_loader(entry.name) }
     loader_names.add(entry.name)
     from = find_place(positions, entry.from)
@@ -72,6 +127,24 @@ pub fn parse(source: [u8]) -> Mine {
   }
 
   Mine { places, sections, loaders }
+}
+
+fn positions_by_name(places: [Place]) -> Map<Text, Size> {
+  claim succeeds == has_unique_names(places)
+  claim if succeeds {
+    every name, position in result { is_named(places, position, name) }
+  }
+
+  var positions = Map<Text, Size>()
+  for position, place in places {
+    invariant every name, at in positions { at < position and is_named(places, at, name) }
+    invariant every i in 0..position { positions.get(places[i].name) == i }
+
+    if positions.has(place.name) { fail Mistake.repeated_place(place.name) }
+    positions[place.name] = position
+  }
+
+  positions
 }
 
 fn find_place(positions: Map<Text, Size>, name: Str) -> Size {

@@ -15,6 +15,15 @@ test "names become positions, and a loader is ready at once unless it says other
   }
 }
 
+test "junctions come between the stations and the bays, and each bay keeps its size" {
+  more = `"junctions": ["fork"], "bays": [{"name": "large", "holds": 7}, `
+  expect parse_changed(`"bays": [`, more).places[2..] == [
+    Place { name: "fork", kind: :junction },
+    Place { name: "large", kind: :bay(7) },
+    Place { name: "bay", kind: :bay(1) },
+  ]
+}
+
 fn parse_changed(before: Str, after: Str) -> Mine { parse(one_bay.replace(before, after)) }
 
 test "names have to make sense together" {
