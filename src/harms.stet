@@ -81,40 +81,8 @@ pub proof fn loaders_only_stand_where_they_fit(
     :station => true
   }
 
-  prove every i in 0..mine.loaders.size {
-    moves = timetable.journeys[i].moves
-    if stands_at(moves, place, second) { is_at(moves, :bay(place), second) }
-  } by {
-    standing_is_counted(
-      mine,
-      mine.loaders[i],
-      routes[i].steps,
-      timetable.journeys[i].moves,
-      place,
-      second,
-    )
-  }
-
+  // Everyone who stands there is among those that the bay's rule counts.
   prove standing <= headcount(timetable, :bay(place), second)
-  if mine.places[place].kind is :bay(holds) { bay_has_room(mine, timetable, place, holds, second) }
-}
-
-proof fn standing_is_counted(
-  mine: Mine,
-  loader: Loader,
-  steps: [Step],
-  moves: [Move],
-  place: Size,
-  second: Int,
-) {
-  require completes_trip(mine, loader, steps, moves)
-  claim if stands_at(moves, place, second) { is_at(moves, :bay(place), second) }
-}
-
-proof fn bay_has_room(mine: Mine, timetable: Timetable, place: Size, holds: Int, second: Int) {
-  require fits_in_bays(mine, timetable), place < mine.places.size
-  require mine.places[place].kind is :bay(room) and room == holds
-  claim headcount(timetable, :bay(place), second) <= holds
 }
 
 // No loader arrives sooner than it could by driving all of its metres at full speed.

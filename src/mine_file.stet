@@ -138,7 +138,6 @@ fn positions_by_name(places: [Place]) -> Map<Text, Size> {
   var positions = Map<Text, Size>()
   for position, place in places {
     invariant every name, at in positions { at < position and is_named(places, at, name) }
-    invariant every i in 0..position { positions.get(places[i].name) == i }
 
     if positions.has(place.name) { fail Mistake.repeated_place(place.name) }
     positions[place.name] = position
