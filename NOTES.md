@@ -28,6 +28,8 @@
   That includes one that had been waiting there too.
 - A loader may also wait at a station that its route passes through.
 - A route is the shortest by length. The time through each section is rounded up to a whole second.
+- If the old module gives a longer travel time than the loader needs, both plans keep it. One that's
+  too short is refused, and not corrected.
 - In the old plan, a loader holds its route's sections, junctions and bays until it arrives. If
   several could leave at once, the one that was ready first goes, and then the first in the file.
 - Of two plans with the same last arrival, the one with the lower total of arrival times is better.

@@ -60,21 +60,46 @@ It's JSON, as in [examples/level-940.json](examples/level-940.json). Numbers are
 | `loaders` | A `name`, the stations it goes `from` and `to`, its `kmh`, and the second when it's `ready` (0 by default). |
 
 ## How sure it is
-**Checked on every run.** Nothing is printed until both plans pass a replay, and the new plan's last
-load is found to be no later than the old one's. It's proved that no accepted plan skips those
-checks, and that the replay passes a plan exactly when:
+**Checked on every run.** Neither the Rust module nor the search is proved. Instead, both plans have
+to pass a replay, and the new plan's last load has to be no later than the old one's. Otherwise the
+command prints no plan, and exits with 1.
+
+**Proved.** The replay passes a plan exactly when:
 - No two loaders are in one section, or pass one junction or bay's mouth, in the same second.
 - No bay holds more than it can in any second.
-- Every loader drives through connected sections from its start to its destination, on the old
-  module's route and travel times. It leaves no sooner than it's ready, and stops only in bays and
-  stations.
+- Every loader drives through connected sections from the station where it starts to the one where
+  it ends, on the old module's route and travel times. It leaves no sooner than it's ready, and
+  stops only in bays and stations.
+- No travel time is too short for the section's metres at the loader's speed.
+
+As a check on how those rules are stated, it's proved from them that two loaders never meet in a
+section or reach a junction together, that nobody stands in a junction or an overfull bay, and that
+nobody arrives sooner than its speed allows.
+
+Around the replay, it's proved that:
+- The mine has just the places, sections and loaders that were decoded from the file, with the same
+  names and numbers.
+- The routes are those that the old module gave for that mine. In the old plan, each loader leaves
+  in the second that the module gave, and doesn't stop.
+- The search's plan is accepted exactly when it passes the replay and is no later.
+- Apart from the help, all that goes to standard output is the report on two accepted plans.
+
+These proofs cover runs that don't panic. They stop at the decoded JSON on the way in, and at the
+accepted plans on the way out, so they don't cover the report's words.
 
 **Only tested.**
-- That the Rust module and the search make plans that pass, and that the routes are the shortest.
+- That the Rust module and the search make plans that pass.
+- That routes are the shortest, that travel times are no longer than they need to be, and that the
+  old plan waits no longer than its rule says. The reported gain depends on all three. Each is
+  compared with a plain version on drawn mines.
 - "No plan on these routes finishes sooner." That's compared with a slow planner that tries every
   move in every second, on small mines with up to four loaders.
-- Reading the mine file, and printing. A script checks the rules again from the printed timetables,
-  with up to 200 loaders.
+- That more branches never give a worse plan, by the last arrival and then by the total of arrivals,
+  and that two runs give the same plan.
+- Decoding the JSON, which files are refused, the messages and the exit statuses.
+- The report's words. With up to 200 loaders, a script checks the rules again from the printed
+  timetables, along with the old plan's waits, the names after "passed by", the table of arrivals
+  and the size of the gain.
 
 ## The code
 | In src/ | What it does |
@@ -82,6 +107,7 @@ checks, and that the replay passes a plan exactly when:
 | mine, mine_file | The mine, and reading it |
 | old_dispatch | The old Rust module, which runs in a sandbox, and its port |
 | timetable, rules | What a plan is, and the rules that it has to keep |
+| harms | What those rules are proved to prevent |
 | replay, occupancy | The proved check of those rules |
 | legs, schedule, conflicts, running_order, search | The search for a better plan |
 | comparison, report, main | Accepting both plans, and printing them |
