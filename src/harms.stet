@@ -1,11 +1,8 @@
 // What must never happen to a loader, stated without the rules' own terms. Each is proved of every
 // plan that keeps the rules, so a slip in rules.stet that allowed one would fail here.
-import ./mine { Loader, Mine }
-import ./old_dispatch { Route, Step }
-import ./rules {
-  completes_trip, fits_in_bays, headcount, is_at, is_safe, keeps_mouths_single,
-  keeps_sections_single,
-}
+import ./mine { Mine }
+import ./old_dispatch { Route }
+import ./rules { headcount, is_safe, keeps_mouths_single, keeps_sections_single }
 import ./timetable { Move, Timetable }
 
 // If two loaders use one section, one of them is out of it before the other goes in.
