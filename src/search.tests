@@ -128,6 +128,16 @@ test "the total of arrivals settles a tie in the last arrival" {
   expect rank(mine, plan(mine).timetable) == (1000, 150 + 181 + 1000)
 }
 
+test "a quiet shift with one meeting is settled in a few branches" {
+  var mine = one_bay()
+  for trip in 1..=50 {
+    mine.loaders.push(Loader { ..mine.loaders[0], name: "T{trip}", ready: u32(trip * 600) })
+  }
+
+  found = plan(mine, 100)
+  expect found.is_best and entries(found)[..2] == [[0, 90], [10, 91]]
+}
+
 test "a busy mine gains, though its tree is far too large to finish" {
   mine = random_mine(each(1, 2, 3), 20, 20)
   found = plan(mine, 10_000)
