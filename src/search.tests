@@ -138,6 +138,22 @@ test "a quiet shift with one meeting is settled in a few branches" {
   expect found.is_best and entries(found)[..2] == [[0, 90], [10, 91]]
 }
 
+// Each bystander has the whole mine to itself, and has arrived before the three others are ready.
+test "loaders that meet nobody don't use up the branches" (seed: u64, bystanders: u8) {
+  var mine = tiny_mine(seed, 3)
+  for edit loader in mine.loaders { loader.ready += 100_000 }
+  without = plan(mine, 500)
+  for index in 0..bystanders {
+    mine.loaders.push(Loader { ..mine.loaders[index % 3], ready: u32(Int(index) * 100) })
+  }
+
+  var found = plan(mine, 500)
+  expect found.is_best
+  mine.loaders.truncate(3)
+  found.timetable.journeys.truncate(3)
+  expect rank(mine, found.timetable) == rank(mine, without.timetable)
+}
+
 test "a busy mine gains, though its tree is far too large to finish" {
   mine = random_mine(each(1, 2, 3), 20, 20)
   found = plan(mine, 10_000)
