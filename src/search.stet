@@ -46,21 +46,35 @@ fn Search.new(legs: Legs, baseline: Timetable, max_branches: Size) -> Search {
 
 fn everyone(legs: Legs) -> List<Size> { List.filled_by(legs.trips.size, loader => Size(loader)) }
 
+// Returns the loaders that are held up in this plan, or that would meet another if nobody waited.
+// In a quiet mine that leaves out nearly all of them, and planning those again would gain little.
+fn contenders(legs: Legs, starts: [Int]) -> List<Size> {
+  unhindered = Schedule.new(legs).starts
+  everyone(legs).filter(loader => {
+    trip = legs.trips[loader]
+    starts[trip.first_leg..trip.end_leg] != unhindered[trip.first_leg..trip.end_leg]
+      or conflicts.find(legs, unhindered, [loader]) is not none
+  })
+}
+
 // Plans a few loaders at a time around the rest, and takes larger groups as the gains dry up.
 fn Search.replan_groups(edit self, legs: Legs) {
   var rng = random.new(1)  // The seed is fixed, so that one mine always gets the same plan.
-  var loaders = everyone(legs), largest_group = 1, idle_rounds = 0
+  var loaders = contenders(legs, @best_starts), largest_group = 1, idle_rounds = 0
   while largest_group < loaders.size and @branches_left > 0 {
     @branches_left -= 1  // The choice of a group is a branch too, so every round costs something.
     rng.shuffle(edit loaders)
     group = loaders[..rng.between(1, largest_group)]
 
     // A loader has to get past each of the others, and through each section of its route.
-    obstacles = group.sum(loader => loaders.size + legs.section_count(loader))
+    obstacles = group.sum(loader => legs.trips.size + legs.section_count(loader))
     var tree = Tree { schedule: running_order.keep(legs, @best_starts, group), loaders: group }
     outcome = @descend(legs, edit tree, branches_per_obstacle * obstacles)
-    idle_rounds = if outcome is :improved { 0 } else { idle_rounds + 1 }
-    if idle_rounds == idle_rounds_per_loader * loaders.size {
+    idle_rounds += 1
+    if outcome is :improved {
+      idle_rounds = 0
+      loaders = contenders(legs, @best_starts)
+    } else if idle_rounds == idle_rounds_per_loader * loaders.size {
       idle_rounds = 0
       largest_group += 1
     }
