@@ -1,5 +1,5 @@
 import system { FakeDisk, FakeEnv, FakeLog, FakeStdout }
-import ./old_dispatch { OldDispatch }
+import ./old_dispatch { OldDispatch, Route }
 
 const one_bay: [u8] = embed "../examples/one-bay.json"
 
@@ -15,6 +15,8 @@ fn run_on(contents: [u8]) -> u8 {
 }
 
 fn complains(message: Str) -> Bool { Stdout.out == "" and Log.lines == ["who-waits: {message}"] }
+
+fn one_bay_routes() -> List<Route> { OldDispatch.find_routes(mine_file.parse(one_bay)) }
 
 test "both timetables are printed and compared" {
   expect run_on(one_bay) == 0
@@ -113,11 +115,31 @@ test "an unsafe plan from the old module isn't printed" {
 }
 
 test "a plan isn't printed if the old module's travel time is too short" {
-  var routes = OldDispatch.find_routes(mine_file.parse(one_bay))
+  var routes = one_bay_routes()
   routes[0].steps[1].seconds = 59
   OldDispatch.find_routes.answer_next(routes)
   expect run_on(one_bay) == 1
   expect complains(
     "the old plan failed its replay: L1 has too little time to drive between bay and tip"
   )
+}
+
+test "the old module can't say that a loader who doesn't exist has no route" {
+  OldDispatch.find_routes.answer_next(NoRoute { loader: 2 })
+  expect run_on(one_bay) == 1
+  expect complains("the old plan failed its replay: it doesn't have one trip for each loader")
+}
+
+test "a departure at the end of time is rejected" {
+  OldDispatch.reserve_routes.answer_next([0, Int.max_value()])
+  expect run_on(one_bay) == 1
+  expect complains("the old plan failed its replay: its times are too large to work with")
+}
+
+test "a route through a section that doesn't exist is rejected" {
+  var routes = one_bay_routes()
+  routes[1].steps[0].section = 9
+  OldDispatch.find_routes.answer_next(routes)
+  expect run_on(one_bay) == 1
+  expect complains("the old plan failed its replay: L2 can't make its trip as planned")
 }
