@@ -1,5 +1,5 @@
 import system { FakeDisk, FakeEnv, FakeLog, FakeStdout }
-import ./old_dispatch { OldDispatch, Route }
+import ./old_dispatch { OldDispatch, Route, Step }
 
 const one_bay: [u8] = embed "../examples/one-bay.json"
 
@@ -142,4 +142,63 @@ test "a route through a section that doesn't exist is rejected" {
   OldDispatch.find_routes.answer_next(routes)
   expect run_on(one_bay) == 1
   expect complains("the old plan failed its replay: L2 can't make its trip as planned")
+}
+
+// One thing that the old module might say in place of its real answer. The steps are L1's.
+type Slip =
+  | no_route(loader: Size)
+  | route_count(u8)
+  | step_count(u8)
+  | last_step(section: Size, from: Size, to: Size)
+  | last_seconds(Int)
+  | departure_count(u8)
+  | second_departure(Int)
+
+// Sets up the slip, and returns true if the old plan is a sound one all the same.
+fn make_slip(slip: Slip) -> Bool {
+  var routes = one_bay_routes()
+  real = routes[0].steps[1]
+  is_sound = match slip {
+    :no_route(loader) => {
+      OldDispatch.find_routes.answer_next(NoRoute { loader })
+      return false
+    }
+    :route_count(count) => {
+      routes = List.filled_by(count, i => routes[i % 2])
+      count == 2
+    }
+    :step_count(count) => {
+      routes[0].steps = List.filled_by(count, i => routes[0].steps[i % 2])
+      count == 2
+    }
+    :last_step(section, from, to) => {
+      routes[0].steps[1] = Step { ..real, section, from, to }
+      routes[0].steps[1] == real
+    }
+    :last_seconds(seconds) => {
+      routes[0].steps[1].seconds = seconds
+      60 <= seconds <= (1 << 60) - 240  // The other three steps take 240 s.
+    }
+    :departure_count(count) => {
+      OldDispatch.reserve_routes.answer_next(List.filled_by(count, i => i * 151))
+      count == 2
+    }
+    :second_departure(second) => {
+      OldDispatch.reserve_routes.answer_next([0, second])
+      151 <= second <= 1 << 60
+    }
+  }
+
+  OldDispatch.find_routes.answer_next(routes)
+  is_sound
+}
+
+test "whatever the old module answers, a sound plan is printed and any other exits with 1" (
+  slip: Slip,
+) {
+  if make_slip(slip) {
+    expect run_on(one_bay) == 0 and Log.lines.is_empty()
+  } else {
+    expect run_on(one_bay) == 1 and Stdout.out == "" and Log.lines.size == 1
+  }
 }
