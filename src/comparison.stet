@@ -1,8 +1,8 @@
 // The old plan and the new one, side by side. Neither the Rust module nor the search is proved, so
 // both plans are replayed here, and the claims say that no Comparison can skip that.
 import ./mine { Mine }
-import ./old_dispatch { OldDispatch, Route }
-import ./replay { Violation, replay }
+import ./old_dispatch { NoRoute, OldDispatch, Route }
+import ./replay { Violation, check_trips, replay }
 import ./rules
 import ./search
 import ./timetable { Timetable }
@@ -19,7 +19,10 @@ pub type Comparison {
   claim rules.is_no_later(@mine, @new_plan, @old_plan)
 
 // Only a bug in the Rust module or the search can cause one of these.
-pub type Rejected = old_plan(Violation) | new_plan(Violation) | later_than_old
+pub type Rejected = old_plan(Violation) | times_too_large | new_plan(Violation) | later_than_old
+
+// The search adds up travel times, and this leaves it room to do that in an Int.
+const max_seconds = 1 << 60
 
 pub fn Comparison.plan(mine: Mine, max_branches: Size) -> Comparison {
   claim if succeeds { result.mine == mine }
@@ -35,12 +38,31 @@ pub fn Comparison.plan(mine: Mine, max_branches: Size) -> Comparison {
     }
   }
 
-  routes = OldDispatch.find_routes(mine)
-  departures = OldDispatch.reserve_routes(mine, routes)
-  if departures.size != routes.size { fail Rejected.old_plan(:wrong_loader_count) }
-  old_plan = Timetable.nonstop(routes, departures)
+  routes = OldDispatch.find_routes(mine) catch no_route {
+    if no_route.loader >= mine.loaders.size { fail Rejected.old_plan(:wrong_loader_count) }
+    fail no_route
+  }
+
+  // The old module takes the routes on trust, so they're checked before it gets them back.
+  unhindered = lay_out(routes, mine.loaders.map(loader => Int(loader.ready)))
+  check_trips(mine, routes, unhindered) catch violation { fail Rejected.old_plan(violation) }
+
+  old_plan = lay_out(routes, OldDispatch.reserve_routes(mine, routes))
   replay(mine, routes, old_plan) catch violation { fail Rejected.old_plan(violation) }
   Comparison.accept(mine, routes, old_plan, search.improve(mine, routes, old_plan, max_branches))
+}
+
+// Makes a nonstop timetable from numbers that nothing has checked yet.
+fn lay_out(routes: [Route], departures: [Int]) -> Timetable {
+  claim if succeeds { rules.runs_nonstop(result, departures) }
+
+  if departures.size != routes.size { fail Rejected.old_plan(:wrong_loader_count) }
+  driving = routes.sum(route => route.steps.sum(step => i128(step.seconds).abs()))
+  if driving > max_seconds or departures.any(second => second > max_seconds) {
+    fail Rejected.times_too_large
+  }
+
+  Timetable.nonstop(routes, departures)
 }
 
 fn Comparison.accept(

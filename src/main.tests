@@ -116,7 +116,7 @@ test "an unsafe plan from the old module isn't printed" {
 
 test "a plan isn't printed if the old module's travel time is too short" {
   var routes = one_bay_routes()
-  routes[0].steps[1].seconds = 59
+  routes[0].steps[1].seconds = each(59, 0, -1)
   OldDispatch.find_routes.answer_next(routes)
   expect run_on(one_bay) == 1
   expect complains(
@@ -201,4 +201,17 @@ test "whatever the old module answers, a sound plan is printed and any other exi
   } else {
     expect run_on(one_bay) == 1 and Stdout.out == "" and Log.lines.size == 1
   }
+}
+
+test "the old module's times may go up to the limit, and no further" {
+  (slip, exit_code) = each(
+    (Slip.last_seconds((1 << 60) - 240), 0),
+    (Slip.last_seconds((1 << 60) - 239), 1),
+    (Slip.last_seconds(Int.min_value()), 1),
+    (Slip.second_departure(1 << 60), 0),
+    (Slip.second_departure((1 << 60) + 1), 1),
+    (Slip.second_departure(Int.min_value()), 1),
+  )
+  _ = make_slip(slip)
+  expect run_on(one_bay) == exit_code
 }

@@ -2,10 +2,8 @@
 // reach a user through a replay.
 import ./mine { Mine }
 
-pub type TravelSeconds = Int where it >= 1
-
 // A drive through one section, from one of its ends to the other.
-pub data Step { section: Size, from: Size, to: Size, seconds: TravelSeconds }
+pub data Step { section: Size, from: Size, to: Size, seconds: Int }
 
 // The steps from a loader's start to its destination.
 pub data Route { steps: List<Step> }

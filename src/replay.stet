@@ -30,7 +30,8 @@ fn check_room(timetable: Timetable, spot: Spot, room: Size) {
   }
 }
 
-fn check_trips(mine: Mine, routes: [Route], timetable: Timetable) {
+// This is the part of a replay that looks at each loader alone.
+pub fn check_trips(mine: Mine, routes: [Route], timetable: Timetable) {
   claim succeeds == rules.delivers_everyone(mine, routes, timetable)
 
   if routes.size != mine.loaders.size or timetable.journeys.size != mine.loaders.size {

@@ -116,6 +116,7 @@ pub fn no_route(mine: Mine, index: Size) -> Text {
 pub fn rejection(mine: Mine, rejected: Rejected) -> Text {
   match rejected {
     :old_plan(broken) => "the old plan failed its replay: {violation(mine, broken)}"
+    :times_too_large => "the old plan failed its replay: its times are too large to work with"
     :new_plan(broken) => "the new plan failed its replay: {violation(mine, broken)}"
     :later_than_old => "the new plan finishes later than the old one"
   }
