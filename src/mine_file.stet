@@ -76,22 +76,28 @@ spec fn is_loader(entry: LoaderEntry, loader: Loader, places: [Place]) -> Bool {
     and loader.ready == entry.ready
 }
 
-pub fn parse(source: [u8]) -> Mine { resolve_names(json.decode_strict<MineFile>(source)) }
-
 // The replay judges a plan by the Mine, so that has to have just what the file says.
+spec fn describes(file: MineFile, mine: Mine) -> Bool {
+  has_places(file, mine.places)
+    and has_unique_names(mine.places)
+    and mine.sections.size == file.sections.size
+    and (every i, entry in file.sections { is_section(entry, mine.sections[i], mine.places) })
+    and mine.loaders.size == file.loaders.size
+    and every i, entry in file.loaders { is_loader(entry, mine.loaders[i], mine.places) }
+}
+
+pub fn parse(source: [u8]) -> Mine {
+  claim if succeeds {
+    any json.decode_strict<MineFile>(decoded) returned file {
+      decoded == source and describes(file, result)
+    }
+  }
+
+  resolve_names(json.decode_strict<MineFile>(source))
+}
+
 fn resolve_names(file: MineFile) -> Mine {
-  claim if succeeds { has_places(file, result.places) }
-  claim if succeeds {
-    result.sections.size == file.sections.size
-      and every i, entry in file.sections { is_section(entry, result.sections[i], result.places) }
-  }
-
-  claim if succeeds {
-    result.loaders.size == file.loaders.size
-      and every i, entry in file.loaders { is_loader(entry, result.loaders[i], result.places) }
-  }
-
-  claim if succeeds { has_unique_names(result.places) }
+  claim if succeeds { describes(file, result) }
 
   places = file.stations.map(name => Place { name, kind: :station })
     + file.junctions.map(name => Place { name, kind: :junction })
