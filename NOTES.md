@@ -11,6 +11,20 @@
 - **How much clearance do loaders need?** Here a loader is a point, and the next one may enter a
   section or a junction one second after it has left. No time is allowed for braking, or for
   pulling into a bay. A real mine will want a wider margin.
+- **Should a loader turn off its route to reach a bay?** Here it never does. A bay that's entered as
+  a dead end off a junction is accepted and never used, so the plan may gain nothing. The
+  alternatives are to allow that detour, or to refuse such a file.
+- **Can two tunnels join the same two places?** Here they can, so a section that's listed twice is
+  two tunnels. The timetable doesn't say which one to take. This Rust module always takes the
+  shorter, and then the first in the file. Another might send two loaders head on into what's really
+  one tunnel. The alternatives are to refuse such a file, or to give sections names.
+- **Should the old module's slack be trusted?** Here it is. If it gives longer travel times or later
+  departures than it needs to, the printed gain grows with them, and there's no warning.
+- **Is a loader "passed by" one that was ahead of it?** Here it is, if both wait in one bay and the
+  other leaves first. The alternative is to name only those that arrive after it.
+- **Are names that look alike the same name?** Here they aren't, so "L1" and "L1 " are two loaders
+  that print alike. A name that's only an invisible mark, such as a soft hyphen, is accepted too.
+  The alternative is to refuse both.
 
 ## Rules that must always hold
 1. Two loaders are never in one tunnel section in the same second.
@@ -25,11 +39,12 @@
 ## Other rules
 - A bay is a pocket beside the tunnel. A loader that drives past without stopping takes no room in it.
 - "Passed by" names, in the file's order, every loader that drives on from the bay during the wait.
-  That includes one that had been waiting there too.
 - A loader may also wait at a station that its route passes through.
 - A route is the shortest by length. The time through each section is rounded up to a whole second.
 - If the old module gives a longer travel time than the loader needs, both plans keep it. One that's
   too short is refused, and not corrected.
+- The old module's plan is rejected if a departure, or all of its travel times together, come to
+  more than 2^60 seconds.
 - In the old plan, a loader holds its route's sections, junctions and bays until it arrives. If
   several could leave at once, the one that was ready first goes, and then the first in the file.
 - Of two plans with the same last arrival, the one with the lower total of arrival times is better.

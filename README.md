@@ -32,9 +32,10 @@ The first example prints the old plan, and then:
     The last load arrives at 0:03:01, 0:02:00 sooner than the old plan's 0:05:01.
     No plan on these routes finishes sooner.
 
-The search stops after `--branches` conflicts, 200,000 by default, and the last line says whether it
-had tried everything. That depends on the layout as well as on the number of loaders. With the
-default, it finished on this many of 20 drawn mines (test/search_finishes.py):
+The search stops after `--branches` steps, 200,000 by default. A step is a conflict, or the choice
+of a few loaders to plan again. The last line says whether it had tried everything. That depends on
+the layout as well as on the number of loaders. With the default, it finished on this many of 20
+drawn mines (test/search_finishes.py):
 
 | Loaders | 5 | 6 | 7 | 8 |
 |-|-|-|-|-|
@@ -42,10 +43,12 @@ default, it finished on this many of 20 drawn mines (test/search_finishes.py):
 | A tip at each end of a drift with three faces, and six bays for one or two | 20 | 20 | 17 | 14 |
 
 A search that stops early still gives a safe plan that's no later than the old one. On a drift with
-two tips, 30 loaders take under 2 seconds, and 200 take about 40.
+two tips, 30 loaders take under 2 seconds, and 200 take up to about a minute. Loaders that meet
+nobody add little, so 400 trips with one meeting among them are finished at once.
 
 It exits with 1 if a loader has no route or a plan is rejected, with 2 for a bad option or mine
-file, and with 3 if its output was lost.
+file, and with 3 if its report was lost. If the Rust module crashes, or fails with an error of its
+own, the command prints the cause and no plan, and exits with 101.
 
 ## The mine file
 It's JSON, as in [examples/level-940.json](examples/level-940.json). Numbers are whole, and fit in
@@ -55,7 +58,7 @@ It's JSON, as in [examples/level-940.json](examples/level-940.json). Numbers are
 |-|-|
 | `stations` | The name of a place where trips begin and end. It has room for every loader. |
 | `junctions` (optional) | The name of a place where nobody may stop. |
-| `bays` (optional) | A `name`, and how many waiting loaders it `holds`. |
+| `bays` (optional) | A `name`, and how many waiting loaders it `holds`. Only a loader whose route runs through it can use it. |
 | `sections` | A single-lane tunnel `from` one place `to` another, driven either way, and its `metres`. |
 | `loaders` | A `name`, the stations it goes `from` and `to`, its `kmh`, and the second when it's `ready` (0 by default). |
 
@@ -88,12 +91,15 @@ These proofs cover runs that don't panic. They stop at the decoded JSON on the w
 accepted plans on the way out, so they don't cover the report's words.
 
 **Only tested.**
-- That the Rust module and the search make plans that pass.
+- That the Rust module and the search make plans that pass, and that a loader is said to have no
+  route only if it has none.
+- That a wrong answer from the Rust module is rejected without a panic.
 - That routes are the shortest, that travel times are no longer than they need to be, and that the
   old plan waits no longer than its rule says. The reported gain depends on all three. Each is
   compared with a plain version on drawn mines.
 - "No plan on these routes finishes sooner." That's compared with a slow planner that tries every
-  move in every second, on small mines with up to four loaders.
+  move in every second, on small mines with up to four loaders. It's about plans that keep the rules
+  above, so none in which a loader slows down, or leaves its route for a bay.
 - That more branches never give a worse plan, by the last arrival and then by the total of arrivals,
   and that two runs give the same plan.
 - Decoding the JSON, which files are refused, the messages and the exit statuses.

@@ -24,7 +24,7 @@ claim before io.write_stdout(printed) {
 // Plans who waits where in a mine's single-lane tunnels.
 data Options {
   mine: cli.File,            // a JSON file of places, sections and loaders
-  branches: Size = 200_000,  // stop searching after this many conflicts
+  branches: Size = 200_000,  // stop searching after this many steps
 }
 
 Options is cli.Cli { mine as "MINE", branches as "--branches N" }
