@@ -89,6 +89,27 @@ test "a mistake in the names exits with 2" {
   expect complains("mine.json: {message}")
 }
 
+// Puts an entry at the start of one of the file's lists.
+fn with_entry(file: [u8], list: Str, entry: Str) -> List<u8> {
+  file.replace("\"{list}\": [", "\"{list}\": [{entry}, ")
+}
+
+test "a section that's listed twice exits with 2, in either direction and at any length" {
+  again = each(
+    `{"from": "bay", "to": "face", "metres": 30}`,
+    `{"from": "face", "to": "bay", "metres": 300}`,
+  )
+  expect run_on(with_entry(one_bay, "sections", again)) == 2
+  expect complains("mine.json: the section between face and bay is listed twice")
+}
+
+test "a section that's listed twice exits with 2 even if no route uses it" {
+  spur = `{"from": "tip", "to": "shop", "metres": 80}`
+  with_shop = with_entry(one_bay, "stations", `"shop"`)
+  expect run_on(with_entry(with_shop, "sections", "{spur}, {spur}")) == 2
+  expect complains("mine.json: the section between tip and shop is listed twice")
+}
+
 test "a bad option exits with 2" {
   Fs.files["mine.json"] = one_bay
   Env.arguments = [each("--branches=-1", "--branches=many", "--twigs=1"), "mine.json"]
