@@ -86,7 +86,20 @@ spec fn describes(file: MineFile, mine: Mine) -> Bool {
     and every i, entry in file.loaders { is_loader(entry, mine.loaders[i], mine.places) }
 }
 
+spec fn joins(places: [Place], section: Section, one: Str, other: Str) -> Bool {
+  (is_named(places, section.from, one) and is_named(places, section.to, other))
+    or (is_named(places, section.from, other) and is_named(places, section.to, one))
+}
+
+// A timetable only says "drives face -> bay", so that has to mean one section.
+spec fn names_identify_sections(mine: Mine) -> Bool {
+  every one: Text, other: Text {
+    mine.sections.count(section => joins(mine.places, section, one, other)) <= 1
+  }
+}
+
 pub fn parse(source: [u8]) -> Mine {
+  claim if succeeds { names_identify_sections(result) }
   claim if succeeds {
     any json.decode_strict<MineFile>(decoded) returned file {
       decoded == source and describes(file, result)

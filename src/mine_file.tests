@@ -66,3 +66,35 @@ test "every kind of name is refused if it's blank or has control characters" {
   bad = each(`""`, `"\u00a0"`, `"\u200b"`, `"a\u001b[2J"`, `"a\u202e"`)
   expect parse(file.replace(name, bad)) fails json.Error(error) and error.path == path
 }
+
+// With so few places, drawn sections often share their ends.
+type Site = face | tip | fork | north | south
+data Tunnel { from: Site, to: Site, metres: Positive } where from != to
+type Layout = List<Tunnel> where it.size <= 6
+
+fn file_with(layout: Layout) -> Text {
+  json.encode(MineFile {
+    stations: ["face", "tip"],
+    junctions: ["fork", "north", "south"],
+    sections: layout.map(tunnel => SectionEntry {
+      from: tunnel.from.name,
+      to: tunnel.to.name,
+      metres: tunnel.metres,
+    }),
+    loaders: [],
+  })
+}
+
+fn Tunnel.reaches(self, name: Str) -> Bool { @from.name == name or @to.name == name }
+
+fn count_between(layout: Layout, one: Str, other: Str) -> Int {
+  layout.count(tunnel => one != other and tunnel.reaches(one) and tunnel.reaches(other))
+}
+
+test "a layout is accepted exactly when two names never mean two sections" (layout: Layout) {
+  if Site.all.all(one => Site.all.all(other => count_between(layout, one.name, other.name) <= 1)) {
+    expect parse(file_with(layout)).sections.size == layout.size
+  } else {
+    expect parse(file_with(layout)) fails Mistake(_)
+  }
+}
