@@ -14,10 +14,6 @@
 - **Should a loader turn off its route to reach a bay?** Here it never does. A bay that's entered as
   a dead end off a junction is accepted and never used, so the plan may gain nothing. The
   alternatives are to allow that detour, or to refuse such a file.
-- **Can two tunnels join the same two places?** Here they can, so a section that's listed twice is
-  two tunnels. The timetable doesn't say which one to take. This Rust module always takes the
-  shorter, and then the first in the file. Another might send two loaders head on into what's really
-  one tunnel. The alternatives are to refuse such a file, or to give sections names.
 - **Should the old module's slack be trusted?** Here it is. If it gives longer travel times or later
   departures than it needs to, the printed gain grows with them, and there's no warning.
 - **Is a loader "passed by" one that was ahead of it?** Here it is, if both wait in one bay and the
@@ -35,6 +31,7 @@
 5. The last load never arrives later than it does in the old plan.
 6. No plan that's printed gives a loader less time for a section than its metres take at the
    loader's speed, whatever the old module says.
+7. In every mine that's accepted, two place names identify at most one section.
 
 ## Other rules
 - A bay is a pocket beside the tunnel. A loader that drives past without stopping takes no room in it.

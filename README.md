@@ -62,6 +62,10 @@ It's JSON, as in [examples/level-940.json](examples/level-940.json). Numbers are
 | `sections` | A single-lane tunnel `from` one place `to` another, driven either way, and its `metres`. |
 | `loaders` | A `name`, the stations it goes `from` and `to`, its `kmh`, and the second when it's `ready` (0 by default). |
 
+**A second tunnel.** A file is refused if two sections join the same two places, in either
+direction, since a timetable couldn't say which to take. Enter a real second tunnel with a junction
+along it, as two sections.
+
 ## How sure it is
 **Checked on every run.** Neither the Rust module nor the search is proved. Instead, both plans have
 to pass a replay, and the new plan's last load has to be no later than the old one's. Otherwise the
@@ -82,6 +86,7 @@ nobody arrives sooner than its speed allows.
 Around the replay, it's proved that:
 - The mine has just the places, sections and loaders that were decoded from the file, with the same
   names and numbers.
+- In every mine that's accepted, two place names identify at most one section.
 - The routes are those that the old module gave for that mine. In the old plan, each loader leaves
   in the second that the module gave, and doesn't stop.
 - The search's plan is accepted exactly when it passes the replay and is no later.

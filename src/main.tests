@@ -123,7 +123,8 @@ test "lost output exits with 3" {
 }
 
 test "a loader with no route exits with 1" {
-  expect run_on(one_bay.replace(`"to": "tip", "metres"`, `"to": "face", "metres"`)) == 1
+  with_shop = with_entry(one_bay, "stations", `"shop"`)
+  expect run_on(with_shop.replace(`"to": "tip", "metres"`, `"to": "shop", "metres"`)) == 1
   expect complains("L1 has no route from face to tip")
 }
 

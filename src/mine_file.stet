@@ -26,6 +26,7 @@ pub type Mistake =
   | repeated_loader(Text)
   | unknown_place(Text)
   | section_to_itself(Text)
+  | repeated_section(from: Text, to: Text)
   | not_a_station(loader: Text, place: Text)
 
 pub fn Mistake.message(self) -> Text {
@@ -34,6 +35,7 @@ pub fn Mistake.message(self) -> Text {
     :repeated_loader(name) => "two loaders are named {name}"
     :unknown_place(name) => "no station, junction or bay is named {name}"
     :section_to_itself(name) => "a section joins {name} to itself"
+    :repeated_section(from, to) => "the section between {from} and {to} is listed twice"
     :not_a_station(loader, place) => "{loader} begins or ends at {place}, which isn't a station"
   }
 }
@@ -106,7 +108,9 @@ pub fn parse(source: [u8]) -> Mine {
     }
   }
 
-  resolve_names(json.decode_strict<MineFile>(source))
+  mine = resolve_names(json.decode_strict<MineFile>(source))
+  refuse_repeated_sections(mine)
+  mine
 }
 
 fn resolve_names(file: MineFile) -> Mine {
@@ -167,4 +171,28 @@ fn positions_by_name(places: [Place]) -> Map<Text, Size> {
 
 fn find_place(positions: Map<Text, Size>, name: Str) -> Size {
   positions.get(name) else fail Mistake.unknown_place(name)
+}
+
+// This is the same whichever way round the section was entered.
+fn ends(section: Section) -> (Size, Size) {
+  (min(section.from, section.to), max(section.from, section.to))
+}
+
+fn refuse_repeated_sections(mine: Mine) {
+  claim succeeds == every i in 0..mine.sections.size {
+    every j in 0..i { ends(mine.sections[i]) != ends(mine.sections[j]) }
+  }
+
+  var joined = Set<(Size, Size)>()
+  for index, section in mine.sections {
+    invariant every pair in joined {
+      any i in 0..index { ends(mine.sections[i]) == pair }
+    }
+
+    if joined.has(ends(section)) {
+      fail Mistake.repeated_section(mine.places[section.from].name, mine.places[section.to].name)
+    }
+
+    joined.add(ends(section))
+  }
 }
