@@ -110,6 +110,22 @@ test "a section that's listed twice exits with 2 even if no route uses it" {
   expect complains("mine.json: the section between tip and shop is listed twice")
 }
 
+const dead_end = "is a dead end: put the bay on the tunnel itself, between two sections"
+
+test "a bay that's entered as a stub off a junction exits with 2" {
+  file = `{"stations": ["face", "tip"], "junctions": ["J"], "bays": [{"name": "bay", "holds": 1}], `
+    + `"sections": [{"from": "face", "to": "J", "metres": 300}, `
+    + `{"from": "J", "to": "tip", "metres": 200}, {"from": "J", "to": "bay", "metres": 15}], `
+    + `"loaders": [{"name": "L1", "from": "face", "to": "tip", "kmh": 12}, `
+    + `{"name": "L2", "from": "tip", "to": "face", "kmh": 12, "ready": 10}]}`
+  expect run_on(file) == 2 and complains("mine.json: bay {dead_end}")
+}
+
+test "a bay with no sections exits with 2" {
+  expect run_on(with_entry(one_bay, "bays", `{"name": "remuck", "holds": 2}`)) == 2
+  expect complains("mine.json: remuck {dead_end}")
+}
+
 test "a bad option exits with 2" {
   Fs.files["mine.json"] = one_bay
   Env.arguments = [each("--branches=-1", "--branches=many", "--twigs=1"), "mine.json"]
