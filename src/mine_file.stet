@@ -100,8 +100,18 @@ spec fn names_identify_sections(mine: Mine) -> Bool {
   }
 }
 
+// Loaders never leave their routes, so a bay is no use without a way in and another way out.
+spec fn has_no_dead_end_bay(mine: Mine) -> Bool {
+  every position, place in mine.places {
+    if place.kind is :bay(_) {
+      mine.sections.count(section => section.from == position or section.to == position) >= 2
+    }
+  }
+}
+
 pub fn parse(source: [u8]) -> Mine {
   claim if succeeds { names_identify_sections(result) }
+  claim if succeeds { has_no_dead_end_bay(result) }
   claim if succeeds {
     any json.decode_strict<MineFile>(decoded) returned file {
       decoded == source and describes(file, result)

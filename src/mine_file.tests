@@ -72,10 +72,13 @@ type Site = face | tip | fork | north | south
 data Tunnel { from: Site, to: Site, metres: Positive } where from != to
 type Layout = List<Tunnel> where it.size <= 6
 
-fn file_with(layout: Layout) -> Text {
+// The face and the tip are stations, and the other sites are junctions unless they're in `bays`.
+fn file_with(layout: Layout, bays: [Site]) -> Text {
+  between: List<Site> = [:fork, :north, :south]
   json.encode(MineFile {
     stations: ["face", "tip"],
-    junctions: ["fork", "north", "south"],
+    junctions: between.filter(site => not bays.has(site)).map(site => Name(site.name)),
+    bays: bays.map(site => BayEntry { name: site.name, holds: 1 }),
     sections: layout.map(tunnel => SectionEntry {
       from: tunnel.from.name,
       to: tunnel.to.name,
@@ -85,16 +88,20 @@ fn file_with(layout: Layout) -> Text {
   })
 }
 
-fn Tunnel.reaches(self, name: Str) -> Bool { @from.name == name or @to.name == name }
-
-fn count_between(layout: Layout, one: Str, other: Str) -> Int {
-  layout.count(tunnel => one != other and tunnel.reaches(one) and tunnel.reaches(other))
+// Where a loader can drive to from the site, once for each section.
+fn exits(layout: Layout, site: Site) -> List<Site> {
+  layout.filter(tunnel => tunnel.from == site).map(tunnel => tunnel.to)
+    + layout.filter(tunnel => tunnel.to == site).map(tunnel => tunnel.from)
 }
 
-test "a layout is accepted exactly when two names never mean two sections" (layout: Layout) {
-  if Site.all.all(one => Site.all.all(other => count_between(layout, one.name, other.name) <= 1)) {
-    expect parse(file_with(layout)).sections.size == layout.size
+test "a layout is accepted exactly when its ends name each section, and every bay leads on" (
+  layout: Layout,
+) {
+  bays = each<List<Site>>([], [:north], [:north, :south], [:fork, :north, :south])
+  is_clear = Site.all.all(site => Set.of(exits(layout, site)).size == exits(layout, site).size)
+  if is_clear and bays.all(bay => exits(layout, bay).size >= 2) {
+    expect parse(file_with(layout, bays)).sections.size == layout.size
   } else {
-    expect parse(file_with(layout)) fails Mistake(_)
+    expect parse(file_with(layout, bays)) fails Mistake(_)
   }
 }
