@@ -11,9 +11,6 @@
 - **How much clearance do loaders need?** Here a loader is a point, and the next one may enter a
   section or a junction one second after it has left. No time is allowed for braking, or for
   pulling into a bay. A real mine will want a wider margin.
-- **Should a loader turn off its route to reach a bay?** Here it never does. A bay that's entered as
-  a dead end off a junction is accepted and never used, so the plan may gain nothing. The
-  alternatives are to allow that detour, or to refuse such a file.
 - **Should the old module's slack be trusted?** Here it is. If it gives longer travel times or later
   departures than it needs to, the printed gain grows with them, and there's no warning.
 - **Is a loader "passed by" one that was ahead of it?** Here it is, if both wait in one bay and the
@@ -32,6 +29,7 @@
 6. No plan that's printed gives a loader less time for a section than its metres take at the
    loader's speed, whatever the old module says.
 7. In every mine that's accepted, two place names identify at most one section.
+8. In every mine that's accepted, every bay has at least two sections.
 
 ## Other rules
 - A bay is a pocket beside the tunnel. A loader that drives past without stopping takes no room in it.

@@ -66,6 +66,21 @@ It's JSON, as in [examples/level-940.json](examples/level-940.json). Numbers are
 direction, since a timetable couldn't say which to take. Enter a real second tunnel with a junction
 along it, as two sections.
 
+**A bay on a stub.** Loaders never leave their routes, so a file is refused if a bay has fewer than
+two sections. Junctions and stations may be dead ends, or have no sections. If the survey shows a
+bay as a short stub off the drift, put the bay on the tunnel itself, where the stub leaves it, and
+leave out the stub and its junction. So for a stub that's 300 metres from the face and 200 from the
+tip, write:
+
+    "bays": [{"name": "bay", "holds": 1}],
+    "sections": [
+      {"from": "face", "to": "bay", "metres": 300},
+      {"from": "bay", "to": "tip", "metres": 200}
+    ]
+
+No time is allowed for driving into the stub or out of it. A bay with two or more sections is
+accepted even if no route uses it.
+
 ## How sure it is
 **Checked on every run.** Neither the Rust module nor the search is proved. Instead, both plans have
 to pass a replay, and the new plan's last load has to be no later than the old one's. Otherwise the
@@ -86,7 +101,8 @@ nobody arrives sooner than its speed allows.
 Around the replay, it's proved that:
 - The mine has just the places, sections and loaders that were decoded from the file, with the same
   names and numbers.
-- In every mine that's accepted, two place names identify at most one section.
+- In every mine that's accepted, two place names identify at most one section, and every bay has at
+  least two sections.
 - The routes are those that the old module gave for that mine. In the old plan, each loader leaves
   in the second that the module gave, and doesn't stop.
 - The search's plan is accepted exactly when it passes the replay and is no later.

@@ -27,6 +27,7 @@ pub type Mistake =
   | unknown_place(Text)
   | section_to_itself(Text)
   | repeated_section(from: Text, to: Text)
+  | dead_end_bay(Text)
   | not_a_station(loader: Text, place: Text)
 
 pub fn Mistake.message(self) -> Text {
@@ -36,6 +37,8 @@ pub fn Mistake.message(self) -> Text {
     :unknown_place(name) => "no station, junction or bay is named {name}"
     :section_to_itself(name) => "a section joins {name} to itself"
     :repeated_section(from, to) => "the section between {from} and {to} is listed twice"
+    :dead_end_bay(name) =>
+      "{name} is a dead end: put the bay on the tunnel itself, between two sections"
     :not_a_station(loader, place) => "{loader} begins or ends at {place}, which isn't a station"
   }
 }
@@ -67,6 +70,7 @@ spec fn is_named(places: [Place], position: Size, name: Str) -> Bool {
 spec fn is_section(entry: SectionEntry, section: Section, places: [Place]) -> Bool {
   is_named(places, section.from, entry.from)
     and is_named(places, section.to, entry.to)
+    and section.from != section.to
     and section.metres == entry.metres
 }
 
@@ -100,12 +104,14 @@ spec fn names_identify_sections(mine: Mine) -> Bool {
   }
 }
 
+spec fn sections_at(sections: [Section], place: Int) -> Int {
+  sections.count(section => section.from == place or section.to == place)
+}
+
 // Loaders never leave their routes, so a bay is no use without a way in and another way out.
 spec fn has_no_dead_end_bay(mine: Mine) -> Bool {
   every position, place in mine.places {
-    if place.kind is :bay(_) {
-      mine.sections.count(section => section.from == position or section.to == position) >= 2
-    }
+    if place.kind is :bay(_) { sections_at(mine.sections, position) >= 2 }
   }
 }
 
@@ -120,6 +126,7 @@ pub fn parse(source: [u8]) -> Mine {
 
   mine = resolve_names(json.decode_strict<MineFile>(source))
   refuse_repeated_sections(mine)
+  refuse_dead_end_bays(mine)
   mine
 }
 
@@ -204,5 +211,26 @@ fn refuse_repeated_sections(mine: Mine) {
     }
 
     joined.add(ends(section))
+  }
+}
+
+fn refuse_dead_end_bays(mine: Mine) {
+  proved require every section in mine.sections { section.from != section.to }
+  claim succeeds == has_no_dead_end_bay(mine)
+
+  var section_counts = List.filled(mine.places.size, 0)
+  for index, section in mine.sections {
+    invariant section_counts.size == mine.places.size and every position, count in section_counts {
+      count == sections_at(mine.sections[..index], position)
+    }
+
+    section_counts[section.from] += 1
+    section_counts[section.to] += 1
+  }
+
+  for position, place in mine.places {
+    if place.kind is :bay(_) and section_counts[position] < 2 {
+      fail Mistake.dead_end_bay(place.name)
+    }
   }
 }

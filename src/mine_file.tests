@@ -17,7 +17,10 @@ test "names become positions, and a loader is ready at once unless it says other
 
 test "junctions come between the stations and the bays, and each bay keeps its size" {
   more = `"junctions": ["fork"], "bays": [{"name": "large", "holds": 7}, `
-  expect parse_changed(`"bays": [`, more).places[2..] == [
+  bypass = `"sections": [{"from": "face", "to": "large", "metres": 1}, `
+    + `{"from": "large", "to": "tip", "metres": 1}, `
+  file = one_bay.replace(`"bays": [`, more).replace(`"sections": [`, bypass)
+  expect parse(file).places[2..] == [
     Place { name: "fork", kind: :junction },
     Place { name: "large", kind: :bay(7) },
     Place { name: "bay", kind: :bay(1) },
@@ -54,7 +57,8 @@ test "so are an empty bay, a standing loader, a bad time, a bad name and a missp
 
 test "every kind of name is refused if it's blank or has control characters" {
   var file = `{"stations": ["S"], "junctions": ["J"], "bays": [{"name": "B", "holds": 1}], `
-    + `"sections": [], "loaders": [{"name": "L", "from": "S", "to": "S", "kmh": 1}]}`
+    + `"sections": [{"from": "S", "to": "B", "metres": 1}, {"from": "B", "to": "J", "metres": 1}], `
+    + `"loaders": [{"name": "L", "from": "S", "to": "S", "kmh": 1}]}`
   expect parse(file).places.size == 3
 
   (name, path) = each(
