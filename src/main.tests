@@ -126,6 +126,18 @@ test "a bay with no sections exits with 2" {
   expect complains("mine.json: remuck {dead_end}")
 }
 
+const hidden_part = "must not begin or end with white space, or have an invisible character"
+
+test "a loader's name that prints like another, or as nothing, exits with 2" {
+  expect run_on(one_bay.replace("L2", each("L1 ", `\u00ad`))) == 2
+  expect complains(`mine.json: "loaders[1].name": ` + hidden_part)
+}
+
+test "a place's name that prints like another exits with 2" {
+  expect run_on(one_bay.replace(`"tip"]`, `"tip", "ti\u200bp"]`)) == 2
+  expect complains(`mine.json: "stations[2]": ` + hidden_part)
+}
+
 test "a bad option exits with 2" {
   Fs.files["mine.json"] = one_bay
   Env.arguments = [each("--branches=-1", "--branches=many", "--twigs=1"), "mine.json"]
