@@ -55,20 +55,80 @@ test "so are an empty bay, a standing loader, a bad time, a bad name and a missp
   expect parse_changed("ready", "redy") fails json.Error { .. }
 }
 
-test "every kind of name is refused if it's blank or has control characters" {
-  var file = `{"stations": ["S"], "junctions": ["J"], "bays": [{"name": "B", "holds": 1}], `
-    + `"sections": [{"from": "S", "to": "B", "metres": 1}, {"from": "B", "to": "J", "metres": 1}], `
-    + `"loaders": [{"name": "L", "from": "S", "to": "S", "kmh": 1}]}`
-  expect parse(file).places.size == 3
+const one_of_each = `{"stations": ["S"], "junctions": ["J"], "bays": [{"name": "B", "holds": 1}], `
+  + `"sections": [{"from": "S", "to": "B", "metres": 1}, {"from": "B", "to": "J", "metres": 1}], `
+  + `"loaders": [{"name": "L", "from": "S", "to": "S", "kmh": 1}]}`
 
-  (name, path) = each(
-    (`"S"`, "stations[0]"),
-    (`"J"`, "junctions[0]"),
-    (`"B"`, "bays[0].name"),
-    (`"L"`, "loaders[0].name"),
-  )
+// Each name in one_of_each, and the entry that gives it.
+const name_paths: List<(Text, Text)> = [
+  (`"S"`, "stations[0]"),
+  (`"J"`, "junctions[0]"),
+  (`"B"`, "bays[0].name"),
+  (`"L"`, "loaders[0].name"),
+]
+
+test "every kind of name is refused if it's blank or has control characters" {
+  expect parse(one_of_each).places.size == 3
+
+  (name, path) = each(name_paths)
   bad = each(`""`, `"\u00a0"`, `"\u200b"`, `"a\u001b[2J"`, `"a\u202e"`)
-  expect parse(file.replace(name, bad)) fails json.Error(error) and error.path == path
+  expect parse(one_of_each.replace(name, bad)) fails json.Error(error) and error.path == path
+}
+
+// What names are made of. Ink can be seen, a gap only shows between other things, and the rest
+// never shows.
+table Piece   | text: Str  | is_ink: Bool | is_gap: Bool {
+  latin       | "a"        | true         | false
+  accented    | "ö"        | true         | false
+  cyrillic    | "\u{430}"  | true         | false
+  chinese     | "坑"       | true         | false
+  space       | " "        | false        | true
+  no_break    | "\u{a0}"   | false        | true
+  wide_space  | "\u{3000}" | false        | true
+  soft_hyphen | "\u{ad}"   | false        | false
+  zero_width  | "\u{200b}" | false        | false
+  word_joiner | "\u{2060}" | false        | false
+  order_mark  | "\u{feff}" | false        | false
+}
+
+// The part of a name that a reader of the timetable can make out.
+fn what_shows(pieces: [Piece]) -> List<Piece> {
+  first = pieces.find_where(piece => piece.is_ink) else return []
+  last = pieces.find_last_where(piece => piece.is_ink) else return []
+  pieces[first..last + 1].filter(piece => piece.is_ink or piece.is_gap)
+}
+
+test "a name is accepted exactly when it has something to show, and all of it shows" (
+  pieces: List<Piece>,
+) {
+  (name, path) = each(name_paths)
+  file = one_of_each.replace(name, json.quote(pieces.map(piece => Text(piece.text)).join("")))
+  if not pieces.is_empty() and what_shows(pieces) == pieces {
+    expect parse(file).places.size == 3
+  } else {
+    expect parse(file) fails json.Error(error) and error.path == path
+  }
+}
+
+// Lists the characters, other than control characters, that can't stand between the two texts.
+fn refused_between(before: Str, after: Str) -> List<Int> {
+  var refused = List<Int>()
+  for code in 0..=0x10ffff {
+    char = Char.of(u32(code)) else continue
+    if not char.is_unsafe_to_print() and Name.of("{before}{char}{after}") is none {
+      refused.push(code)
+    }
+  }
+
+  refused
+}
+
+test "of all characters, a name can't have four invisible ones, or white space at an end" {
+  invisible: List<Int> = [0xad, 0x200b, 0x2060, 0xfeff]
+  spaces = [0x20, 0xa0, 0x1680, 0x202f, 0x205f, 0x3000] + List.filled_by(11, i => 0x2000 + i)
+  expect refused_between("a", "b") == invisible
+  expect refused_between("", "b") == (invisible + spaces).sorted()
+  expect refused_between("a", "") == (invisible + spaces).sorted()
 }
 
 // With so few places, drawn sections often share their ends.
