@@ -15,9 +15,6 @@
   departures than it needs to, the printed gain grows with them, and there's no warning.
 - **Is a loader "passed by" one that was ahead of it?** Here it is, if both wait in one bay and the
   other leaves first. The alternative is to name only those that arrive after it.
-- **Are names that look alike the same name?** Here they aren't, so "L1" and "L1 " are two loaders
-  that print alike. A name that's only an invisible mark, such as a soft hyphen, is accepted too.
-  The alternative is to refuse both.
 
 ## Rules that must always hold
 1. Two loaders are never in one tunnel section in the same second.

@@ -81,6 +81,11 @@ tip, write:
 No time is allowed for driving into the stub or out of it. A bay with two or more sections is
 accepted even if no route uses it.
 
+**Names.** The name of a place or a loader is refused if it begins or ends with white space,
+including a no-break space, or has U+00AD, U+200B, U+2060 or U+FEFF anywhere in it. Spaces inside a
+name, accents and other scripts are fine. No other look-alikes are caught, so two names can still
+print alike, as when one has a Cyrillic letter for a Latin one.
+
 ## How sure it is
 **Checked on every run.** Neither the Rust module nor the search is proved. Instead, both plans have
 to pass a replay, and the new plan's last load has to be no later than the old one's. Otherwise the

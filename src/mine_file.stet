@@ -1,13 +1,25 @@
 // Reads a mine from its JSON file, in which places are known by name.
 import json { Json }
+import unicode
 import ./mine { Kind, Loader, Mine, Place, Positive, Section }
 
 // Names are printed in timetables, so they can't hold anything that would disturb a terminal.
-type Name = Text where is_name(it), "must not be blank or have control characters"
+type Printable = Text where is_printable(it), "must not be blank or have control characters"
 
-fn is_name(text: Str) -> Bool {
+// Nor can any part of one be hidden there, or two different names would print alike.
+type Name = Printable
+  where shows_in_full(it), "must not begin or end with white space, or have an invisible character"
+
+fn is_printable(text: Str) -> Bool {
   not text.is_blank() and not text.char_list().any(char => char.is_unsafe_to_print())
 }
+
+fn shows_in_full(text: Str) -> Bool {
+  unicode.trim(text) == text and not text.char_list().any(char => is_invisible(char))
+}
+
+// The soft hyphen, the zero-width space, the word joiner and the byte order mark.
+fn is_invisible(char: Char) -> Bool { char is '\u{ad}' | '\u{200b}' | '\u{2060}' | '\u{feff}' }
 
 data BayEntry { name: Name, holds: Positive }
 data SectionEntry { from: Name, to: Name, metres: Positive }
