@@ -1,20 +1,7 @@
 # Notes
 
 ## Open questions about the spec
-- **The mine's old Rust module wasn't supplied.** src/old_dispatch.rs is written from the spec's
-  description of it, so "the old plan" means that file's plan. To compare with the real module, call
-  it from that file's two functions.
-- **Can the old module run loaders on separate routes at once?** Here it can: "one machine at a
-  time" is read as one for each route, and not one in the whole mine.
-- **Where does a trip begin and end?** Here it's always at a station, such as a drawpoint or an ore
-  pass, which has room for any number of loaders. Each loader makes one trip.
-- **How much clearance do loaders need?** Here a loader is a point, and the next one may enter a
-  section or a junction one second after it has left. No time is allowed for braking, or for
-  pulling into a bay. A real mine will want a wider margin.
-- **Should the old module's slack be trusted?** Here it is. If it gives longer travel times or later
-  departures than it needs to, the printed gain grows with them, and there's no warning.
-- **Is a loader "passed by" one that was ahead of it?** Here it is, if both wait in one bay and the
-  other leaves first. The alternative is to name only those that arrive after it.
+None.
 
 ## Rules that must always hold
 1. Two loaders are never in one tunnel section in the same second.
@@ -29,8 +16,11 @@
 8. In every mine that's accepted, every bay has at least two sections.
 
 ## Other rules
+- The old module may run loaders on separate routes at once. "One machine at a time" means one for
+  each route, and not one in the whole mine.
 - A bay is a pocket beside the tunnel. A loader that drives past without stopping takes no room in it.
 - "Passed by" names, in the file's order, every loader that drives on from the bay during the wait.
+  That includes one that was ahead, and was already waiting there.
 - A loader may also wait at a station that its route passes through.
 - A route is the shortest by length. The time through each section is rounded up to a whole second.
 - If the old module gives a longer travel time than the loader needs, both plans keep it. One that's
@@ -44,4 +34,6 @@
 - The same file and `--branches` always give the same plan, and more branches never give a worse one.
 - A loader whose start is its destination arrives when it's ready.
 - A mine file is refused if it has an unknown field or place, a repeated place or loader name, a name
-  that's blank or has control characters, or a section from a place to itself.
+  that's blank or has control characters, or a section from a place to itself. README.md gives the
+  rules for second tunnels, dead-end bays and names that print alike.
+- If a mine file has several mistakes, only one is reported.

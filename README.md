@@ -50,6 +50,15 @@ It exits with 1 if a loader has no route or a plan is rejected, with 2 for a bad
 file, and with 3 if its report was lost. If the Rust module crashes, or fails with an error of its
 own, the command prints the cause and no plan, and exits with 101.
 
+## Limits
+- src/old_dispatch.rs stands in for the mine's real module, and is written from the spec's
+  description of it. To compare with the real one, call it from that file's two functions.
+- The printed gain is measured against that module's plan, and its slack is trusted. If it gives
+  longer travel times or later departures than it needs to, the gain grows, with no warning.
+- Each loader makes one trip, from a station to a station, and a station has room for all of them.
+- A loader is a point, and the next one may enter a section or a junction one second after it has
+  left. No time is allowed for braking, or for pulling into a bay.
+
 ## The mine file
 It's JSON, as in [examples/level-940.json](examples/level-940.json). Numbers are whole, and fit in
 32 bits.
@@ -78,8 +87,8 @@ tip, write:
       {"from": "bay", "to": "tip", "metres": 200}
     ]
 
-No time is allowed for driving into the stub or out of it. A bay with two or more sections is
-accepted even if no route uses it.
+The plan allows no time for driving the stub. A bay with two or more sections is accepted even if
+no route uses it.
 
 **Names.** The name of a place or a loader is refused if it begins or ends with white space,
 including a no-break space, or has U+00AD, U+200B, U+2060 or U+FEFF anywhere in it. Spaces inside a
@@ -128,7 +137,8 @@ accepted plans on the way out, so they don't cover the report's words.
   above, so none in which a loader slows down, or leaves its route for a bay.
 - That more branches never give a worse plan, by the last arrival and then by the total of arrivals,
   and that two runs give the same plan.
-- Decoding the JSON, which files are refused, the messages and the exit statuses.
+- Decoding the JSON, the rules for names, that a good file is never refused, the other mistakes that
+  are refused, the messages and the exit statuses.
 - The report's words. With up to 200 loaders, a script checks the rules again from the printed
   timetables, along with the old plan's waits, the names after "passed by", the table of arrivals
   and the size of the gain.
