@@ -8,32 +8,46 @@ None.
 2. Two loaders never pass one junction, or one bay's mouth, in the same second.
 3. No bay ever holds more loaders than it has room for.
 4. Every plan that's printed brings every loader to its destination. It leaves no sooner than it's
-   ready, keeps the old module's route and travel times, and stops only in bays and stations.
+   ready, keeps the old module's route and travel times on every trip, loaded or empty, and stops
+   only in bays and stations.
 5. The last load never arrives later than it does in the old plan.
 6. No plan that's printed gives a loader less time for a section than its metres take at the
-   loader's speed, whatever the old module says.
+   loader's speed, loaded or empty, whatever the old module says.
 7. In every mine that's accepted, two place names identify at most one section.
 8. In every mine that's accepted, every bay has at least two sections.
+9. Two loaders never load or tip at one station in the same second.
+10. Every plan that's printed has each load loaded, hauled and tipped exactly once, in that order,
+    and in its full time.
+11. A file in which no loader has "loads" gets exactly the report that it got before there were
+    shifts.
 
 ## Other rules
 - The old module may run loaders on separate routes at once. "One machine at a time" means one for
   each route, and not one in the whole mine.
 - A bay is a pocket beside the tunnel. A loader that drives past without stopping takes no room in it.
 - "Passed by" names, in the file's order, every loader that drives on from the bay during the wait.
-  That includes one that was ahead, and was already waiting there.
+  That includes one that was ahead, and was already waiting there. One that goes by twice is named
+  once.
 - A loader may also wait at a station that its route passes through.
 - A route is the shortest by length. The time through each section is rounded up to a whole second.
+- Each trip is routed by itself, so if two ways are equally short, a loader may drive back by the
+  other one.
 - If the old module gives a longer travel time than the loader needs, both plans keep it. One that's
   too short is refused, and not corrected.
-- The old module's plan is rejected if a departure, or all of its travel times together, come to
-  more than 2^60 seconds.
-- In the old plan, a loader holds its route's sections, junctions and bays until it arrives. If
-  several could leave at once, the one that was ready first goes, and then the first in the file.
+- The old module's plan is rejected if a departure, or all of its travel, loading and tipping times
+  together, come to more than 2^60 seconds.
+- In the old plan, a trip holds its route's sections, junctions and bays until it gets to the end,
+  and loading or tipping begins once the station is free. If several could begin at once, the one
+  that has been ready for that trip, loading or tipping longest goes, and then the first in the file.
+- If any loader has "loads", each step of the new plan begins as early as the order at each section,
+  junction, bay and station allows. So a loader drives on to a bay that has room, and waits there.
+  With `--branches 0` no order is chosen, and the old plan stands.
 - Of two plans with the same last arrival, the one with the lower total of arrival times is better.
   A particular loader may arrive later than it does in the old plan.
 - The same file and `--branches` always give the same plan, and more branches never give a worse one.
-- A loader whose start is its destination arrives when it's ready.
+- A loader without "loads" whose "from" is its "to" arrives when it's ready.
 - A mine file is refused if it has an unknown field or place, a repeated place or loader name, a name
   that's blank or has control characters, or a section from a place to itself. README.md gives the
   rules for second tunnels, dead-end bays and names that print alike.
+- A "start" has to be a station. None of a shift's fields may be null.
 - If a mine file has several mistakes, only one is reported.
