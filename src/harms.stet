@@ -14,15 +14,16 @@ pub proof fn loaders_never_meet(
   other: Size,
   a: Move,
   b: Move,
+  section: Size,
 ) {
   require is_safe(mine, routes, timetable), one < other < mine.loaders.size
   require timetable.journeys[one].moves.has(a), timetable.journeys[other].moves.has(b)
-  require a.section == b.section
+  require a.action == :drive(section), b.action == :drive(section)
   claim a.leaves < b.enters or b.leaves < a.enters
 
   // If they did meet, both would be in the section when the later one entered it.
   second = max(a.enters, b.enters)
-  section_is_single(mine, timetable, a.section, second)
+  section_is_single(mine, timetable, section, second)
 }
 
 proof fn section_is_single(mine: Mine, timetable: Timetable, section: Size, second: Int) {
@@ -99,8 +100,8 @@ pub proof fn nobody_arrives_impossibly_soon(
 }
 
 spec fn distance(mine: Mine, moves: [Move]) -> Int {
-  moves.sum(move => if move.section < mine.sections.size {
-    mine.sections[move.section].metres
+  moves.sum(move => if move.action is :drive(section) and section < mine.sections.size {
+    mine.sections[section].metres
   } else {
     0
   })

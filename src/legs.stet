@@ -60,7 +60,8 @@ fn Legs.add(edit self, mine: Mine, loader: Size, steps: [Step]) {
 
   for step in steps {
     end = seconds + step.seconds
-    holds.push(Hold { resource: step.section, loader, leg, first: seconds, last: end })
+    :drive(section) = step.action else panic("the replay only passes drives")
+    holds.push(Hold { resource: section, loader, leg, first: seconds, last: end })
     if mouth(mine, step.to) is some(resource) {
       holds.push(Hold { resource, loader, leg, first: end, last: end })
     }

@@ -53,7 +53,7 @@ fn run(options: Options) {
   mine = read_mine(options.mine)
   comparison = Comparison.plan(mine, options.branches) catch e {
     message = match e {
-      NoRoute(no_route) => report.no_route(mine, no_route.loader)
+      NoRoute(no_route) => report.no_route(mine, no_route)
       Rejected(rejected) => report.rejection(mine, rejected)
     }
 

@@ -1,5 +1,5 @@
 import system { FakeDisk, FakeEnv, FakeLog, FakeStdout }
-import ./old_dispatch { OldDispatch, Route, Step }
+import ./old_dispatch { Action, OldDispatch, Route, Step }
 
 const one_bay: [u8] = embed "../examples/one-bay.json"
 
@@ -264,7 +264,7 @@ test "a departure at the end of time is rejected" {
 
 test "a route through a section that doesn't exist is rejected" {
   var routes = one_bay_routes()
-  routes[1].steps[0].section = 9
+  routes[1].steps[0].action = :drive(9)
   OldDispatch.find_routes.answer_next(routes)
   expect run_on(one_bay) == 1
   expect complains("the old plan failed its replay: L2 can't make its trip as planned")
@@ -275,7 +275,7 @@ type Slip =
   | no_route(loader: Size)
   | route_count(u8)
   | step_count(u8)
-  | last_step(section: Size, from: Size, to: Size)
+  | last_step(action: Action, from: Size, to: Size)
   | last_seconds(Int)
   | departure_count(u8)
   | second_departure(Int)
@@ -297,8 +297,8 @@ fn make_slip(slip: Slip) -> Bool {
       routes[0].steps = List.filled_by(count, i => routes[0].steps[i % 2])
       count == 2
     }
-    :last_step(section, from, to) => {
-      routes[0].steps[1] = Step { ..real, section, from, to }
+    :last_step(action, from, to) => {
+      routes[0].steps[1] = Step { ..real, action, from, to }
       routes[0].steps[1] == real
     }
     :last_seconds(seconds) => {

@@ -11,8 +11,30 @@ pub data Place { name: Text, kind: Kind }
 // A stretch of single-lane tunnel between two places, which can be driven in either direction.
 pub data Section { from: Size, to: Size, metres: Positive }
 
-// `ready` is the first second in which the loader may leave.
-pub data Loader { name: Text, from: Size, to: Size, kmh: Positive, ready: u32 }
+pub type Loads = u32 where 1 <= it <= 500
+
+// The loader drives empty from `start` to its `from`. Then it loads there, hauls to its `to` and
+// tips, and drives back empty while loads remain.
+pub data Shift {
+  start: Size,
+  loads: Loads,
+  load_seconds: Positive,
+  tip_seconds: Positive,
+  empty_kmh: Positive,
+}
+
+// `ready` is the first second in which the loader may begin. Without a shift, it makes one trip.
+pub data Loader {
+  name: Text,
+  from: Size,
+  to: Size,
+  kmh: Positive,
+  ready: u32,
+  shift: Shift? = none,
+}
+
+// Returns the station where the loader is parked.
+pub fn Loader.start(self) -> Size { @shift?.start else @from }
 
 pub data Mine { places: List<Place>, sections: List<Section>, loaders: List<Loader> }
 

@@ -11,7 +11,7 @@ data Tick { section: Size, to: Size? }
 
 fn ticks_of(steps: [Step]) -> List<Tick> {
   steps.flat_map(step => List.filled_by(step.seconds, second => Tick {
-    section: step.section,
+    section: if step.action is :drive(section) { section } else { panic("it only drives") },
     to: if second == step.seconds - 1 { step.to } else { none },
   }))
 }

@@ -19,7 +19,7 @@ fn visits_to(spot: Spot, moves: [Move]) -> List<Visit> {
   var visits = List<Visit>()
   for index, move in moves {
     match spot {
-      :section(section) => if move.section == section {
+      :section(section) => if move.action == :drive(section) {
         visits.push(Visit { first: move.enters, last: move.leaves })
       }
       :mouth(place) => {

@@ -6,7 +6,7 @@ use std::collections::BinaryHeap;
 use std::error::Error;
 use stet::*;
 
-/// Returns each loader's shortest route, with its travel times.
+/// Returns each loader's steps. Every trip takes the shortest route, and has its travel times.
 pub fn find_routes(mine: &Mine) -> Result<Vec<Route>, Box<dyn Error>> {
     // For each place, the sections that leave it and where they lead.
     let mut exits = vec![Vec::new(); mine.places.len()];
@@ -17,24 +17,49 @@ pub fn find_routes(mine: &Mine) -> Result<Vec<Route>, Box<dyn Error>> {
 
     let mut routes = Vec::new();
     for (index, loader) in mine.loaders.iter().enumerate() {
-        routes.push(shortest_route(mine, &exits, loader).ok_or(NoRoute { loader: index })?);
+        let steps = steps_of(mine, &exits, loader).map_err(|trip| NoRoute { loader: index, trip })?;
+        routes.push(Route { steps });
     }
     Ok(routes)
 }
 
+type Exits = [Vec<(usize, usize)>];
+
+/// Fails with the first trip that has no route.
+fn steps_of(mine: &Mine, exits: &Exits, loader: &Loader) -> Result<Vec<Step>, Heading> {
+    let trip = |from, to, kmh, heading| shortest_route(mine, exits, from, to, kmh).ok_or(heading);
+    let outward = trip(loader.from, loader.to, loader.kmh, Heading::Outward);
+    let Some(shift) = &loader.shift else { return outward };
+
+    let mut steps = trip(shift.start, loader.from, shift.empty_kmh, Heading::FromStart)?;
+    let outward = outward?;
+    let back = trip(loader.to, loader.from, shift.empty_kmh, Heading::Back)?;
+    let work = |action, at, seconds: u32| Step { action, from: at, to: at, seconds: seconds.into() };
+    for load in 1..=shift.loads {
+        steps.push(work(Action::Load, loader.from, shift.load_seconds));
+        steps.extend_from_slice(&outward);
+        steps.push(work(Action::Tip, loader.to, shift.tip_seconds));
+        if load < shift.loads {
+            steps.extend_from_slice(&back);
+        }
+    }
+    Ok(steps)
+}
+
 /// Dijkstra's algorithm, by length.
-fn shortest_route(mine: &Mine, exits: &[Vec<(usize, usize)>], loader: &Loader) -> Option<Route> {
+fn shortest_route(mine: &Mine, exits: &Exits, start: usize, end: usize, kmh: u32) -> Option<Vec<Step>> {
     let mut metres_to = vec![u64::MAX; mine.places.len()];
     let mut reached_by: Vec<Option<Step>> = vec![None; mine.places.len()];
-    let mut frontier = BinaryHeap::from([Reverse((0, loader.from))]);
-    metres_to[loader.from] = 0;
+    let mut frontier = BinaryHeap::from([Reverse((0, start))]);
+    metres_to[start] = 0;
 
     while let Some(Reverse((metres, from))) = frontier.pop() {
-        if from == loader.to {
-            let mut steps: Vec<Step> =
-                std::iter::successors(reached_by[from], |step| reached_by[step.from]).collect();
+        if from == end {
+            let last = reached_by[from].as_ref();
+            let way_back = std::iter::successors(last, |step| reached_by[step.from].as_ref());
+            let mut steps: Vec<Step> = way_back.cloned().collect();
             steps.reverse();
-            return Some(Route { steps });
+            return Some(steps);
         }
         if metres > metres_to[from] {
             continue;
@@ -43,9 +68,9 @@ fn shortest_route(mine: &Mine, exits: &[Vec<(usize, usize)>], loader: &Loader) -
             let length = mine.sections[section].metres;
             let total = metres + u64::from(length);
             if total < metres_to[to] {
-                let seconds = travel_seconds(length, loader.kmh);
+                let seconds = travel_seconds(length, kmh);
                 metres_to[to] = total;
-                reached_by[to] = Some(Step { section, from, to, seconds });
+                reached_by[to] = Some(Step { action: Action::Drive { section }, from, to, seconds });
                 frontier.push(Reverse((total, to)));
             }
         }
@@ -91,6 +116,9 @@ pub fn reserve_routes(mine: &Mine, routes: &[Route]) -> Vec<i64> {
 fn parts(mine: &Mine, route: &Route) -> Vec<usize> {
     let places = route.steps.iter().map(|step| step.to);
     let narrow_places = places.filter(|&place| mine.places[place].kind != Kind::Station);
-    let sections = route.steps.iter().map(|step| step.section);
+    let sections = route.steps.iter().filter_map(|step| match step.action {
+        Action::Drive { section } => Some(section),
+        Action::Load | Action::Tip => None,
+    });
     sections.chain(narrow_places.map(|place| mine.sections.len() + place)).collect()
 }

@@ -2,16 +2,22 @@
 // reach a user through a replay.
 import ./mine { Mine }
 
-// A drive through one section, from one of its ends to the other.
-pub data Step { section: Size, from: Size, to: Size, seconds: Int }
+pub type Action = drive(section: Size) | load | tip
 
-// The steps from a loader's start to its destination.
+// A drive goes from one end of its section to the other. Loading and tipping begin and end at one
+// station.
+pub data Step { action: Action, from: Size, to: Size, seconds: Int }
+
+// All that a loader does, from its start until it has arrived.
 pub data Route { steps: List<Step> }
 
-pub data NoRoute { loader: Size }
+// A loader without a shift only makes the outward trip, from its `from` to its `to`.
+pub type Heading = from_start | outward | back
+
+pub data NoRoute { loader: Size, trip: Heading = :outward }
 
 pub port OldDispatch {
-  // Returns each loader's shortest route, with its travel times.
+  // Returns each loader's steps. Every trip takes the shortest route, and has its travel times.
   find_routes(mine: Mine) readonly -> List<Route> fails NoRoute
 
   // Returns the second in which each loader leaves, having waited until its entire route is clear.

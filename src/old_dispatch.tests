@@ -1,17 +1,17 @@
 // These tests call the real Rust code.
 import random
-import ./mine { Loader, Place, Positive, Section }
-import ./samples { crossroads, one_bay, random_mine }
+import ./mine { Loader, Place, Positive, Section, Shift }
+import ./samples { crossroads, one_bay, one_bay_shift, random_mine, with_shifts }
 
 test "a route runs either way through a section" {
   routes = OldDispatch.find_routes(one_bay())
   expect routes[0].steps == [
-    Step { section: 0, from: 0, to: 2, seconds: 90 },
-    Step { section: 1, from: 2, to: 1, seconds: 60 },
+    Step { action: :drive(0), from: 0, to: 2, seconds: 90 },
+    Step { action: :drive(1), from: 2, to: 1, seconds: 60 },
   ]
   expect routes[1].steps == [
-    Step { section: 1, from: 1, to: 2, seconds: 60 },
-    Step { section: 0, from: 2, to: 0, seconds: 90 },
+    Step { action: :drive(1), from: 1, to: 2, seconds: 60 },
+    Step { action: :drive(0), from: 2, to: 0, seconds: 90 },
   ]
 }
 
@@ -19,7 +19,7 @@ test "a loader that's cut off is named" {
   var mine = one_bay()
   mine.places.push(Place { name: "island", kind: :station })
   mine.loaders[1].to = 3
-  expect OldDispatch.find_routes(mine) fails NoRoute { loader: 1 }
+  expect OldDispatch.find_routes(mine) fails NoRoute { loader: 1, trip: :outward }
 }
 
 test "travel times are rounded up, and fit at the ends of their range" {
@@ -30,6 +30,54 @@ test "travel times are rounded up, and fit at the ends of their range" {
   mine.loaders[1].kmh = u32.max_value()
   seconds = OldDispatch.find_routes(mine).map(route => route.steps.map(step => step.seconds))
   expect seconds == [[15_461_882_262, 4], [1, 4]]
+}
+
+test "a shift drives to the face, and then loads, hauls, tips and drives back while loads remain" {
+  var mine = one_bay_shift()
+  if edit mine.loaders[0].shift is some(shift) { shift.start = 1 }
+  steps = OldDispatch.find_routes(mine)[0].steps
+  load: List<Step> = [
+    Step { action: :drive(1), from: 1, to: 2, seconds: 40 },
+    Step { action: :drive(0), from: 2, to: 0, seconds: 60 },
+    Step { action: :load, from: 0, to: 0, seconds: 40 },
+    Step { action: :drive(0), from: 0, to: 2, seconds: 90 },
+    Step { action: :drive(1), from: 2, to: 1, seconds: 60 },
+    Step { action: :tip, from: 1, to: 1, seconds: 15 },
+  ]
+  expect steps == load + load
+  expect OldDispatch.find_routes(one_bay_shift())[0].steps == steps[2..]
+}
+
+// Returns the steps of a loader that makes just this trip.
+fn single_trip(mine: Mine, from: Size, to: Size, kmh: Positive) -> List<Step> {
+  loader = Loader { name: "alone", from, to, kmh, ready: 0 }
+  OldDispatch.find_routes(Mine { ..mine, loaders: [loader] })[0].steps
+}
+
+test "each trip of a shift is routed as it would be alone, even if two ways tie" (seed: u64) {
+  var mine = with_shifts(random_mine(seed, 8, 4), seed, 3)
+  for edit section in mine.sections { section.metres = section.metres / 16 * 10 + 10 }
+  for index, route in OldDispatch.find_routes(mine) {
+    loader = mine.loaders[index]
+    shift = loader.shift else continue
+    var drives = List<Step>(), at = shift.start
+    for _ in 0..shift.loads {
+      drives.append(single_trip(mine, at, loader.from, shift.empty_kmh))
+      drives.append(single_trip(mine, loader.from, loader.to, loader.kmh))
+      at = loader.to
+    }
+
+    expect route.steps.filter(step => step.action is :drive(_)) == drives
+  }
+}
+
+test "the first trip of a shift that has no route is named" {
+  var mine = one_bay_shift()
+  mine.places.push(Place { name: "island", kind: :station })
+  mine.loaders[0].to = 3
+  expect OldDispatch.find_routes(mine) fails NoRoute { loader: 0, trip: :outward }
+  if edit mine.loaders[0].shift is some(shift) { shift.start = 3 }
+  expect OldDispatch.find_routes(mine) fails NoRoute { loader: 0, trip: :from_start }
 }
 
 const unreached = 1_000_000
@@ -51,7 +99,12 @@ fn plain_distance(mine: Mine, loader: Loader) -> Int {
 test "no route is longer than it has to be" (seed: u64) {
   mine = random_mine(seed, 8, 4)
   for index, route in OldDispatch.find_routes(mine) {
-    metres = route.steps.sum(step => Int(mine.sections[step.section].metres))
+    metres = route.steps.sum(step => if step.action is :drive(at) {
+      Int(mine.sections[at].metres)
+    } else {
+      0
+    })
+
     expect metres == plain_distance(mine, mine.loaders[index])
   }
 }
@@ -104,7 +157,7 @@ test "a loader whose route is clear doesn't wait behind one that's held up" {
 fn overlap(mine: Mine, one: Route, other: Route) -> Bool {
   one.steps.any(
     a => other.steps.any(
-      b => a.section == b.section or (a.to == b.to and mine.places[a.to].kind is not :station)
+      b => a.action == b.action or (a.to == b.to and mine.places[a.to].kind is not :station)
     )
   )
 }

@@ -44,17 +44,20 @@ pub fn check_trips(mine: Mine, routes: [Route], timetable: Timetable) {
       fail Violation.broken_trip(index)
     }
 
-    if moves.first_where(move => is_too_fast(mine, loader, move)) is some(move) {
-      fail Violation.too_fast(index, move.section)
+    for move in moves {
+      if move.action is :drive(section) and is_too_fast(mine, loader, section, move) {
+        fail Violation.too_fast(index, section)
+      }
     }
   }
 }
 
 // A longer time is safe, so the old module is free to allow more than the loader needs.
-fn is_too_fast(mine: Mine, loader: Loader, move: Move) -> Bool {
+fn is_too_fast(mine: Mine, loader: Loader, section: Size, move: Move) -> Bool {
+  require move.action == :drive(section)
   claim result == not rules.keeps_to_speed(mine, loader, move)
 
-  metres = Int(mine.sections[move.section].metres)
+  metres = Int(mine.sections[section].metres)
   move.leaves - move.enters < (metres * 3600).ceil_div(Int(loader.kmh) * 1000)
 }
 
@@ -95,11 +98,12 @@ fn drives_route(mine: Mine, loader: Loader, steps: [Step], moves: [Move]) -> Boo
 fn drives_step(mine: Mine, step: Step, move: Move) -> Bool {
   claim result == rules.is_drive(mine, step, move)
 
-  section = mine.sections.get(step.section) else return false
+  :drive(index) = step.action else return false
+  section = mine.sections.get(index) else return false
   is_forward = step.from == section.from and step.to == section.to
   is_backward = step.from == section.to and step.to == section.from
   (is_forward or is_backward)
-    and move.section == step.section
+    and move.action == step.action
     and move.from == step.from
     and move.to == step.to
     and move.enters.checked_add(step.seconds) == move.leaves

@@ -92,9 +92,9 @@ test "nobody can drive faster than its own speed, whatever the old module says" 
 test "a route that goes through rock, or ends in the wrong place, is refused" {
   var routes = OldDispatch.find_routes(one_bay())
   routes[0].steps = each(
-    [Step { section: 0, from: 0, to: 1, seconds: 90 }],
-    [Step { section: 9, from: 0, to: 1, seconds: 90 }],
-    [Step { section: 0, from: 0, to: 2, seconds: 90 }],
+    [Step { action: :drive(0), from: 0, to: 1, seconds: 90 }],
+    [Step { action: :drive(9), from: 0, to: 1, seconds: 90 }],
+    [Step { action: :drive(0), from: 0, to: 2, seconds: 90 }],
   )
   expect replay(one_bay(), routes, Timetable.nonstop(routes, [0, 200])) fails :broken_trip(0)
 }

@@ -2,6 +2,7 @@
 import unicode
 import ./comparison { Comparison, Rejected }
 import ./mine { Mine }
+import ./old_dispatch { NoRoute }
 import ./replay { Violation }
 import ./timetable { Timetable }
 
@@ -107,10 +108,15 @@ fn describe_wait(mine: Mine, timetable: Timetable, place: Size, from: Int, until
   "waits in {name}, passed by {passers.join(", ")}"
 }
 
-pub fn no_route(mine: Mine, index: Size) -> Text {
-  loader = mine.loaders[index]
-  from = mine.places[loader.from].name
-  "{loader.name} has no route from {from} to {mine.places[loader.to].name}"
+pub fn no_route(mine: Mine, missing: NoRoute) -> Text {
+  loader = mine.loaders[missing.loader]
+  (from, to) = match missing.trip {
+    :from_start => (loader.start(), loader.from)
+    :outward => (loader.from, loader.to)
+    :back => (loader.to, loader.from)
+  }
+
+  "{loader.name} has no route from {mine.places[from].name} to {mine.places[to].name}"
 }
 
 pub fn rejection(mine: Mine, rejected: Rejected) -> Text {

@@ -1,5 +1,5 @@
-import ./old_dispatch { OldDispatch }
-import ./samples { one_bay }
+import ./old_dispatch { Heading, OldDispatch }
+import ./samples { one_bay, one_bay_shift }
 import ./timetable { Move }
 
 expect clock(0) == "0:00:00"
@@ -36,4 +36,15 @@ test "a rejection says which plan was at fault" {
   expect rejection(one_bay(), :new_plan(:wrong_loader_count))
     == "the new plan failed its replay: it doesn't have one trip for each loader"
   expect rejection(one_bay(), :later_than_old) == "the new plan finishes later than the old one"
+}
+
+test "a trip with no route is told by its ends" {
+  var mine = one_bay_shift()
+  if edit mine.loaders[0].shift is some(shift) { shift.start = 2 }
+  (trip, ends) = each<(Heading, Text)>(
+    (:from_start, "bay to face"),
+    (:outward, "face to tip"),
+    (:back, "tip to face"),
+  )
+  expect no_route(mine, NoRoute { loader: 0, trip }) == "L1 has no route from {ends}"
 }

@@ -37,9 +37,10 @@ pub spec fn is_station(mine: Mine, place: Size) -> Bool {
 
 // The move is the route's step, takes the step's time, and goes through a real section.
 pub spec fn is_drive(mine: Mine, step: Step, move: Move) -> Bool {
-  if move.section >= mine.sections.size { return false }
-  section = mine.sections[move.section]
-  (move.section, move.from, move.to) == (step.section, step.from, step.to)
+  :drive(index) = move.action else return false
+  if index >= mine.sections.size { return false }
+  section = mine.sections[index]
+  (move.action, move.from, move.to) == (step.action, step.from, step.to)
     and move.leaves - move.enters == step.seconds
     and ((move.from, move.to) == (section.from, section.to)
       or (move.from, move.to) == (section.to, section.from))
@@ -47,8 +48,9 @@ pub spec fn is_drive(mine: Mine, step: Step, move: Move) -> Bool {
 
 // At its speed, the loader can cover the section in the move's time. A km/h is 1,000 m in 3,600 s.
 pub spec fn keeps_to_speed(mine: Mine, loader: Loader, move: Move) -> Bool {
-  move.section < mine.sections.size
-    and (move.leaves - move.enters) * loader.kmh * 1000 >= mine.sections[move.section].metres * 3600
+  :drive(section) = move.action else return true
+  section < mine.sections.size
+    and (move.leaves - move.enters) * loader.kmh * 1000 >= mine.sections[section].metres * 3600
 }
 
 // The next move begins where the last one ended: at once, or after a wait in a bay or a station.
@@ -103,7 +105,7 @@ pub spec fn move_is_at(moves: [Move], i: Int, spot: Spot, second: Int) -> Bool {
 
   move = moves[i]
   match spot {
-    :section(section) => move.section == section and move.enters <= second <= move.leaves
+    :section(section) => move.action == :drive(section) and move.enters <= second <= move.leaves
     :mouth(place) =>
       (move.from == place and second == move.enters) or (move.to == place and second == move.leaves)
     :bay(place) => i > 0

@@ -1,12 +1,26 @@
 // Mines that several modules' tests use.
 import random
-import ./mine { Kind, Loader, Mine, Place, Positive, Section }
+import ./mine { Kind, Loader, Mine, Place, Positive, Section, Shift }
 import ./mine_file
 
 const one_bay_file: [u8] = embed "../examples/one-bay.json"
 
 // face -90 s- bay -60 s- tip. L1 drives from the face, and L2 from the tip once it's ready at 10 s.
 pub fn one_bay() -> Mine { mine_file.parse(one_bay_file) }
+
+// L1 also takes two loads, with 40 s to load, 15 s to tip, and 40 s and 60 s to drive back.
+pub fn one_bay_shift() -> Mine {
+  var mine = one_bay()
+  mine.loaders[0].shift = Shift {
+    start: 0,
+    loads: 2,
+    load_seconds: 40,
+    tip_seconds: 15,
+    empty_kmh: 18,
+  }
+
+  mine
+}
 
 // Four stations are each 10 s from the middle. L1 drives from north to south, and L2 from east to
 // west.
@@ -54,6 +68,24 @@ pub fn random_mine(seed: u64, stops: Size, loader_count: Size) -> Mine {
       kmh: if rng.chance(0.7) { 36 } else { 18 },
       ready: u32(rng.below(4)),
     })
+  }
+
+  mine
+}
+
+// Gives most of a random mine's loaders a shift. Some are parked away from their face, and some are
+// slower when they're empty.
+pub fn with_shifts(take mine: Mine, seed: u64, most_loads: Int) -> Mine {
+  var rng = random.new(seed +% 1)
+  for edit loader in mine.loaders {
+    if loader.from == loader.to or rng.chance(0.2) { continue }
+    loader.shift = Shift {
+      start: if rng.chance(0.7) { loader.from } else { mine.places.size - 1 - rng.below(3) },
+      loads: u32(rng.between(1, most_loads)),
+      load_seconds: u32(rng.between(1, 5)),
+      tip_seconds: u32(rng.between(1, 5)),
+      empty_kmh: if rng.chance(0.7) { 54 } else { 18 },
+    }
   }
 
   mine

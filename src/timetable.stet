@@ -1,10 +1,11 @@
 // A timetable says where each loader is in every second. It's only a proposal until it's replayed.
 import ./mine { Loader, Mine }
-import ./old_dispatch { Route, Step }
+import ./old_dispatch { Action, Route, Step }
 import ./rules
 
-// The loader is in the section from the second it enters to the second it leaves, including both.
-pub data Move { section: Size, from: Size, to: Size, enters: Int, leaves: Int }
+// The loader has the section to drive, or the station to load or tip, from the second it enters to
+// the second it leaves, including both.
+pub data Move { action: Action, from: Size, to: Size, enters: Int, leaves: Int }
 
 // Between two moves, the loader waits at the place that they share.
 pub data Journey { moves: List<Move> }
@@ -13,13 +14,7 @@ pub data Journey { moves: List<Move> }
 pub data Timetable { journeys: List<Journey> }
 
 pub fn Move.through(step: Step, enters: Int) -> Move {
-  Move {
-    section: step.section,
-    from: step.from,
-    to: step.to,
-    enters,
-    leaves: enters + step.seconds,
-  }
+  Move { action: step.action, from: step.from, to: step.to, enters, leaves: enters + step.seconds }
 }
 
 // A loader that starts at its destination has arrived as soon as it's ready.
