@@ -44,25 +44,33 @@ pub fn Comparison.plan(mine: Mine, max_branches: Size) -> Comparison {
   }
 
   // The old module takes the routes on trust, so they're checked before it gets them back.
-  unhindered = lay_out(routes, mine.loaders.map(loader => Int(loader.ready)))
-  check_trips(mine, routes, unhindered) catch violation { fail Rejected.old_plan(violation) }
-
+  check_routes(mine, routes)
   old_plan = lay_out(routes, OldDispatch.reserve_routes(mine, routes))
   replay(mine, routes, old_plan) catch violation { fail Rejected.old_plan(violation) }
   Comparison.accept(mine, routes, old_plan, search.improve(mine, routes, old_plan, max_branches))
 }
 
-// Makes a nonstop timetable from numbers that nothing has checked yet.
-fn lay_out(routes: [Route], departures: [Int]) -> Timetable {
+fn check_routes(mine: Mine, routes: [Route]) {
+  if routes.size != mine.loaders.size { fail Rejected.old_plan(:wrong_loader_count) }
+  seconds = routes.sum(route => route.steps.sum(step => i128(step.seconds).abs()))
+  if seconds > max_seconds { fail Rejected.times_too_large }
+
+  unhindered = Timetable.nonstop(routes, mine.loaders.map(loader => Int(loader.ready)))
+  check_trips(mine, routes, unhindered) catch violation { fail Rejected.old_plan(violation) }
+}
+
+// Makes a timetable from departures that nothing has checked yet.
+fn lay_out(routes: [Route], departures: [List<Int>]) -> Timetable {
   claim if succeeds { rules.runs_nonstop(result, departures) }
 
   if departures.size != routes.size { fail Rejected.old_plan(:wrong_loader_count) }
-  driving = routes.sum(route => route.steps.sum(step => i128(step.seconds).abs()))
-  if driving > max_seconds or departures.any(second => second > max_seconds) {
-    fail Rejected.times_too_large
+  for loader, seconds in departures {
+    stages = max(2 * routes[loader].steps.count(step => step.action.is_work()), 1)
+    if seconds.size != stages { fail Rejected.old_plan(:broken_trip(loader)) }
+    if seconds.any(second => second > max_seconds) { fail Rejected.times_too_large }
   }
 
-  Timetable.nonstop(routes, departures)
+  Timetable.in_stages(routes, departures)
 }
 
 fn Comparison.accept(

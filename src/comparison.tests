@@ -19,6 +19,6 @@ test "a new plan that's quick but unsafe is rejected" {
 }
 
 test "an old plan that leaves a loader out is rejected" {
-  OldDispatch.reserve_routes.answer_next([0])
+  OldDispatch.reserve_routes.answer_next([[0]])
   expect Comparison.plan(one_bay(), 100) fails Rejected.old_plan(:wrong_loader_count)
 }

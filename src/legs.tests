@@ -18,7 +18,7 @@ test "a leg ends at a bay or a station" {
 test "a timetable can be turned into starts and back" (seed: u64) {
   mine = random_mine(seed, 8, 5)
   routes = OldDispatch.find_routes(mine)
-  timetable = Timetable.nonstop(routes, OldDispatch.reserve_routes(mine, routes))
+  timetable = Timetable.in_stages(routes, OldDispatch.reserve_routes(mine, routes))
   legs = Legs.of(mine, routes)
   expect legs.timetable(legs.starts_in(timetable)) == timetable
 }

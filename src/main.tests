@@ -233,7 +233,7 @@ test "a loader with no route exits with 1" {
 }
 
 test "an unsafe plan from the old module isn't printed" {
-  OldDispatch.reserve_routes.answer_next([0, 10])
+  OldDispatch.reserve_routes.answer_next([[0], [10]])
   expect run_on(one_bay) == 1
   expect complains(
     "the old plan failed its replay: two loaders are between face and bay at 0:01:10"
@@ -257,7 +257,7 @@ test "the old module can't say that a loader who doesn't exist has no route" {
 }
 
 test "a departure at the end of time is rejected" {
-  OldDispatch.reserve_routes.answer_next([0, Int.max_value()])
+  OldDispatch.reserve_routes.answer_next([[0], [Int.max_value()]])
   expect run_on(one_bay) == 1
   expect complains("the old plan failed its replay: its times are too large to work with")
 }
@@ -278,6 +278,7 @@ type Slip =
   | last_step(action: Action, from: Size, to: Size)
   | last_seconds(Int)
   | departure_count(u8)
+  | stage_count(u8)
   | second_departure(Int)
 
 // Sets up the slip, and returns true if the old plan is a sound one all the same.
@@ -306,11 +307,15 @@ fn make_slip(slip: Slip) -> Bool {
       60 <= seconds <= (1 << 60) - 240  // The other three steps take 240 s.
     }
     :departure_count(count) => {
-      OldDispatch.reserve_routes.answer_next(List.filled_by(count, i => i * 151))
+      OldDispatch.reserve_routes.answer_next(List.filled_by(count, i => [i * 151]))
       count == 2
     }
+    :stage_count(count) => {
+      OldDispatch.reserve_routes.answer_next([[0], List.filled(count, 151)])
+      count == 1
+    }
     :second_departure(second) => {
-      OldDispatch.reserve_routes.answer_next([0, second])
+      OldDispatch.reserve_routes.answer_next([[0], [second]])
       151 <= second <= 1 << 60
     }
   }

@@ -84,41 +84,64 @@ fn travel_seconds(metres: u32, kmh: u32) -> i64 {
     (i64::from(metres) * 3600 + metres_per_hour - 1) / metres_per_hour
 }
 
-/// Returns the second in which each loader leaves, having waited until its entire route is clear.
+/// Returns the second in which each of a loader's stages begins.
 ///
-/// A loader holds every section, junction and bay on its route from when it leaves until it
-/// arrives. If several could leave at once, the one that has waited longest goes first.
-pub fn reserve_routes(mine: &Mine, routes: &[Route]) -> Vec<i64> {
+/// A trip holds every section, junction and bay on its route from when it leaves until it gets to
+/// the end, and a loading or a tipping holds its station. If several could begin at once, the one
+/// that has waited longest goes first.
+pub fn reserve_routes(mine: &Mine, routes: &[Route]) -> Vec<Vec<i64>> {
     // Sections are numbered first, and then places.
     let mut clear_from = vec![0; mine.sections.len() + mine.places.len()];
-    let reservations: Vec<Vec<usize>> = routes.iter().map(|route| parts(mine, route)).collect();
-    let mut departures = vec![0; routes.len()];
+    let stages: Vec<Vec<&[Step]>> = routes.iter().map(stages_of).collect();
+    let mut departures = vec![Vec::new(); routes.len()];
     let mut waiting: Vec<usize> = (0..routes.len()).collect();
+
+    // What each loader needs for its next stage, and since when it has been ready for that.
+    let mut needs: Vec<Vec<usize>> = stages.iter().map(|own| parts(mine, own[0])).collect();
+    let mut ready: Vec<i64> = mine.loaders.iter().map(|loader| loader.ready.into()).collect();
 
     loop {
         let candidates = waiting.iter().map(|&loader| {
-            let ready = i64::from(mine.loaders[loader].ready);
-            let clear = reservations[loader].iter().map(|&part| clear_from[part]);
-            (clear.fold(ready, i64::max), ready, loader)
+            let clear = needs[loader].iter().map(|&part| clear_from[part]);
+            (clear.fold(ready[loader], i64::max), ready[loader], loader)
         });
         let Some((departure, _, loader)) = candidates.min() else { return departures };
 
-        let arrival = departure + routes[loader].steps.iter().map(|step| step.seconds).sum::<i64>();
-        for &part in &reservations[loader] {
-            clear_from[part] = arrival + 1;
+        let stage = stages[loader][departures[loader].len()];
+        ready[loader] = departure + stage.iter().map(|step| step.seconds).sum::<i64>();
+        for &part in &needs[loader] {
+            clear_from[part] = ready[loader] + 1;
         }
-        departures[loader] = departure;
-        waiting.retain(|&other| other != loader);
+        departures[loader].push(departure);
+        match stages[loader].get(departures[loader].len()) {
+            Some(next) => needs[loader] = parts(mine, next),
+            None => waiting.retain(|&other| other != loader),
+        }
     }
 }
 
-/// The sections and places that a route reserves. Stations have room for everyone.
-fn parts(mine: &Mine, route: &Route) -> Vec<usize> {
-    let places = route.steps.iter().map(|step| step.to);
-    let narrow_places = places.filter(|&place| mine.places[place].kind != Kind::Station);
-    let sections = route.steps.iter().filter_map(|step| match step.action {
-        Action::Drive { section } => Some(section),
-        Action::Load | Action::Tip => None,
-    });
-    sections.chain(narrow_places.map(|place| mine.sections.len() + place)).collect()
+/// Cuts a route before and after each loading and tipping.
+fn stages_of(route: &Route) -> Vec<&[Step]> {
+    let is_drive = |step: &Step| matches!(step.action, Action::Drive { .. });
+    let mut stages: Vec<&[Step]> = route.steps.chunk_by(|a, b| is_drive(a) && is_drive(b)).collect();
+    if !route.steps.first().is_some_and(is_drive) {
+        stages.insert(0, &[]);
+    }
+    stages
+}
+
+/// The sections and places that a stage reserves. Anyone may drive through a station.
+fn parts(mine: &Mine, stage: &[Step]) -> Vec<usize> {
+    let mut parts = Vec::new();
+    for step in stage {
+        let place = mine.sections.len() + step.to;
+        match step.action {
+            Action::Drive { section } if mine.places[step.to].kind == Kind::Station => {
+                parts.push(section)
+            }
+            Action::Drive { section } => parts.extend([section, place]),
+            Action::Load | Action::Tip => parts.push(place),
+        }
+    }
+    parts
 }

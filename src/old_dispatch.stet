@@ -4,6 +4,9 @@ import ./mine { Mine }
 
 pub type Action = drive(section: Size) | load | tip
 
+// Loading and tipping are work.
+pub fn Action.is_work(self) -> Bool { self is :load | :tip }
+
 // A drive goes from one end of its section to the other. Loading and tipping begin and end at one
 // station.
 pub data Step { action: Action, from: Size, to: Size, seconds: Int }
@@ -20,6 +23,8 @@ pub port OldDispatch {
   // Returns each loader's steps. Every trip takes the shortest route, and has its travel times.
   find_routes(mine: Mine) readonly -> List<Route> fails NoRoute
 
-  // Returns the second in which each loader leaves, having waited until its entire route is clear.
-  reserve_routes(mine: Mine, routes: [Route]) readonly -> List<Int>
+  // Returns the second in which each of a loader's stages begins, once its entire route is clear or
+  // its station is free. The stages are the trip from its start, even if that has no steps, and
+  // then each loading, trip and tipping.
+  reserve_routes(mine: Mine, routes: [Route]) readonly -> List<List<Int>>
 }

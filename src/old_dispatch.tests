@@ -131,7 +131,7 @@ test "a travel time is the fewest whole seconds that are enough" (metres: Positi
 }
 
 fn departures(mine: Mine) -> List<Int> {
-  OldDispatch.reserve_routes(mine, OldDispatch.find_routes(mine))
+  OldDispatch.reserve_routes(mine, OldDispatch.find_routes(mine)).flat_map(seconds => seconds)
 }
 
 test "a loader waits until its entire route is clear, and whoever was ready first goes first" {
@@ -153,34 +153,62 @@ test "a loader whose route is clear doesn't wait behind one that's held up" {
   expect departures(mine) == [0, 22, 1]
 }
 
-// Routes get in each other's way if they share a section, a junction or a bay.
-fn overlap(mine: Mine, one: Route, other: Route) -> Bool {
-  one.steps.any(
-    a => other.steps.any(
-      b => a.action == b.action or (a.to == b.to and mine.places[a.to].kind is not :station)
-    )
-  )
+test "a station goes to whoever has been ready for it longest, and then to the first in the file" {
+  var mine = crossroads(:station)
+  shift = Shift { start: 0, loads: 1, load_seconds: 100, tip_seconds: 1, empty_kmh: 36 }
+  mine.loaders = List.filled(4, Loader { ..mine.loaders[0], shift })
+  mine.loaders[0].shift = Shift { ..shift, start: 2 }
+  mine.loaders[1].ready = 5
+  stages = OldDispatch.reserve_routes(mine, OldDispatch.find_routes(mine))
+  expect stages.map(seconds => seconds[1]) == [303, 202, 0, 101]
+}
+
+// Trips get in each other's way if they share a section, a junction or a bay, and two pieces of
+// work do if they share a station.
+fn overlap(mine: Mine, one: [Step], other: [Step]) -> Bool {
+  one.any(a => other.any(b => match (a.action, b.action) {
+    (:drive(x), :drive(y)) => x == y or (a.to == b.to and mine.places[a.to].kind is not :station)
+    (:load | :tip, :load | :tip) => a.to == b.to
+    else => false
+  }))
+}
+
+fn plain_stages(route: Route) -> List<List<Step>> {
+  var stages = List<List<Step>>(), trip = List<Step>()
+  for step in route.steps {
+    if step.action is :drive(_) {
+      trip.push(step)
+    } else {
+      stages.append([trip, [step]])
+      trip = []
+    }
+  }
+
+  if stages.is_empty() { [trip] } else { stages }
 }
 
 // Follows the rule in NOTES.md a second at a time. Each loader that's ready gets its turn, and
-// leaves unless one whose route overlaps its own is still under way, or is just arriving.
-fn plain_departures(mine: Mine, routes: [Route]) -> List<Int> {
-  turns = List.filled_by(routes.size, i => i).sorted_by(i => (mine.loaders[i].ready, i))
-  var left_at = Map<Int, Int>(), now = 0
-  while left_at.size < routes.size {
-    for loader in turns {
-      if left_at.has(loader) or now < mine.loaders[loader].ready { continue }
-      is_blocked = left_at.any(
-        (other, left) => now <= left + routes[other].steps.sum(step => step.seconds)
-          and overlap(mine, routes[loader], routes[other])
-      )
-      if not is_blocked { left_at[loader] = now }
+// begins its next stage unless one that overlaps it is still under way, or is just ending.
+fn plain_departures(mine: Mine, routes: [Route]) -> List<List<Int>> {
+  stages = routes.map(route => plain_stages(route))
+  everyone = List.filled_by(routes.size, i => i)
+  var begun = List.filled(routes.size, List<Int>()), under_way = List<(List<Step>, Int)>(), now = 0
+  var ready = mine.loaders.map(loader => Int(loader.ready))
+  while everyone.any(i => begun[i].size < stages[i].size) {
+    under_way.retain(((_, until)) => now <= until)
+    for loader in everyone.sorted_by(i => (ready[i], i)) {
+      while ready[loader] <= now and stages[loader].get(begun[loader].size) is some(stage) {
+        if under_way.any(((other, _)) => overlap(mine, stage, other)) { break }
+        begun[loader].push(now)
+        ready[loader] = now + stage.sum(step => step.seconds)
+        under_way.push((stage, ready[loader]))
+      }
     }
 
     now += 1
   }
 
-  List.filled_by(routes.size, loader => left_at.get(loader) else panic("everyone has left"))
+  begun
 }
 
 type SomeLoaders = Int where 0 <= it <= 10
@@ -203,6 +231,10 @@ test "each loader leaves in the very second that the old rule says" (
 
   routes = OldDispatch.find_routes(mine)
   expect OldDispatch.reserve_routes(mine, routes) == plain_departures(mine, routes)
+
+  mine = with_shifts(mine, seed, 3)
+  shifts = OldDispatch.find_routes(mine)
+  expect OldDispatch.reserve_routes(mine, shifts) == plain_departures(mine, shifts)
 }
 
 test "routes that cross at a bay take turns, however many it holds" {

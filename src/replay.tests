@@ -102,5 +102,5 @@ test "a route that goes through rock, or ends in the wrong place, is refused" {
 test "the old plan always passes" (seed: u64) {
   mine = random_mine(seed, 8, 6)
   routes = OldDispatch.find_routes(mine)
-  replay(mine, routes, Timetable.nonstop(routes, OldDispatch.reserve_routes(mine, routes)))
+  replay(mine, routes, Timetable.in_stages(routes, OldDispatch.reserve_routes(mine, routes)))
 }

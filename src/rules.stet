@@ -115,18 +115,27 @@ pub spec fn move_is_at(moves: [Move], i: Int, spot: Spot, second: Int) -> Bool {
   }
 }
 
-// Each loader leaves in the second that it was given, and doesn't stop until it arrives.
-pub spec fn runs_nonstop(timetable: Timetable, departures: [Int]) -> Bool {
+// Each trip, loading and tipping begins in the second that it was given, and no trip has a stop.
+pub spec fn runs_nonstop(timetable: Timetable, departures: [List<Int>]) -> Bool {
   timetable.journeys.size <= departures.size and every i in 0..timetable.journeys.size {
     is_nonstop(timetable.journeys[i].moves, departures[i])
   }
 }
 
-pub spec fn is_nonstop(moves: [Move], departure: Int) -> Bool {
+// A loader's stages are a trip and a piece of work by turns.
+pub spec fn is_nonstop(moves: [Move], departures: [Int]) -> Bool {
   every i in 0..moves.size {
-    moves[i].enters == if i == 0 { departure } else { moves[i - 1].leaves }
+    if moves[i].action is :drive(_) and i > 0 and moves[i - 1].action is :drive(_) {
+      moves[i].enters == moves[i - 1].leaves
+    } else {
+      stage = 2 * work_in(moves[..i]) + if moves[i].action is :drive(_) { 0 } else { 1 }
+      stage < departures.size and moves[i].enters == departures[stage]
+    }
   }
 }
+
+// Counts the loadings and the tippings.
+pub spec fn work_in(moves: [Move]) -> Int { moves.count(move => move.action is :load | :tip) }
 
 // Whenever every load has arrived in the old plan, every load has arrived in the new one.
 pub spec fn is_no_later(mine: Mine, new_plan: Timetable, old_plan: Timetable) -> Bool {

@@ -12,7 +12,7 @@ test "a kept loader moves up into the gap that a freed one leaves" {
 
 test "kept loaders have no conflicts with each other, and are no later" (seed: u64) {
   var mine = random_mine(seed, 8, 8), routes = OldDispatch.find_routes(mine)
-  baseline = Timetable.nonstop(routes, OldDispatch.reserve_routes(mine, routes))
+  baseline = Timetable.in_stages(routes, OldDispatch.reserve_routes(mine, routes))
   legs = Legs.of(mine, routes)
   before = legs.starts_in(search.improve(mine, routes, baseline, 500).timetable)
   after = keep(legs, before, [7]).starts

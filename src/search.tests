@@ -7,7 +7,7 @@ import ./samples { crossroads, one_bay, random_mine }
 // Improves the old plan, and replays the result.
 fn plan(mine: Mine, max_branches: Size = 1_000_000) -> Found {
   routes = OldDispatch.find_routes(mine)
-  baseline = Timetable.nonstop(routes, OldDispatch.reserve_routes(mine, routes))
+  baseline = Timetable.in_stages(routes, OldDispatch.reserve_routes(mine, routes))
   found = improve(mine, routes, baseline, max_branches)
   replay(mine, routes, found.timetable)
   expect rank(mine, found.timetable) <= rank(mine, baseline)
@@ -75,7 +75,7 @@ test "it finds the best plan that there is" (seed: u64, loaders: FewLoaders) {
 
   // The full tree has to get there alone too, since `is_best` relies on that.
   legs = Legs.of(mine, routes)
-  baseline = Timetable.nonstop(routes, OldDispatch.reserve_routes(mine, routes))
+  baseline = Timetable.in_stages(routes, OldDispatch.reserve_routes(mine, routes))
   var search = Search.new(legs, baseline, 1_000_000)
   expect search.replan_everyone(legs)
   expect (search.best_cost.last_arrival, search.best_cost.total) == best
@@ -111,7 +111,7 @@ test "the full tree alone isn't called best too soon either" (seed: u64) {
   mine = tiny_mine(seed, 3)
   routes = OldDispatch.find_routes(mine)
   legs = Legs.of(mine, routes)
-  baseline = Timetable.nonstop(routes, OldDispatch.reserve_routes(mine, routes))
+  baseline = Timetable.in_stages(routes, OldDispatch.reserve_routes(mine, routes))
   var search = Search.new(legs, baseline, 0), max_branches = 0
   while not search.replan_everyone(legs) {
     max_branches += 1
@@ -167,7 +167,7 @@ test "the total of arrivals can't overflow" {
   mine.loaders = List.filled(5, mine.loaders[0])
   var routes = OldDispatch.find_routes(mine)
   for edit route in routes { route.steps[0].seconds = 1 << 60 }
-  baseline = Timetable.nonstop(routes, OldDispatch.reserve_routes(mine, routes))
+  baseline = Timetable.in_stages(routes, OldDispatch.reserve_routes(mine, routes))
   found = improve(mine, routes, baseline, 1_000_000)
   expect found.is_best and found.timetable.last_arrival(mine) == 5 * (1 << 60) + 64
 }

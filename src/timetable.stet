@@ -22,10 +22,8 @@ pub fn Journey.arrival(self, loader: Loader) -> Int {
   if @moves.last() is some(move) { move.leaves } else { loader.ready }
 }
 
-// Each loader leaves at its departure, and drives its whole route without stopping.
+// Each loader leaves at its departure, and follows its whole route without a pause.
 pub fn Timetable.nonstop(routes: [Route], departures: [Int]) -> Timetable {
-  claim rules.runs_nonstop(result, departures)
-
   var journeys = List<Journey>()
   for index, route in routes {
     var moves = List<Move>(), now = departures[index]
@@ -38,6 +36,38 @@ pub fn Timetable.nonstop(routes: [Route], departures: [Int]) -> Timetable {
   }
 
   Timetable { journeys }
+}
+
+// Each trip, loading and tipping begins at its departure, and runs to its end without a pause.
+pub fn Timetable.in_stages(routes: [Route], departures: [List<Int>]) -> Timetable {
+  claim rules.runs_nonstop(result, departures)
+
+  var journeys = List<Journey>()
+  for index, route in routes {
+    journeys.push(Journey.in_stages(route.steps, departures[index]))
+  }
+
+  Timetable { journeys }
+}
+
+fn Journey.in_stages(steps: [Step], departures: [Int]) -> Journey {
+  claim rules.is_nonstop(result.moves, departures)
+
+  var moves = List<Move>(), work_done = 0
+  for step in steps {
+    enters = if step.action.is_work() {
+      departures[2 * work_done + 1]
+    } else if moves.last() is some(last) and not last.action.is_work() {
+      last.leaves
+    } else {
+      departures[2 * work_done]
+    }
+
+    moves.push(Move.through(step, enters))
+    if step.action.is_work() { work_done += 1 }
+  }
+
+  Journey { moves }
 }
 
 // This is 0 for a mine with no loaders.

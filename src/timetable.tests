@@ -1,5 +1,5 @@
 import ./old_dispatch { OldDispatch }
-import ./samples { one_bay }
+import ./samples { one_bay, one_bay_shift }
 
 test "a nonstop journey enters each section as it leaves the one before" {
   timetable = Timetable.nonstop(OldDispatch.find_routes(one_bay()), [200, 10])
@@ -8,6 +8,14 @@ test "a nonstop journey enters each section as it leaves the one before" {
     Move { action: :drive(1), from: 2, to: 1, enters: 290, leaves: 350 },
   ]
   expect timetable.last_arrival(one_bay()) == 350
+}
+
+test "each stage of a shift begins at its own departure" {
+  routes = OldDispatch.find_routes(one_bay_shift())
+  timetable = Timetable.in_stages(routes, [[0, 5, 100, 300, 400, 600, 700, 900], [1000]])
+  expect timetable.journeys.map(journey => journey.moves.map(move => move.enters))
+    == [[5, 100, 190, 300, 400, 440, 600, 700, 790, 900], [1000, 1060]]
+  expect timetable.journeys[0].arrival(one_bay_shift().loaders[0]) == 915
 }
 
 test "a loader with nowhere to go arrives when it's ready" {
