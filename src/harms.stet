@@ -94,8 +94,9 @@ pub proof fn nobody_arrives_impossibly_soon(
 
   spec loader = mine.loaders[index]
   spec moves = timetable.journeys[index].moves
+  spec top_speed = max(loader.kmh, loader.shift?.empty_kmh else loader.kmh)
   claim if moves.last() is some(last) {
-    (last.leaves - loader.ready) * loader.kmh * 1000 >= distance(mine, moves) * 3600
+    (last.leaves - loader.ready) * top_speed * 1000 >= distance(mine, moves) * 3600
   }
 }
 

@@ -60,7 +60,7 @@ fn Legs.add(edit self, mine: Mine, loader: Size, steps: [Step]) {
 
   for step in steps {
     end = seconds + step.seconds
-    :drive(section) = step.action else panic("the replay only passes drives")
+    :drive(section) = step.action else panic("no file can ask for a shift yet")
     holds.push(Hold { resource: section, loader, leg, first: seconds, last: end })
     if mouth(mine, step.to) is some(resource) {
       holds.push(Hold { resource, loader, leg, first: end, last: end })

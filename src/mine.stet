@@ -39,5 +39,6 @@ pub fn Loader.start(self) -> Size { @shift?.start else @from }
 pub data Mine { places: List<Place>, sections: List<Section>, loaders: List<Loader> }
 
 // Somewhere that only has room for so many loaders. A place's mouth is where its sections meet, so
-// a loader is there in the second that it arrives and in the second that it leaves.
-pub type Spot = section(Size) | mouth(Size) | bay(Size)
+// a loader is there in the second that it arrives and in the second that it leaves. A loader only
+// counts at a station while it loads or tips there.
+pub type Spot = section(Size) | mouth(Size) | bay(Size) | station(Size)

@@ -29,6 +29,9 @@ fn visits_to(spot: Spot, moves: [Move]) -> List<Visit> {
       :bay(place) => if index > 0 and move.from == place and moves[index - 1].leaves < move.enters {
         visits.push(Visit { first: moves[index - 1].leaves, last: move.enters })
       }
+      :station(place) => if move.action.is_work() and move.from == place {
+        visits.push(Visit { first: move.enters, last: move.leaves })
+      }
     }
   }
 

@@ -1,5 +1,6 @@
+import ./mine { Shift }
 import ./old_dispatch { OldDispatch }
-import ./samples { crossroads, one_bay, random_mine }
+import ./samples { crossroads, one_bay, one_bay_shift, random_mine, with_shifts }
 import ./timetable { Journey }
 
 // Makes a timetable from the seconds in which each loader enters each section of its route.
@@ -99,8 +100,111 @@ test "a route that goes through rock, or ends in the wrong place, is refused" {
   expect replay(one_bay(), routes, Timetable.nonstop(routes, [0, 200])) fails :broken_trip(0)
 }
 
+// L1 loads at north for 5 s, and tips at the middle for 20 s. L2 does the same from east.
+fn one_tip() -> Mine {
+  var mine = crossroads(:station)
+  for edit loader in mine.loaders {
+    loader.to = 4
+    loader.shift = Shift {
+      start: loader.from,
+      loads: 1,
+      load_seconds: 5,
+      tip_seconds: 20,
+      empty_kmh: 36,
+    }
+  }
+
+  mine
+}
+
+test "a station's next loader begins at least a second after the last has finished" {
+  replay_entries(one_tip(), [[0, 5, 15], [0, 5, 36]])
+  expect replay_entries(one_tip(), [[0, 5, 15], [0, 5, 35]]) fails :crowded(:station(4), 35)
+}
+
+test "one loader can't load where another is tipping" {
+  var mine = one_tip()
+  mine.loaders[1].from = 4
+  mine.loaders[1].to = 3
+  replay_entries(mine, [[0, 5, 16], [0, 10, 15, 25]])
+  expect replay_entries(mine, [[0, 5, 15], [0, 10, 15, 25]]) fails :crowded(:station(4), 15)
+}
+
+test "a loader can wait at a station, or drive through it, while another is at work there" {
+  var mine = one_tip()
+  mine.loaders[1] = crossroads(:station).loaders[1]
+  replay_entries(mine, [[0, 5, 15], [10, each(20, 30)]])
+}
+
+test "nobody can leave before it has loaded, or tip before it gets there" {
+  expect replay_entries(one_tip(), [
+    each<List<Int>>([0, 4, 14], [0, 5, 14]),
+    [0, 5, 36],
+  ]) fails :broken_trip(0)
+}
+
+// L1's real steps are a loading, two drives and a tipping, two drives back, and the first four
+// again. The old module gives it these of them.
+fn replay_steps(kept: [Int], mine: Mine = one_bay_shift()) {
+  var routes = OldDispatch.find_routes(one_bay_shift())
+  routes[0].steps = kept.map(at => routes[0].steps[at])
+  replay(mine, routes, Timetable.nonstop(routes, [0, 10_000]))
+}
+
+const whole_shift: List<Int> = [0, 1, 2, 3, 4, 5, 6, 7, 8, 9]
+
+test "each load is loaded, hauled and tipped just once, whatever the old module says" {
+  replay_steps(whole_shift)
+  kept = each<List<Int>>(
+    [],
+    [1, 2],
+    [0, 1, 2, 3],
+    whole_shift + whole_shift[4..],
+    whole_shift + [4, 5, 1, 2],
+    whole_shift[1..],
+    whole_shift[..9],
+    [0, 3, 4, 5, 6, 7, 8, 9],
+    [0, 0, 1, 2, 3, 3],
+    [1, 2, 3, 4, 5, 0, 0, 1, 2, 3],
+  )
+  expect replay_steps(kept) fails :broken_trip(0)
+  expect replay_steps(whole_shift, one_bay()) fails :broken_trip(0)
+}
+
+test "loading and tipping take their full time, each at its own station" {
+  var routes = OldDispatch.find_routes(one_bay_shift())
+  if each(true, false) {
+    routes[0].steps[each(0, 3, 6, 9)].seconds += each(-1, 1)
+  } else {
+    // It loads again at the tip, or tips at the face as soon as it has loaded.
+    (at, station) = each((6, 1), (3, 0))
+    step = Step { ..routes[0].steps.remove(at), from: station, to: station }
+    routes[0].steps.insert(at - 2, step)
+  }
+
+  expect replay(one_bay_shift(), routes, Timetable.nonstop(routes, [0, 10_000])) fails :broken_trip(
+    0
+  )
+}
+
+test "a shift begins where the loader is parked" {
+  var mine = one_bay_shift()
+  if edit mine.loaders[0].shift is some(shift) { shift.start = 1 }
+  replay_steps([4, 5] + whole_shift, mine)
+  expect replay_steps(whole_shift, mine) fails :broken_trip(0)
+}
+
+test "a loader keeps to one speed when it's loaded, and to the other when it's empty" {
+  var routes = OldDispatch.find_routes(one_bay_shift())
+  routes[0].steps[each(1, 5, 7)].seconds -= 1
+  expect replay(one_bay_shift(), routes, Timetable.nonstop(routes, [0, 10_000])) fails :too_fast(
+    0,
+    0,
+  )
+}
+
 test "the old plan always passes" (seed: u64) {
-  mine = random_mine(seed, 8, 6)
+  mine = each(random_mine(seed, 8, 6), with_shifts(random_mine(seed, 8, 6), seed, 3))
   routes = OldDispatch.find_routes(mine)
   replay(mine, routes, Timetable.in_stages(routes, OldDispatch.reserve_routes(mine, routes)))
 }

@@ -139,6 +139,8 @@ fn violation(mine: Mine, broken: Violation) -> Text {
     :crowded(:mouth(place), second) =>
       "two loaders pass {mine.places[place].name} at {clock(second)}"
     :crowded(:bay(place), second) => "{mine.places[place].name} is overfull at {clock(second)}"
+    :crowded(:station(place), second) =>
+      "two loaders load or tip at {mine.places[place].name} at {clock(second)}"
   }
 }
 

@@ -1,30 +1,36 @@
 // The rules of NOTES.md, stated for proofs. Nothing here runs: replay.stet has the code that's
 // proved to agree with it.
-import ./mine { Loader, Mine, Spot }
+import ./mine { Loader, Mine, Shift, Spot }
 import ./old_dispatch { Route, Step }
 import ./timetable { Move, Timetable }
 
 // Every loader drives from its start to its destination, by its route, and no faster than it can.
+// On the way, it loads and tips all that it should.
 pub spec fn delivers_everyone(mine: Mine, routes: [Route], timetable: Timetable) -> Bool {
   routes.size == mine.loaders.size
     and timetable.journeys.size == mine.loaders.size
     and every i in 0..mine.loaders.size {
       moves = timetable.journeys[i].moves
       completes_trip(mine, mine.loaders[i], routes[i].steps, moves)
-        and every move in moves { keeps_to_speed(mine, mine.loaders[i], move) }
+        and does_its_work(mine.loaders[i], moves)
+        and every j in 0..moves.size {
+          keeps_to_speed(mine, speed(mine.loaders[i], is_loaded(moves, j)), moves[j])
+        }
     }
 }
 
 pub spec fn completes_trip(mine: Mine, loader: Loader, steps: [Step], moves: [Move]) -> Bool {
-  is_station(mine, loader.from)
+  start = if loader.shift is some(shift) { shift.start } else { loader.from }
+  is_station(mine, start)
+    and is_station(mine, loader.from)
     and is_station(mine, loader.to)
     and moves.size == steps.size
-    and (every i in 0..moves.size { is_drive(mine, steps[i], moves[i]) })
+    and (every i in 0..moves.size { is_step(mine, steps[i], moves[i]) })
     and (every i in 1..moves.size { carries_on(mine, moves[i - 1], moves[i]) })
     and if moves.size == 0 {
-      loader.from == loader.to
+      start == loader.to
     } else {
-      moves[0].from == loader.from
+      moves[0].from == start
         and moves[0].enters >= loader.ready
         and moves[moves.size - 1].to == loader.to
     }
@@ -35,22 +41,59 @@ pub spec fn is_station(mine: Mine, place: Size) -> Bool {
   place < mine.places.size and mine.places[place].kind is :station
 }
 
-// The move is the route's step, takes the step's time, and goes through a real section.
-pub spec fn is_drive(mine: Mine, step: Step, move: Move) -> Bool {
-  :drive(index) = move.action else return false
-  if index >= mine.sections.size { return false }
-  section = mine.sections[index]
+// The move is the route's step, and takes the step's time. It goes through a real section, or else
+// stays where it is.
+pub spec fn is_step(mine: Mine, step: Step, move: Move) -> Bool {
   (move.action, move.from, move.to) == (step.action, step.from, step.to)
     and move.leaves - move.enters == step.seconds
-    and ((move.from, move.to) == (section.from, section.to)
-      or (move.from, move.to) == (section.to, section.from))
+    and if move.action is :drive(index) {
+      if index >= mine.sections.size { return false }
+      section = mine.sections[index]
+      (move.from, move.to) == (section.from, section.to)
+        or (move.from, move.to) == (section.to, section.from)
+    } else {
+      move.from == move.to
+    }
 }
 
-// At its speed, the loader can cover the section in the move's time. A km/h is 1,000 m in 3,600 s.
-pub spec fn keeps_to_speed(mine: Mine, loader: Loader, move: Move) -> Bool {
+// The loader loads and tips by turns, each at its own station and in its full time, and stops when
+// it has tipped its last load. Without a shift, it does neither.
+pub spec fn does_its_work(loader: Loader, moves: [Move]) -> Bool {
+  shift = loader.shift else return work_in(moves) == 0
+  work_in(moves) == 2 * shift.loads
+    and moves.size > 0
+    and moves[moves.size - 1].action is :tip
+    and every i in 0..moves.size { is_due(loader, shift, is_loaded(moves, i), moves[i]) }
+}
+
+pub spec fn is_due(loader: Loader, shift: Shift, has_load: Bool, move: Move) -> Bool {
+  seconds = move.leaves - move.enters
+  match move.action {
+    :drive(_) => true
+    :load => not has_load and move.from == loader.from and seconds == shift.load_seconds
+    :tip => has_load and move.from == loader.to and seconds == shift.tip_seconds
+  }
+}
+
+// Counts the loadings and the tippings.
+pub spec fn work_in(moves: [Move]) -> Int { moves.count(move => move.action is :load | :tip) }
+
+// Says whether the loader has a load as it begins move i.
+pub spec fn is_loaded(moves: [Move], i: Int) -> Bool {
+  require 0 <= i <= moves.size
+
+  work_in(moves[..i]) % 2 == 1
+}
+
+pub spec fn speed(loader: Loader, has_load: Bool) -> Int {
+  if loader.shift is some(shift) and not has_load { shift.empty_kmh } else { loader.kmh }
+}
+
+// At this speed, a loader can cover the section in the move's time. A km/h is 1,000 m in 3,600 s.
+pub spec fn keeps_to_speed(mine: Mine, kmh: Int, move: Move) -> Bool {
   :drive(section) = move.action else return true
   section < mine.sections.size
-    and (move.leaves - move.enters) * loader.kmh * 1000 >= mine.sections[section].metres * 3600
+    and (move.leaves - move.enters) * kmh * 1000 >= mine.sections[section].metres * 3600
 }
 
 // The next move begins where the last one ended: at once, or after a wait in a bay or a station.
@@ -73,6 +116,13 @@ pub spec fn keeps_mouths_single(mine: Mine, timetable: Timetable) -> Bool {
   }
 }
 
+// No station ever has two loaders loading or tipping at it.
+pub spec fn keeps_stations_single(mine: Mine, timetable: Timetable) -> Bool {
+  every place in 0..mine.places.size {
+    if mine.places[place].kind is :station { never_over(timetable, :station(place), 1) }
+  }
+}
+
 // No bay ever holds more than it can.
 pub spec fn fits_in_bays(mine: Mine, timetable: Timetable) -> Bool {
   every place in 0..mine.places.size {
@@ -84,6 +134,7 @@ pub spec fn is_safe(mine: Mine, routes: [Route], timetable: Timetable) -> Bool {
   delivers_everyone(mine, routes, timetable)
     and keeps_sections_single(mine, timetable)
     and keeps_mouths_single(mine, timetable)
+    and keeps_stations_single(mine, timetable)
     and fits_in_bays(mine, timetable)
 }
 
@@ -112,6 +163,8 @@ pub spec fn move_is_at(moves: [Move], i: Int, spot: Spot, second: Int) -> Bool {
       and move.from == place
       and moves[i - 1].leaves < move.enters
       and moves[i - 1].leaves <= second <= move.enters
+    :station(place) =>
+      move.action is :load | :tip and move.from == place and move.enters <= second <= move.leaves
   }
 }
 
@@ -133,9 +186,6 @@ pub spec fn is_nonstop(moves: [Move], departures: [Int]) -> Bool {
     }
   }
 }
-
-// Counts the loadings and the tippings.
-pub spec fn work_in(moves: [Move]) -> Int { moves.count(move => move.action is :load | :tip) }
 
 // Whenever every load has arrived in the old plan, every load has arrived in the new one.
 pub spec fn is_no_later(mine: Mine, new_plan: Timetable, old_plan: Timetable) -> Bool {
