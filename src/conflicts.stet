@@ -37,7 +37,7 @@ pub fn makes_room(legs: Legs, first: Size, second: Size) -> Decision {
   Decision { earlier: first + 1, later: second, gap: 1 - legs.all[second].seconds }
 }
 
-// If two loaders want a section or a mouth at once, either may go first.
+// If two loaders want a section, a mouth or a station at once, either may go first.
 fn clash(legs: Legs, starts: [Int], hold: Hold) -> Conflict? {
   first = starts[hold.leg] + hold.first
   last = starts[hold.leg] + hold.last

@@ -1,11 +1,12 @@
 // Cuts routes into legs. A leg runs from one place where a loader may wait to the next, so the
-// second in which it starts fixes all of its moves. A plan is then just a start for each leg.
-import ./mine { Mine }
+// second in which it starts fixes all of its moves. A loading or a tipping is a leg of its own. A
+// plan is then just a start for each leg.
+import ./mine { Mine, Spot }
 import ./old_dispatch { Route, Step }
 import ./timetable { Journey, Move, Timetable }
 
-// A leg's use of a section or a mouth, in seconds from the leg's start, including both ends.
-// `resource` is a position in Legs.holds_by_resource.
+// A leg's use of a section, a mouth or a station, in seconds from the leg's start, including both
+// ends. `resource` is a position in Legs.holds_by_resource.
 pub data Hold { resource: Size, loader: Size, leg: Size, first: Int, last: Int }
 
 pub data Leg { loader: Size, steps: List<Step>, seconds: Int, holds: List<Hold> }
@@ -19,23 +20,14 @@ pub data Bay { room: Size, arriving_legs: List<Size> }
 pub data Legs {
   all: List<Leg>,
   trips: List<Trip>,
-  holds_by_resource: List<List<Hold>>,  // every section, and then every place's mouth
-  bays: Map<Size, Bay>,                 // by place
+  resources: Map<Spot, Size>,  // numbers the spots that some leg holds
+  holds_by_resource: List<List<Hold>>,
+  bays: Map<Size, Bay>,  // those that some leg ends at, by place
 }
 
 // The routes have to have passed a replay.
 pub fn Legs.of(mine: Mine, routes: [Route]) -> Legs {
-  var legs = Legs {
-    all: [],
-    trips: [],
-    holds_by_resource: List.filled(mine.sections.size + mine.places.size, List<Hold>()),
-    bays: Map(),
-  }
-
-  for index, place in mine.places {
-    if place.kind is :bay(room) { legs.bays[index] = Bay { room, arriving_legs: [] } }
-  }
-
+  var legs = Legs { all: [], trips: [], resources: Map(), holds_by_resource: [], bays: Map() }
   for loader, route in routes {
     first_leg = legs.all.size
     var first_step = 0
@@ -54,15 +46,15 @@ pub fn Legs.of(mine: Mine, routes: [Route]) -> Legs {
 fn Legs.add(edit self, mine: Mine, loader: Size, steps: [Step]) {
   leg = @all.size
   var holds = List<Hold>(), seconds = 0
-  if mouth(mine, steps[0].from) is some(resource) {
+  if @mouth(mine, steps[0].from) is some(resource) {
     holds.push(Hold { resource, loader, leg, first: 0, last: 0 })
   }
 
   for step in steps {
     end = seconds + step.seconds
-    :drive(section) = step.action else panic("no file can ask for a shift yet")
-    holds.push(Hold { resource: section, loader, leg, first: seconds, last: end })
-    if mouth(mine, step.to) is some(resource) {
+    spot: Spot = if step.action is :drive(section) { :section(section) } else { :station(step.to) }
+    holds.push(Hold { resource: @resource(spot), loader, leg, first: seconds, last: end })
+    if @mouth(mine, step.to) is some(resource) {
       holds.push(Hold { resource, loader, leg, first: end, last: end })
     }
 
@@ -70,13 +62,24 @@ fn Legs.add(edit self, mine: Mine, loader: Size, steps: [Step]) {
   }
 
   for hold in holds { @holds_by_resource[hold.resource].push(hold) }
-  if edit @bays.get(steps[steps.size - 1].to) is some(bay) { bay.arriving_legs.push(leg) }
+  stop = steps[steps.size - 1].to
+  if mine.places[stop].kind is :bay(room) {
+    @bays.get_or_insert(stop, Bay { room, arriving_legs: [] }).arriving_legs.push(leg)
+  }
+
   @all.push(Leg { loader, steps, seconds, holds })
 }
 
-// A station has room for everyone, so there's nothing to hold there.
-fn mouth(mine: Mine, place: Size) -> Size? {
-  if mine.places[place].kind is :station { none } else { mine.sections.size + place }
+// Anyone may drive through a station, so there's nothing to hold there.
+fn Legs.mouth(edit self, mine: Mine, place: Size) -> Size? {
+  if mine.places[place].kind is :station { none } else { @resource(:mouth(place)) }
+}
+
+fn Legs.resource(edit self, spot: Spot) -> Size {
+  if @resources.get(spot) is some(resource) { return resource }
+  @resources[spot] = @holds_by_resource.size
+  @holds_by_resource.push([])
+  @holds_by_resource.size - 1
 }
 
 pub fn Legs.section_count(self, loader: Size) -> Int {

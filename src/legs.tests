@@ -1,13 +1,23 @@
 import ./old_dispatch { OldDispatch }
-import ./samples { crossroads, random_mine }
+import ./samples { crossroads, one_bay_shift, random_mine, with_shifts }
 
 fn legs_of(mine: Mine) -> Legs { Legs.of(mine, OldDispatch.find_routes(mine)) }
+
+fn holds_of(legs: Legs, leg: Size) -> List<(Spot, Int, Int)> {
+  legs.all[leg].holds.map(hold => (legs.resources.keys()[hold.resource], hold.first, hold.last))
+}
 
 test "a leg runs on through a junction, and holds it for one second" {
   legs = legs_of(crossroads(:junction))
   expect legs.all.map(leg => (leg.loader, leg.seconds)) == [(0, 20), (1, 20)]
-  expect legs.all[0].holds.map(hold => (hold.resource, hold.first, hold.last))
-    == [(0, 0, 10), (8, 10, 10), (1, 10, 20)]
+  expect holds_of(legs, 0) == [(:section(0), 0, 10), (:mouth(4), 10, 10), (:section(1), 10, 20)]
+}
+
+test "a loading or a tipping is a leg of its own, which holds its station" {
+  legs = legs_of(one_bay_shift())
+  expect legs.all[..4].map(leg => leg.seconds) == [40, 90, 60, 15]
+  expect holds_of(legs, 0) == [(:station(0), 0, 40)]
+  expect holds_of(legs, 3) == [(:station(1), 0, 15)]
 }
 
 test "a leg ends at a bay or a station" {
@@ -16,7 +26,7 @@ test "a leg ends at a bay or a station" {
 }
 
 test "a timetable can be turned into starts and back" (seed: u64) {
-  mine = random_mine(seed, 8, 5)
+  mine = each(random_mine(seed, 8, 5), with_shifts(random_mine(seed, 8, 5), seed, 3))
   routes = OldDispatch.find_routes(mine)
   timetable = Timetable.in_stages(routes, OldDispatch.reserve_routes(mine, routes))
   legs = Legs.of(mine, routes)

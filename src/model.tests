@@ -1,5 +1,6 @@
 // A slow planner that's written from the rules alone. In every second, it tries every combination
-// of loaders driving and standing still.
+// of loaders driving and standing still. Loading and tipping count as driving, since they too go on
+// without a break and keep everyone else out, from their first second to their last.
 import ./mine { Mine, Spot }
 import ./old_dispatch { Route, Step }
 
@@ -7,11 +8,11 @@ import ./old_dispatch { Route, Step }
 data Progress { driven: Int, just_drove: Bool }
 
 // One second's drive. `to` is set if it ends at a place.
-data Tick { section: Size, to: Size? }
+data Tick { spot: Spot, to: Size? }
 
 fn ticks_of(steps: [Step]) -> List<Tick> {
   steps.flat_map(step => List.filled_by(step.seconds, second => Tick {
-    section: if step.action is :drive(section) { section } else { panic("it only drives") },
+    spot: if step.action is :drive(section) { :section(section) } else { :station(step.from) },
     to: if second == step.seconds - 1 { step.to } else { none },
   }))
 }
@@ -19,10 +20,8 @@ fn ticks_of(steps: [Step]) -> List<Tick> {
 // Returns what a loader occupies in this second, or none if it can't do as `drives` says.
 fn spots_of(mine: Mine, ticks: [Tick], progress: Progress, drives: Bool) -> List<Spot>? {
   var spots = List<Spot>()
-  if progress.just_drove { spots.push(:section(ticks[progress.driven - 1].section)) }
-  if drives {
-    spots.push_unique(:section((try ticks.get(progress.driven)).section))
-  }
+  if progress.just_drove { spots.push(ticks[progress.driven - 1].spot) }
+  if drives { spots.push_unique((try ticks.get(progress.driven)).spot) }
 
   if progress.driven == 0 { return spots }
 

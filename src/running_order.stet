@@ -23,7 +23,7 @@ pub fn keep(legs: Legs, starts: [Int], freed: [Size]) -> Schedule {
   schedule
 }
 
-// At a section or a mouth, each loader follows the one that it followed before.
+// At a section, a mouth or a station, each loader follows the one that it followed before.
 fn queue_order(starts: [Int], is_kept: [Bool], holds: [Hold]) -> List<Decision> {
   var queue = holds.filter(hold => is_kept[hold.loader]), decisions = List<Decision>()
   queue.sort_by_int(hold => starts[hold.leg] + hold.first)

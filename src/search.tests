@@ -2,7 +2,7 @@ import ./mine { Loader }
 import ./model
 import ./old_dispatch { OldDispatch }
 import ./replay { replay }
-import ./samples { crossroads, one_bay, random_mine }
+import ./samples { crossroads, one_bay, random_mine, with_shifts }
 
 // Improves the old plan, and replays the result.
 fn plan(mine: Mine, max_branches: Size = 1_000_000) -> Found {
@@ -67,7 +67,19 @@ fn tiny_mine(seed: u64, loaders: FewLoaders) -> Mine {
 }
 
 test "it finds the best plan that there is" (seed: u64, loaders: FewLoaders) {
-  mine = tiny_mine(seed, loaders)
+  expect_best(tiny_mine(seed, loaders))
+}
+
+// It has one loader with up to three loads, two with up to two each, or three with one each.
+fn tiny_shift(seed: u64, loaders: FewLoaders) -> Mine {
+  with_shifts(tiny_mine(seed, loaders), seed, 4 - loaders)
+}
+
+test "it finds the best plan for a shift too" (seed: u64) {
+  expect_best(tiny_shift(seed, each(1, 2, 3)))
+}
+
+fn expect_best(mine: Mine) {
   found = plan(mine)
   routes = OldDispatch.find_routes(mine)
   best = model.best_arrivals(mine, routes)
