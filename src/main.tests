@@ -346,3 +346,328 @@ test "the old module's times may go up to the limit, and no further" {
   _ = make_slip(slip)
   expect run_on(one_bay) == exit_code
 }
+
+test "a loader loads, hauls, tips and drives back until its loads are done" {
+  file = """
+    \{
+      "stations": ["face", "tip"],
+      "bays": [\{"name": "bay", "holds": 1}],
+      "sections": [
+        \{"from": "face", "to": "bay", "metres": 300},
+        \{"from": "bay", "to": "tip", "metres": 200}
+      ],
+      "loaders": [
+        \{"name": "L1", "from": "face", "to": "tip", "kmh": 12, "loads": 2,
+          "load_seconds": 40, "tip_seconds": 15, "empty_kmh": 18, "ready": 5}
+      ]
+    }
+    """
+  expect run_on(file) == 0
+  expect Stdout.out == """
+    Old plan: each loader waits until its entire route is clear
+
+    Loader     From    Until  Movement
+    L1      0:00:05  0:00:45  loads at face (1 of 2)
+            0:00:45  0:02:15  drives face -> bay
+            0:02:15  0:03:15  drives bay -> tip
+            0:03:15  0:03:30  tips at tip (1 of 2)
+            0:03:30  0:04:10  drives tip -> bay
+            0:04:10  0:05:10  drives bay -> face
+            0:05:10  0:05:50  loads at face (2 of 2)
+            0:05:50  0:07:20  drives face -> bay
+            0:07:20  0:08:20  drives bay -> tip
+            0:08:20  0:08:35  tips at tip (2 of 2)
+
+    New plan: loaders may wait in bays
+
+    Loader     From    Until  Movement
+    L1      0:00:05  0:00:45  loads at face (1 of 2)
+            0:00:45  0:02:15  drives face -> bay
+            0:02:15  0:03:15  drives bay -> tip
+            0:03:15  0:03:30  tips at tip (1 of 2)
+            0:03:30  0:04:10  drives tip -> bay
+            0:04:10  0:05:10  drives bay -> face
+            0:05:10  0:05:50  loads at face (2 of 2)
+            0:05:50  0:07:20  drives face -> bay
+            0:07:20  0:08:20  drives bay -> tip
+            0:08:20  0:08:35  tips at tip (2 of 2)
+
+    Arrivals, with both plans replayed and found safe
+
+    Loader  Old plan  New plan
+    L1       0:08:35   0:08:35
+
+    The last load arrives at 0:08:35, the same as in the old plan.
+    No plan on these routes finishes sooner.
+
+    """
+}
+
+test "a loader that reaches the tip first may let another tip before it" {
+  file = """
+    \{
+      "stations": ["east", "west", "tip"],
+      "sections": [
+        \{"from": "east", "to": "tip", "metres": 100},
+        \{"from": "west", "to": "tip", "metres": 100}
+      ],
+      "loaders": [
+        \{"name": "L1", "from": "east", "to": "tip", "kmh": 12, "loads": 1,
+          "load_seconds": 30, "tip_seconds": 20},
+        \{"name": "L2", "from": "west", "to": "tip", "kmh": 12, "loads": 2,
+          "load_seconds": 35, "tip_seconds": 20}
+      ]
+    }
+    """
+  expect run_on(file) == 0
+  expect Stdout.out == """
+    Old plan: each loader waits until its entire route is clear
+
+    Loader     From    Until  Movement
+    L1      0:00:00  0:00:30  loads at east (1 of 1)
+            0:00:30  0:01:00  drives east -> tip
+            0:01:00  0:01:20  tips at tip (1 of 1)
+    L2      0:00:00  0:00:35  loads at west (1 of 2)
+            0:00:35  0:01:05  drives west -> tip
+            0:01:05  0:01:21  waits at tip
+            0:01:21  0:01:41  tips at tip (1 of 2)
+            0:01:41  0:02:11  drives tip -> west
+            0:02:11  0:02:46  loads at west (2 of 2)
+            0:02:46  0:03:16  drives west -> tip
+            0:03:16  0:03:36  tips at tip (2 of 2)
+
+    New plan: loaders may wait in bays
+
+    Loader     From    Until  Movement
+    L1      0:00:00  0:00:30  loads at east (1 of 1)
+            0:00:30  0:01:00  drives east -> tip
+            0:01:00  0:01:26  waits at tip
+            0:01:26  0:01:46  tips at tip (1 of 1)
+    L2      0:00:00  0:00:35  loads at west (1 of 2)
+            0:00:35  0:01:05  drives west -> tip
+            0:01:05  0:01:25  tips at tip (1 of 2)
+            0:01:25  0:01:55  drives tip -> west
+            0:01:55  0:02:30  loads at west (2 of 2)
+            0:02:30  0:03:00  drives west -> tip
+            0:03:00  0:03:20  tips at tip (2 of 2)
+
+    Arrivals, with both plans replayed and found safe
+
+    Loader  Old plan  New plan
+    L1       0:01:20   0:01:46
+    L2       0:03:36   0:03:20
+
+    The last load arrives at 0:03:20, 0:00:16 sooner than the old plan's 0:03:36.
+    No plan on these routes finishes sooner.
+
+    """
+}
+
+test "an empty loader waits in a bay for a loaded one" {
+  file = """
+    \{
+      "stations": ["face", "tip"],
+      "bays": [\{"name": "bay", "holds": 1}],
+      "sections": [
+        \{"from": "face", "to": "bay", "metres": 300},
+        \{"from": "bay", "to": "tip", "metres": 200}
+      ],
+      "loaders": [
+        \{"name": "L1", "from": "face", "to": "tip", "kmh": 12, "loads": 2,
+          "load_seconds": 40, "tip_seconds": 15, "empty_kmh": 18},
+        \{"name": "L2", "from": "face", "to": "tip", "kmh": 12, "loads": 1,
+          "load_seconds": 50, "tip_seconds": 15, "ready": 120}
+      ]
+    }
+    """
+  expect run_on(file) == 0
+  expect Stdout.out == """
+    Old plan: each loader waits until its entire route is clear
+
+    Loader     From    Until  Movement
+    L1      0:00:00  0:00:40  loads at face (1 of 2)
+            0:00:40  0:02:10  drives face -> bay
+            0:02:10  0:03:10  drives bay -> tip
+            0:03:10  0:03:25  tips at tip (1 of 2)
+            0:03:25  0:05:42  waits at tip
+            0:05:42  0:06:22  drives tip -> bay
+            0:06:22  0:07:22  drives bay -> face
+            0:07:22  0:08:02  loads at face (2 of 2)
+            0:08:02  0:09:32  drives face -> bay
+            0:09:32  0:10:32  drives bay -> tip
+            0:10:32  0:10:47  tips at tip (2 of 2)
+    L2      0:02:00  0:02:50  loads at face (1 of 1)
+            0:02:50  0:03:11  waits at face
+            0:03:11  0:04:41  drives face -> bay
+            0:04:41  0:05:41  drives bay -> tip
+            0:05:41  0:05:56  tips at tip (1 of 1)
+
+    New plan: loaders may wait in bays
+
+    Loader     From    Until  Movement
+    L1      0:00:00  0:00:40  loads at face (1 of 2)
+            0:00:40  0:02:10  drives face -> bay
+            0:02:10  0:03:10  drives bay -> tip
+            0:03:10  0:03:25  tips at tip (1 of 2)
+            0:03:25  0:04:05  drives tip -> bay
+            0:04:05  0:04:21  waits in bay, passed by L2
+            0:04:21  0:05:21  drives bay -> face
+            0:05:21  0:06:01  loads at face (2 of 2)
+            0:06:01  0:07:31  drives face -> bay
+            0:07:31  0:08:31  drives bay -> tip
+            0:08:31  0:08:46  tips at tip (2 of 2)
+    L2      0:02:00  0:02:50  loads at face (1 of 1)
+            0:02:50  0:04:20  drives face -> bay
+            0:04:20  0:05:20  drives bay -> tip
+            0:05:20  0:05:35  tips at tip (1 of 1)
+
+    Arrivals, with both plans replayed and found safe
+
+    Loader  Old plan  New plan
+    L1       0:10:47   0:08:46
+    L2       0:05:56   0:05:35
+
+    The last load arrives at 0:08:46, 0:02:01 sooner than the old plan's 0:10:47.
+    No plan on these routes finishes sooner.
+
+    """
+}
+
+test "a loader drives from where it's parked, and one without loads drives through the busy tip" {
+  file = """
+    \{
+      "stations": ["face", "tip", "shop"],
+      "sections": [
+        \{"from": "face", "to": "tip", "metres": 100},
+        \{"from": "tip", "to": "shop", "metres": 50}
+      ],
+      "loaders": [
+        \{"name": "L1", "from": "face", "to": "tip", "kmh": 12, "loads": 1,
+          "load_seconds": 20, "tip_seconds": 60, "start": "shop", "empty_kmh": 18},
+        \{"name": "L2", "from": "face", "to": "shop", "kmh": 12, "ready": 90}
+      ]
+    }
+    """
+  expect run_on(file) == 0
+  expect Stdout.out == """
+    Old plan: each loader waits until its entire route is clear
+
+    Loader     From    Until  Movement
+    L1      0:00:00  0:00:10  drives shop -> tip
+            0:00:10  0:00:30  drives tip -> face
+            0:00:30  0:00:50  loads at face (1 of 1)
+            0:00:50  0:01:20  drives face -> tip
+            0:01:20  0:02:20  tips at tip (1 of 1)
+    L2      0:01:30  0:02:00  drives face -> tip
+            0:02:00  0:02:15  drives tip -> shop
+
+    New plan: loaders may wait in bays
+
+    Loader     From    Until  Movement
+    L1      0:00:00  0:00:10  drives shop -> tip
+            0:00:10  0:00:30  drives tip -> face
+            0:00:30  0:00:50  loads at face (1 of 1)
+            0:00:50  0:01:20  drives face -> tip
+            0:01:20  0:02:20  tips at tip (1 of 1)
+    L2      0:01:30  0:02:00  drives face -> tip
+            0:02:00  0:02:15  drives tip -> shop
+
+    Arrivals, with both plans replayed and found safe
+
+    Loader  Old plan  New plan
+    L1       0:02:20   0:02:20
+    L2       0:02:15   0:02:15
+
+    The last load arrives at 0:02:20, the same as in the old plan.
+    No plan on these routes finishes sooner.
+
+    """
+}
+
+test "the loader with further to go loads first" {
+  file = """
+    \{
+      "stations": ["face", "near", "far"],
+      "sections": [
+        \{"from": "face", "to": "near", "metres": 50},
+        \{"from": "face", "to": "far", "metres": 400}
+      ],
+      "loaders": [
+        \{"name": "L1", "from": "face", "to": "near", "kmh": 12, "loads": 1,
+          "load_seconds": 30, "tip_seconds": 10},
+        \{"name": "L2", "from": "face", "to": "far", "kmh": 12, "loads": 1,
+          "load_seconds": 30, "tip_seconds": 10}
+      ]
+    }
+    """
+  expect run_on(file) == 0
+  expect Stdout.out == """
+    Old plan: each loader waits until its entire route is clear
+
+    Loader     From    Until  Movement
+    L1      0:00:00  0:00:30  loads at face (1 of 1)
+            0:00:30  0:00:45  drives face -> near
+            0:00:45  0:00:55  tips at near (1 of 1)
+    L2      0:00:00  0:00:31  waits at face
+            0:00:31  0:01:01  loads at face (1 of 1)
+            0:01:01  0:03:01  drives face -> far
+            0:03:01  0:03:11  tips at far (1 of 1)
+
+    New plan: loaders may wait in bays
+
+    Loader     From    Until  Movement
+    L1      0:00:00  0:00:31  waits at face
+            0:00:31  0:01:01  loads at face (1 of 1)
+            0:01:01  0:01:16  drives face -> near
+            0:01:16  0:01:26  tips at near (1 of 1)
+    L2      0:00:00  0:00:30  loads at face (1 of 1)
+            0:00:30  0:02:30  drives face -> far
+            0:02:30  0:02:40  tips at far (1 of 1)
+
+    Arrivals, with both plans replayed and found safe
+
+    Loader  Old plan  New plan
+    L1       0:00:55   0:01:26
+    L2       0:03:11   0:02:40
+
+    The last load arrives at 0:02:40, 0:00:31 sooner than the old plan's 0:03:11.
+    No plan on these routes finishes sooner.
+
+    """
+}
+
+const two_loads = `"loads": 2, "load_seconds": 40, "tip_seconds": 15`
+
+// Gives L2, which drives from the tip to the face, more fields.
+fn with_fields(fields: Str) -> List<u8> { one_bay.replace(`"ready": 10`, fields) }
+
+test "a mistake in a shift exits with 2, and says which loader and field" {
+  (fields, message) = each<(Text, Text)>(
+    (`"load_seconds": 40`, `L2 has "load_seconds" but no "loads"`),
+    (`"tip_seconds": 15`, `L2 has "tip_seconds" but no "loads"`),
+    (`"empty_kmh": 12`, `L2 has "empty_kmh" but no "loads"`),
+    (`"start": "tip"`, `L2 has "start" but no "loads"`),
+    (`"loads": 2, "tip_seconds": 15`, `L2 has "loads" but no "load_seconds"`),
+    (`"loads": 2, "load_seconds": 40`, `L2 has "loads" but no "tip_seconds"`),
+    (two_loads.replace("2", "0"), `"loaders[1].loads": must be 1 to 500`),
+    (two_loads.replace("2", "501"), `"loaders[1].loads": must be 1 to 500`),
+    (two_loads.replace("40", "0"), `"loaders[1].load_seconds": must be at least 1`),
+    (two_loads.replace("15", "0"), `"loaders[1].tip_seconds": must be at least 1`),
+    (two_loads + `, "empty_kmh": 0`, `"loaders[1].empty_kmh": must be at least 1`),
+    (two_loads + `, "start": "bay"`, `L2 has bay as its "start", which isn't a station`),
+    (two_loads + `, "start": "shop"`, `L2 has shop as its "start", which isn't a station`),
+  )
+  expect run_on(with_fields(fields)) == 2
+  expect complains("mine.json: {message}")
+}
+
+test "a shift that would tip where it loads exits with 2" {
+  expect run_on(with_fields(two_loads).replace(`"to": "face"`, `"to": "tip"`)) == 2
+  expect complains(`mine.json: L2 has "loads", so its "from" and "to" must differ`)
+}
+
+test "a loader that's parked where it has no route exits with 1" {
+  file = with_fields(two_loads + `, "start": "shop"`)
+  expect run_on(with_entry(file, "stations", `"shop"`)) == 1
+  expect complains("L2 has no route from shop to tip")
+}

@@ -1,7 +1,7 @@
 // Reads a mine from its JSON file, in which places are known by name.
 import json { Json }
 import unicode
-import ./mine { Kind, Loader, Mine, Place, Positive, Section }
+import ./mine { Kind, Loader, Loads, Mine, Place, Positive, Section, Shift }
 
 // Names are printed in timetables, so they can't hold anything that would disturb a terminal.
 type Printable = Text where is_printable(it), "must not be blank or have control characters"
@@ -23,7 +23,21 @@ fn is_invisible(char: Char) -> Bool { char is '\u{ad}' | '\u{200b}' | '\u{2060}'
 
 data BayEntry { name: Name, holds: Positive }
 data SectionEntry { from: Name, to: Name, metres: Positive }
-data LoaderEntry { name: Name, from: Name, to: Name, kmh: Positive, ready: u32 = 0 }
+
+data LoaderEntry {
+  name: Name,
+  from: Name,
+  to: Name,
+  kmh: Positive,
+  ready: u32 = 0,
+  loads: Loads?,
+  load_seconds: Positive?,
+  tip_seconds: Positive?,
+  empty_kmh: Positive?,
+  start: Name?,
+}
+
+LoaderEntry is Json { null_is_none = false }
 
 data MineFile is Json {
   stations: List<Name>,
@@ -41,6 +55,9 @@ pub type Mistake =
   | repeated_section(from: Text, to: Text)
   | dead_end_bay(Text)
   | not_a_station(loader: Text, place: Text)
+  | missing_field(loader: Text, has: Text, lacks: Text)
+  | nowhere_to_haul(loader: Text)
+  | bad_start(loader: Text, place: Text)
 
 pub fn Mistake.message(self) -> Text {
   match self {
@@ -52,6 +69,9 @@ pub fn Mistake.message(self) -> Text {
     :dead_end_bay(name) =>
       "{name} is a dead end: put the bay on the tunnel itself, between two sections"
     :not_a_station(loader, place) => "{loader} begins or ends at {place}, which isn't a station"
+    :missing_field(loader, has, lacks) => "{loader} has \"{has}\" but no \"{lacks}\""
+    :nowhere_to_haul(loader) => "{loader} has \"loads\", so its \"from\" and \"to\" must differ"
+    :bad_start(loader, place) => "{loader} has {place} as its \"start\", which isn't a station"
   }
 }
 
@@ -92,6 +112,24 @@ spec fn is_loader(entry: LoaderEntry, loader: Loader, places: [Place]) -> Bool {
     and loader.name == entry.name
     and loader.kmh == entry.kmh
     and loader.ready == entry.ready
+    and is_shift(entry, loader.shift, places)
+}
+
+spec fn is_shift(entry: LoaderEntry, found: Shift?, places: [Place]) -> Bool {
+  if found is some(shift) {
+    entry.loads == shift.loads
+      and entry.load_seconds == shift.load_seconds
+      and entry.tip_seconds == shift.tip_seconds
+      and shift.empty_kmh == (entry.empty_kmh else entry.kmh)
+      and is_named(places, shift.start, entry.start else entry.from)
+      and entry.from != entry.to
+  } else {
+    entry.loads is none
+      and entry.load_seconds is none
+      and entry.tip_seconds is none
+      and entry.empty_kmh is none
+      and entry.start is none
+  }
 }
 
 // The replay judges a plan by the Mine, so that has to have just what the file says.
@@ -175,10 +213,41 @@ fn resolve_names(file: MineFile) -> Mine {
       if places[end].kind != :station { fail Mistake.not_a_station(entry.name, places[end].name) }
     }
 
-    loaders.push(Loader { name: entry.name, from, to, kmh: entry.kmh, ready: entry.ready })
+    shift = read_shift(entry, places, positions)
+    loaders.push(Loader { name: entry.name, from, to, kmh: entry.kmh, ready: entry.ready, shift })
   }
 
   Mine { places, sections, loaders }
+}
+
+fn read_shift(entry: LoaderEntry, places: [Place], positions: Map<Text, Size>) -> Shift? {
+  proved require every name, position in positions { is_named(places, position, name) }
+  claim if succeeds { is_shift(entry, result, places) }
+
+  loads = entry.loads else {
+    if entry.shift_field() is some(field) { fail Mistake.missing_field(entry.name, field, "loads") }
+    return none
+  }
+
+  load_seconds =
+    entry.load_seconds else fail Mistake.missing_field(entry.name, "loads", "load_seconds")
+  tip_seconds =
+    entry.tip_seconds else fail Mistake.missing_field(entry.name, "loads", "tip_seconds")
+  if entry.from == entry.to { fail Mistake.nowhere_to_haul(entry.name) }
+
+  parked_at = entry.start else entry.from
+  start = positions.get(parked_at) else fail Mistake.bad_start(entry.name, parked_at)
+  if places[start].kind != :station { fail Mistake.bad_start(entry.name, parked_at) }
+  Shift { start, loads, load_seconds, tip_seconds, empty_kmh: entry.empty_kmh else entry.kmh }
+}
+
+// Names a field that the entry has, and that only makes sense with "loads".
+fn LoaderEntry.shift_field(self) -> Text? {
+  if @load_seconds is not none { return "load_seconds" }
+  if @tip_seconds is not none { return "tip_seconds" }
+  if @empty_kmh is not none { return "empty_kmh" }
+  if @start is not none { return "start" }
+  none
 }
 
 fn positions_by_name(places: [Place]) -> Map<Text, Size> {

@@ -55,6 +55,22 @@ test "so are an empty bay, a standing loader, a bad time, a bad name and a missp
   expect parse_changed("ready", "redy") fails json.Error { .. }
 }
 
+fn shift_of(fields: Str) -> Shift? { parse_changed(`"ready": 10`, fields).loaders[1].shift }
+
+test "a shift starts at its face, and drives empty at its kmh, unless it says otherwise" {
+  fields = `"loads": 500, "load_seconds": 1, "tip_seconds": 2`
+  shift = Shift { start: 1, loads: 500, load_seconds: 1, tip_seconds: 2, empty_kmh: 12 }
+  expect shift_of(fields) == shift
+  expect shift_of(fields + `, "start": "face", "empty_kmh": 1`)
+    == Shift { ..shift, start: 0, empty_kmh: 1 }
+}
+
+test "none of a shift's fields can be null" {
+  field = each("loads", "load_seconds", "tip_seconds", "empty_kmh", "start")
+  expect shift_of("\"{field}\": null") fails json.Error(error)
+    and error.path == "loaders[1].{field}"
+}
+
 const one_of_each = `{"stations": ["S"], "junctions": ["J"], "bays": [{"name": "B", "holds": 1}], `
   + `"sections": [{"from": "S", "to": "B", "metres": 1}, {"from": "B", "to": "J", "metres": 1}], `
   + `"loaders": [{"name": "L", "from": "S", "to": "S", "kmh": 1}]}`

@@ -1,7 +1,7 @@
 // Writes plans for people to read.
 import unicode
 import ./comparison { Comparison, Rejected }
-import ./mine { Mine }
+import ./mine { Loader, Mine }
 import ./old_dispatch { NoRoute }
 import ./replay { Violation }
 import ./timetable { Timetable }
@@ -78,19 +78,31 @@ fn activities(mine: Mine, timetable: Timetable, index: Size) -> List<Activity> {
     return [Activity { from: since, until: since, words }]
   }
 
-  var list = List<Activity>()
+  var list = List<Activity>(), load = 1
   for move in moves {
     if since < move.enters {
       words = describe_wait(mine, timetable, move.from, since, move.enters)
       list.push(Activity { from: since, until: move.enters, words })
     }
 
-    words = "drives {mine.places[move.from].name} -> {mine.places[move.to].name}"
+    here = mine.places[move.from].name
+    words = match move.action {
+      :drive(_) => "drives {here} -> {mine.places[move.to].name}"
+      :load => "loads at {here} {which_load(loader, load)}"
+      :tip => "tips at {here} {which_load(loader, load)}"
+    }
+
     list.push(Activity { from: move.enters, until: move.leaves, words })
     since = move.leaves
+    if move.action is :tip { load += 1 }
   }
 
   list
+}
+
+fn which_load(loader: Loader, load: Int) -> Text {
+  shift = loader.shift else panic("the replay only lets a loader with a shift load or tip")
+  "({load} of {shift.loads})"
 }
 
 fn describe_wait(mine: Mine, timetable: Timetable, place: Size, from: Int, until: Int) -> Text {

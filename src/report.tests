@@ -19,6 +19,13 @@ test "a wait in a bay names whoever goes by during it" {
   expect with_wait(80).contains("0:01:10  0:01:20  waits in bay\n")
 }
 
+test "a loader that goes by again and again is named once" {
+  routes = OldDispatch.find_routes(one_bay_shift())
+  var timetable = Timetable.nonstop(routes, [0, 10])
+  timetable.journeys[1].moves[1] = Move.through(routes[1].steps[1], 600)
+  expect movements(one_bay_shift(), timetable).contains("0:10:00  waits in bay, passed by L1\n")
+}
+
 test "a loader with nowhere to go still has a row" {
   var mine = one_bay()
   mine.loaders[1].to = mine.loaders[1].from
