@@ -18,6 +18,7 @@ pub data Trip { ready: Int, first_leg: Size, end_leg: Size }
 pub data Bay { room: Size, arriving_legs: List<Size> }
 
 pub data Legs {
+  has_shift: Bool,
   all: List<Leg>,
   trips: List<Trip>,
   resources: Map<Spot, Size>,  // numbers the spots that some leg holds
@@ -27,7 +28,15 @@ pub data Legs {
 
 // The routes have to have passed a replay.
 pub fn Legs.of(mine: Mine, routes: [Route]) -> Legs {
-  var legs = Legs { all: [], trips: [], resources: Map(), holds_by_resource: [], bays: Map() }
+  var legs = Legs {
+    has_shift: mine.loaders.any(loader => loader.shift is not none),
+    all: [],
+    trips: [],
+    resources: Map(),
+    holds_by_resource: [],
+    bays: Map(),
+  }
+
   for loader, route in routes {
     first_leg = legs.all.size
     var first_step = 0

@@ -23,6 +23,48 @@ pub fn keep(legs: Legs, starts: [Int], freed: [Size]) -> Schedule {
   schedule
 }
 
+// Returns the plan in which every leg starts as early as it can, while the order at each section,
+// mouth and station stays as it is in `starts`. That has to be a safe plan.
+pub fn close_up(legs: Legs, starts: [Int]) -> List<Int> {
+  is_kept = List.filled(legs.trips.size, true)
+  var decisions = legs.holds_by_resource.flat_map(holds => queue_order(starts, is_kept, holds))
+  for _, bay in legs.bays { decisions.append(when_full(legs, starts, bay)) }
+  for trip in legs.trips {
+    for later in trip.first_leg + 1..trip.end_leg {
+      decisions.push(Decision { earlier: later - 1, later, gap: legs.all[later - 1].seconds })
+    }
+  }
+
+  // A Schedule would pass each delay down the rest of a shift, and then the next one. In order of
+  // time, a few sweeps do it all. They end because `starts` meets every decision.
+  decisions.sort_by_int(decision => starts[decision.earlier])
+  var earliest = Schedule.new(legs).starts
+  while not decisions.all(decision => decision.is_met(earliest)) {
+    for decision in decisions {
+      start = earliest[decision.earlier] + decision.gap
+      earliest[decision.later] = max(earliest[decision.later], start)
+    }
+  }
+
+  earliest
+}
+
+// The order at a bay's mouth settles who is in the bay as each loader gets there. One that finds it
+// full has to drive past, and any other may wait.
+fn when_full(legs: Legs, starts: [Int], bay: Bay) -> List<Decision> {
+  var present = List<Size>(), decisions = List<Decision>()
+  for leg in bay.arriving_legs.sorted_by(leg => starts[leg] + legs.all[leg].seconds) {
+    present.retain(other => starts[other + 1] > starts[leg] + legs.all[leg].seconds)
+    if present.size == bay.room {
+      decisions.push(conflicts.drives_past(legs, leg))
+    } else {
+      present.push(leg)
+    }
+  }
+
+  decisions
+}
+
 // At a section, a mouth or a station, each loader follows the one that it followed before.
 fn queue_order(starts: [Int], is_kept: [Bool], holds: [Hold]) -> List<Decision> {
   var queue = holds.filter(hold => is_kept[hold.loader]), decisions = List<Decision>()

@@ -24,3 +24,18 @@ test "kept loaders have no conflicts with each other, and are no later" (seed: u
   timetable.journeys.truncate(7)
   replay(mine, routes, timetable)
 }
+
+test "closing up lets a loader drive on to a bay, and wait there" {
+  legs = Legs.of(one_bay(), OldDispatch.find_routes(one_bay()))
+  expect close_up(legs, [0, 90, 10, 500]) == [0, 90, 10, 91]
+  expect close_up(legs, [300, 390, 10, 70]) == [161, 251, 10, 70]
+}
+
+// L1 and L3 come from the face, and L2 waits in the bay for both.
+test "closing up keeps a loader back if it would have to wait in a full bay" {
+  var mine = one_bay()
+  mine.loaders.push(mine.loaders[0])
+  mine.sections[1].metres = 600
+  legs = Legs.of(mine, OldDispatch.find_routes(mine))
+  expect close_up(legs, [200, 290, 10, 900, 600, 690]) == [101, 191, 10, 373, 282, 372]
+}

@@ -34,8 +34,13 @@ const idle_rounds_per_loader = 2
 pub fn improve(mine: Mine, routes: [Route], baseline: Timetable, max_branches: Size) -> Found {
   legs = Legs.of(mine, routes)
   var search = Search.new(legs, baseline, max_branches)
-  search.replan_groups(legs)
-  is_best = search.replan_everyone(legs)
+  is_best = if legs.has_shift {
+    search.replan_shift(legs)
+  } else {
+    search.replan_groups(legs)
+    search.replan_everyone(legs)
+  }
+
   Found { timetable: legs.timetable(search.best_starts), is_best }
 }
 
@@ -93,6 +98,20 @@ fn Search.replan_everyone(edit self, legs: Legs) -> Bool {
   }
 }
 
+// Returns true if it tried everything.
+fn Search.replan_shift(edit self, legs: Legs) -> Bool {
+  // The old plan may leave later than its order needs, even if no plan arrives sooner.
+  if @branches_left > 0 { @adopt(legs, @best_starts) }
+  @replan_everyone(legs)
+}
+
+// Makes a safe plan the best so far.
+fn Search.adopt(edit self, legs: Legs, starts: [Int]) {
+  // Closing up could change the report on a mine without shifts, which has to stay as it was.
+  @best_starts = if legs.has_shift { running_order.close_up(legs, starts) } else { starts }
+  @best_cost = Cost.of(legs, @best_starts)
+}
+
 // Settles conflicts depth first, cheapest choice first, until it reaches a better plan.
 fn Search.descend(edit self, legs: Legs, edit tree: Tree, max_branches: Int) -> Outcome {
   stop_at = max(@branches_left - max_branches, 0)
@@ -101,13 +120,9 @@ fn Search.descend(edit self, legs: Legs, edit tree: Tree, max_branches: Int) -> 
       if @branches_left == stop_at { return :gave_up }
       @branches_left -= 1
       tree.pending.append(branches(legs, edit tree.schedule, conflict.choices))
-    } else {
-      cost = Cost.of(legs, tree.schedule.starts)
-      if cost < @best_cost {
-        @best_cost = cost
-        @best_starts = tree.schedule.starts
-        return :improved
-      }
+    } else if Cost.of(legs, tree.schedule.starts) < @best_cost {
+      @adopt(legs, tree.schedule.starts)
+      return :improved
     }
 
     if not tree.advance(@best_cost) { return :nothing_better }

@@ -2,7 +2,7 @@ import ./mine { Loader }
 import ./model
 import ./old_dispatch { OldDispatch }
 import ./replay { replay }
-import ./samples { crossroads, one_bay, random_mine, with_shifts }
+import ./samples { crossroads, one_bay, one_bay_shift, random_mine, with_shifts }
 
 // Improves the old plan, and replays the result.
 fn plan(mine: Mine, max_branches: Size = 1_000_000) -> Found {
@@ -97,8 +97,42 @@ test "wherever it's stopped, its plan is safe and no later" (seed: u64, max_bran
   _ = plan(random_mine(seed, 8, 7), max_branches)
 }
 
+// Tries each run of one loader's legs a second sooner, which can't change the order anywhere.
+test "wherever it's stopped, no step of a shift could begin sooner" (seed: u64, extra: u8) {
+  mine = with_shifts(random_mine(seed, 6, each(2, 5)), seed, 2)
+  routes = OldDispatch.find_routes(mine)
+  legs = Legs.of(mine, routes)
+  if not legs.has_shift { return }
+  starts = legs.starts_in(plan(mine, each(1, Int(extra) + 1)).timetable)
+  for trip in legs.trips {
+    for first in trip.first_leg..trip.end_leg {
+      var sooner = copy starts
+      for leg in first..trip.end_leg {
+        sooner[leg] -= 1
+        expect replay(mine, routes, legs.timetable(sooner)) fails
+        if leg + 1 < trip.end_leg and starts[leg + 1] > starts[leg] + legs.all[leg].seconds {
+          break
+        }
+      }
+    }
+  }
+}
+
+// L2 is right behind L1, and has to wait for the tip whenever it leaves the face.
+test "a shift's old plan is closed up even if that gains nothing, unless there are no branches" {
+  var mine = one_bay_shift()
+  if edit mine.loaders[0].shift is some(shift) {
+    shift.loads = 1
+    shift.tip_seconds = 500
+  }
+
+  mine.loaders[1] = mine.loaders[0]
+  expect entries(plan(mine, 0)) == [[0, 40, 130, 190], [41, 191, 281, 691]]
+  expect entries(plan(mine, each(1, 1000))) == [[0, 40, 130, 190], [41, 131, 221, 691]]
+}
+
 test "more branches never give a worse plan" (seed: u64, fewer: u8, extra: u8) {
-  mine = random_mine(seed, 8, 7)
+  mine = each(random_mine(seed, 8, 7), with_shifts(random_mine(seed, 8, 4), seed, 3))
   worse = rank(mine, plan(mine, fewer).timetable)
   expect rank(mine, plan(mine, Int(fewer) + extra).timetable) <= worse
 }
