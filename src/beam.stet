@@ -1,0 +1,226 @@
+// Plans a whole shift from its first second to its last, by beam search. A draft grows by letting
+// one loader go next, after everyone who has gone so far. Of the drafts that have planned equally
+// many legs, only the most promising are kept.
+//
+// A draft can't deadlock, since a loader that finds a bay full drives on to the next stop with
+// room.
+import ./legs { Hold, Legs }
+import ./schedule { Cost }
+
+// If `could_widen` is false, no draft was dropped for lack of room.
+pub data Proposal { starts: List<Int>, could_widen: Bool }
+
+// A loader's next legs, up to but not including `end_leg`, which it would take without a pause.
+// There are none if it has arrived.
+data Run { first_leg: Size, end_leg: Size, begins: Int, ends: Int }
+
+// `loader` was the last to hold the resource. At a bay's mouth, `waiting` counts those in the bay.
+data Use { loader: Size, free_from: Int, waiting: Size }
+
+// Drafts share their past, as a chain of these in Beam.choices.
+data Choice { run: Run, previous: Size? }
+
+data Draft {
+  stopped_at: List<Int>,  // by loader
+  runs: List<Run>,        // by loader
+  uses: List<Use>,        // by resource
+  choice: Choice?,
+  outlook: (F64, i128),
+}
+
+type Beam {
+  legs: read Legs,
+  rooms: List<Size?>,       // by leg, if it ends at a bay
+  seconds_left: List<Int>,  // by leg, until its loader arrives if it never waits
+  first_ready: Int,
+  choices: List<Choice>,
+}
+
+// With hundreds of loaders queuing for one tunnel, trying each of them would be too slow.
+const max_rivals = 6
+
+// Keeps up to `width` drafts at a time.
+pub fn propose(legs: Legs, width: Size) -> Proposal {
+  var beam = Beam.new(legs), could_widen = false
+  var by_legs_planned = List.filled(legs.all.size + 1, List<Draft>())
+  by_legs_planned[0].push(beam.first_draft())
+  for planned in 0..legs.all.size {
+    drafts = distinct(replace(edit by_legs_planned[planned], []))
+    if drafts.size > width { could_widen = true }
+    for draft in drafts.first_items(width) {
+      previous = beam.remember(draft.choice)
+      for loader in beam.rivals(draft) {
+        run = draft.runs[loader]
+        child = beam.let_go(draft, loader, previous)
+        by_legs_planned[planned + run.end_leg - run.first_leg].push(child)
+      }
+    }
+  }
+
+  plans = by_legs_planned[legs.all.size].map(draft => beam.starts_of(draft))
+  starts = plans.min_by(plan => Cost.of(legs, plan)) else panic("a draft can always grow")
+  Proposal { starts, could_widen }
+}
+
+// Puts the most promising first. Where every loader has got equally far in two, it keeps one.
+fn distinct(take drafts: List<Draft>) -> List<Draft> {
+  var seen = Set<List<Size>>(), kept = List<Draft>()
+  drafts.sort_by(draft => draft.outlook)
+  for draft in take drafts {
+    progress = draft.runs.map(run => run.first_leg)
+    if seen.has(progress) { continue }
+    seen.add(progress)
+    kept.push(draft)
+  }
+
+  kept
+}
+
+fn Beam.new(legs: Legs) -> Beam {
+  var seconds_left = legs.all.map(leg => leg.seconds)
+  for trip in legs.trips {
+    for leg in reverse trip.first_leg + 1..trip.end_leg {
+      seconds_left[leg - 1] += seconds_left[leg]
+    }
+  }
+
+  Beam {
+    legs,
+    rooms: legs.all.map(leg => legs.bays.get(leg.steps[leg.steps.size - 1].to)?.room),
+    seconds_left,
+    first_ready: legs.trips.map(trip => trip.ready).min() else 0,
+    choices: [],
+  }
+}
+
+fn Beam.first_draft(self) -> Draft {
+  var draft = Draft {
+    stopped_at: @legs.trips.map(trip => trip.ready),
+    runs: @legs.trips.map(trip => Run {
+      first_leg: trip.first_leg,
+      end_leg: 0,
+      begins: 0,
+      ends: 0,
+    }),
+    uses: List.filled(@legs.resources.size, Use { loader: 0, free_from: 0, waiting: 0 }),
+    choice: none,
+    outlook: (0.0, 0),
+  }
+
+  @look_ahead(edit draft)
+  draft
+}
+
+// Returns the loader that could go soonest, and the others that it would hold up by going.
+fn Beam.rivals(self, draft: Draft) -> List<Size> {
+  var loaders = List.filled_by(draft.runs.size, loader => Size(loader))
+  loaders.retain(loader => draft.runs[loader].first_leg < draft.runs[loader].end_leg)
+  soonest = draft.runs[loaders.min_by(loader => @turn(draft.runs[loader])) else return []]
+  loaders.retain(
+    loader => draft.runs[loader].begins <= soonest.ends and @overlap(soonest, draft.runs[loader])
+  )
+  loaders.sort_by(loader => @turn(draft.runs[loader]))
+  loaders.truncate(max_rivals)
+  loaders
+}
+
+// Of two that could go at once, the one with more left to do is tried first.
+fn Beam.turn(self, run: Run) -> (Int, Int) { (run.begins, -@seconds_left[run.first_leg]) }
+
+fn Beam.overlap(self, one: Run, other: Run) -> Bool {
+  for leg in @legs.all[one.first_leg..one.end_leg] {
+    for other_leg in @legs.all[other.first_leg..other.end_leg] {
+      if leg.holds.any(a => other_leg.holds.any(b => a.resource == b.resource)) { return true }
+    }
+  }
+
+  false
+}
+
+// Returns the draft in which this loader makes its run next.
+fn Beam.let_go(self, take draft: Draft, loader: Size, previous: Size?) -> Draft {
+  run = draft.runs[loader]
+  var now = run.begins
+  for leg in @legs.all[run.first_leg..run.end_leg] {
+    for hold in leg.holds {
+      draft.uses[hold.resource].loader = loader
+      draft.uses[hold.resource].free_from = now + hold.last + 1
+    }
+
+    now += leg.seconds
+  }
+
+  if run.first_leg > 0 and @rooms[run.first_leg - 1] is not none {
+    draft.uses[@mouth_after(run.first_leg - 1)].waiting -= 1
+  }
+
+  if @rooms[run.end_leg - 1] is not none { draft.uses[@mouth_after(run.end_leg - 1)].waiting += 1 }
+  draft.stopped_at[loader] = run.ends
+  draft.runs[loader].first_leg = run.end_leg
+  draft.choice = Choice { run, previous }
+  @look_ahead(edit draft)
+  draft
+}
+
+// The leg has to end at a bay.
+fn Beam.mouth_after(self, leg: Size) -> Size {
+  holds = @legs.all[leg].holds
+  holds[holds.size - 1].resource
+}
+
+// Works out each loader's next run, and judges the draft by when they would arrive with no more
+// waits. The last arrival alone would see no harm in holding up the others, and the total would let
+// the longest shift fall behind. A sum of eighth powers did best on mines with 4 to 30 loaders.
+fn Beam.look_ahead(self, edit draft: Draft) {
+  var powers = 0.0, total: i128 = 0
+  for loader in 0..draft.runs.size {
+    run = @next_run(draft, loader)
+    left = if run.first_leg < run.end_leg { @seconds_left[run.first_leg] } else { 0 }
+    arrival = run.begins + left - @first_ready
+    powers += F64(arrival).powi(8)
+    total += arrival
+    draft.runs[loader] = run
+  }
+
+  draft.outlook = (powers, total)
+}
+
+fn Beam.next_run(self, draft: Draft, loader: Size) -> Run {
+  first_leg = draft.runs[loader].first_leg
+  var end_leg = first_leg, begins = draft.stopped_at[loader], seconds = 0
+  for leg in first_leg..@legs.trips[loader].end_leg {
+    for hold in @legs.all[leg].holds {
+      use = draft.uses[hold.resource]
+      if use.loader != loader { begins = max(begins, use.free_from - hold.first - seconds) }
+    }
+
+    seconds += @legs.all[leg].seconds
+    end_leg = leg + 1
+    room = @rooms[leg] else break
+    if draft.uses[@mouth_after(leg)].waiting < room { break }
+  }
+
+  Run { first_leg, end_leg, begins, ends: begins + seconds }
+}
+
+// Returns the choice's position in `choices`.
+fn Beam.remember(edit self, choice: Choice?) -> Size? {
+  @choices.push(try choice)
+  @choices.size - 1
+}
+
+// The draft has to be complete.
+fn Beam.starts_of(self, draft: Draft) -> List<Int> {
+  var starts = List.filled(@legs.all.size, 0), latest = draft.choice
+  while latest is some(choice) {
+    var now = choice.run.begins
+    for leg in choice.run.first_leg..choice.run.end_leg {
+      starts[leg] = now
+      now += @legs.all[leg].seconds
+    }
+
+    latest = choice.previous.map(at => @choices[at])
+  }
+
+  starts
+}
