@@ -15,11 +15,34 @@ pub fn find(legs: Legs, starts: [Int], loaders: [Size]) -> Conflict? {
       }
 
       bay = legs.bays.get(leg.steps[0].from) else continue
-      if overflow(legs, starts, bay) is some(conflict) { return conflict }
+      if first_crowd(legs, starts, bay) is some(crowd) { return overflow(legs, crowd) }
     }
   }
 
   none
+}
+
+// Returns the conflict that comes first in time, or none if there's no conflict. In a shift,
+// settling one moves all that come after it, so this is the one to settle next.
+pub fn earliest(legs: Legs, starts: [Int]) -> Conflict? {
+  var found = List<(Int, Conflict)>()
+  for holds in legs.holds_by_resource {
+    var queue = copy holds
+    queue.sort_by_int(hold => starts[hold.leg] + hold.first)
+    for i in 1..queue.size {
+      (ahead, behind) = (queue[i - 1], queue[i])
+      if ahead.loader == behind.loader or goes_first(ahead, behind).is_met(starts) { continue }
+      found.push((starts[behind.leg] + behind.first, either_first(ahead, behind)))
+      break
+    }
+  }
+
+  for _, bay in legs.bays {
+    crowd = first_crowd(legs, starts, bay) else continue
+    found.push((crowd[crowd.size - 1].arrives, overflow(legs, crowd)))
+  }
+
+  found.min_by(((second, _)) => second)?.1
 }
 
 // The second hold begins only after the first has ended.
@@ -38,13 +61,17 @@ pub fn makes_room(legs: Legs, first: Size, second: Size) -> Decision {
 }
 
 // If two loaders want a section, a mouth or a station at once, either may go first.
+fn either_first(one: Hold, other: Hold) -> Conflict {
+  Conflict { choices: [goes_first(one, other), goes_first(other, one)] }
+}
+
 fn clash(legs: Legs, starts: [Int], hold: Hold) -> Conflict? {
   first = starts[hold.leg] + hold.first
   last = starts[hold.leg] + hold.last
   for other in legs.holds_by_resource[hold.resource] {
     start = starts[other.leg]
     if start + other.first <= last and first <= start + other.last and other.loader != hold.loader {
-      return Conflict { choices: [goes_first(other, hold), goes_first(hold, other)] }
+      return either_first(other, hold)
     }
   }
 
@@ -56,9 +83,8 @@ data Wait { leg: Size, arrives: Int, leaves: Int }
 
 // If a bay has one loader too many, either one of them drives past without stopping, or one leaves
 // before another arrives.
-fn overflow(legs: Legs, starts: [Int], bay: Bay) -> Conflict? {
+fn overflow(legs: Legs, crowd: [Wait]) -> Conflict {
   var choices = List<Decision>()
-  crowd = try first_crowd(legs, starts, bay)
   for wait in crowd {
     choices.push(drives_past(legs, wait.leg))
     for other in crowd {

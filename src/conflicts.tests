@@ -1,7 +1,9 @@
+import random
+import ./beam
 import ./mine { Loader, Mine, Place, Section }
 import ./old_dispatch { OldDispatch, Route }
 import ./replay { replay }
-import ./samples { crossroads }
+import ./samples { crossroads, random_mine, with_shifts }
 import ./timetable { Timetable }
 
 // Two loaders cross at a bay for one, and each of their four legs takes a second.
@@ -40,13 +42,14 @@ fn all_starts(loaders: Size) -> List<List<Int>> {
 
 test "a conflict is found just when a replay fails, and its choices leave out no safe plan" {
   mine = each(small_crossroads(), three_way_crossroads())
+  is_by_time = each(false, true)
   routes = OldDispatch.find_routes(mine)
   legs = Legs.of(mine, routes)
   everyone = List.filled_by(mine.loaders.size, loader => Size(loader))
   var safe_plans = List<List<Int>>(), conflicts = Set<Conflict>()
   for starts in all_starts(mine.loaders.size) {
     is_safe = passes_replay(mine, routes, legs.timetable(starts))
-    found = find(legs, starts, everyone)
+    found = if is_by_time { earliest(legs, starts) } else { find(legs, starts, everyone) }
     expect (found is none) == is_safe
     if found is some(conflict) {
       expect not conflict.choices.any(choice => choice.is_met(starts))
@@ -60,6 +63,20 @@ test "a conflict is found just when a replay fails, and its choices leave out no
   expect conflicts.any(conflict => conflict.choices.size > 2)
   for conflict in conflicts {
     for safe in safe_plans { expect conflict.choices.any(choice => choice.is_met(safe)) }
+  }
+}
+
+test "in a shift, a conflict is found just when a replay fails" (seed: u64) {
+  mine = with_shifts(random_mine(seed, 4, 3), seed, 2)
+  routes = OldDispatch.find_routes(mine)
+  legs = Legs.of(mine, routes)
+
+  // From a safe plan, it delays the rest of someone's shift again and again.
+  var starts = beam.propose(legs, 1).starts, rng = random.new(seed)
+  for _ in 0..10 {
+    expect (earliest(legs, starts) is none) == passes_replay(mine, routes, legs.timetable(starts))
+    trip = legs.trips[rng.below(3)]
+    for leg in rng.between(trip.first_leg, trip.end_leg)..trip.end_leg { starts[leg] += 1 }
   }
 }
 

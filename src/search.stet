@@ -5,7 +5,7 @@
 // Beyond about ten loaders that tree is too large, and most of it is deadlocks. So the same search
 // first runs many times on a few loaders, while the others keep their order.
 import random
-import ./conflicts
+import ./conflicts { Conflict }
 import ./legs { Legs }
 import ./mine { Mine }
 import ./old_dispatch { Route }
@@ -116,7 +116,7 @@ fn Search.adopt(edit self, legs: Legs, starts: [Int]) {
 fn Search.descend(edit self, legs: Legs, edit tree: Tree, max_branches: Int) -> Outcome {
   stop_at = max(@branches_left - max_branches, 0)
   loop {
-    if conflicts.find(legs, tree.schedule.starts, tree.loaders) is some(conflict) {
+    if tree.next_conflict(legs) is some(conflict) {
       if @branches_left == stop_at { return :gave_up }
       @branches_left -= 1
       tree.pending.append(branches(legs, edit tree.schedule, conflict.choices))
@@ -142,6 +142,11 @@ fn branches(legs: Legs, edit schedule: Schedule, choices: [Decision]) -> List<Br
 
   possible.sort_with((a, b) => a.cost > b.cost)
   possible
+}
+
+fn Tree.next_conflict(self, legs: Legs) -> Conflict? {
+  if legs.has_shift { return conflicts.earliest(legs, @schedule.starts) }
+  conflicts.find(legs, @schedule.starts, @loaders)
 }
 
 // Moves to the latest choice that could still beat `best_cost`. Returns false if there's none.
