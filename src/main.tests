@@ -2,6 +2,7 @@ import system { FakeDisk, FakeEnv, FakeLog, FakeStdout }
 import ./old_dispatch { Action, OldDispatch, Route, Step }
 
 const one_bay: [u8] = embed "../examples/one-bay.json"
+const real_shift: [u8] = embed "../examples/level-940-shift.json"
 
 with Env = FakeEnv.new(),
   Fs, Disk = FakeDisk.new(),
@@ -634,6 +635,17 @@ test "the loader with further to go loads first" {
     No plan on these routes finishes sooner.
 
     """
+}
+
+// A script runs it with the default, and more branches never give a worse plan.
+test "a real shift ends within eight hours, where the old plan takes over twenty-two" {
+  Fs.files["mine.json"] = real_shift
+  Env.arguments = ["--branches", "2000", "mine.json"]
+  expect main() == 0
+  verdict = Stdout.out.utf8_lossy().lines().first_where(line => line.starts_with("The last load"))
+  expect verdict is some(line)
+    and line.starts_with("The last load arrives at 6:")
+    and line.ends_with("sooner than the old plan's 22:16:16.")
 }
 
 const two_loads = `"loads": 2, "load_seconds": 40, "tip_seconds": 15`

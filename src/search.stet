@@ -3,8 +3,10 @@
 // choice that deadlocks or can't beat the best plan so far.
 //
 // Beyond about ten loaders that tree is too large, and most of it is deadlocks. So the same search
-// first runs many times on a few loaders, while the others keep their order.
+// first runs many times on a few loaders, while the others keep their order. A shift has too many
+// conflicts even for that, so there the tree takes turns with a beam search.
 import random
+import ./beam
 import ./conflicts { Conflict }
 import ./legs { Legs }
 import ./mine { Mine }
@@ -29,6 +31,11 @@ type Outcome = improved | nothing_better | gave_up
 // These two were chosen by timing mines with 8 to 200 loaders.
 const branches_per_obstacle = 4
 const idle_rounds_per_loader = 2
+
+// A branch stands for about as much time in a long shift as in a short one. In the tree, a conflict
+// can move every leg. In the beam, a draft looks at every loader for each leg that it plans.
+const legs_per_branch = 100
+const looks_per_branch = 50
 
 // Returns `baseline`, which has to have passed a replay, unless it finds something better.
 pub fn improve(mine: Mine, routes: [Route], baseline: Timetable, max_branches: Size) -> Found {
@@ -89,8 +96,14 @@ fn Search.replan_groups(edit self, legs: Legs) {
 // Returns true if it tried everything, so that the best plan so far is the best there is.
 fn Search.replan_everyone(edit self, legs: Legs) -> Bool {
   var tree = Tree { schedule: Schedule.new(legs), loaders: everyone(legs) }
+  @explore(legs, edit tree, @branches_left)
+}
+
+// Goes on from where the tree had got to. Returns true if it has now tried everything.
+fn Search.explore(edit self, legs: Legs, edit tree: Tree, max_branches: Int) -> Bool {
+  stop_at = max(@branches_left - max_branches, 0)
   loop {
-    match @descend(legs, edit tree, @branches_left) {
+    match @descend(legs, edit tree, @branches_left - stop_at) {
       :improved => if not tree.advance(@best_cost) { return true }
       :nothing_better => return true
       :gave_up => return false
@@ -98,11 +111,26 @@ fn Search.replan_everyone(edit self, legs: Legs) -> Bool {
   }
 }
 
-// Returns true if it tried everything.
+// Doubles the beam's width for as long as that can help, and after each gives the tree as many
+// branches. The turns don't depend on how many are left, so more branches only add to the end.
+// Returns true if the tree tried everything.
 fn Search.replan_shift(edit self, legs: Legs) -> Bool {
   // The old plan may leave later than its order needs, even if no plan arrives sooner.
   if @branches_left > 0 { @adopt(legs, @best_starts) }
-  @replan_everyone(legs)
+
+  var tree = Tree { schedule: Schedule.new(legs), loaders: everyone(legs) }, width = 1, turn = 0
+  while not @explore(legs, edit tree, turn) {
+    // One branch is enough for the narrowest beam, so that even the largest mine gets its plan.
+    turn = width * (legs.all.size * legs.trips.size).ceil_div(looks_per_branch)
+    if @branches_left < (if width == 1 { 1 } else { turn }) { return false }
+    @branches_left = max(@branches_left - turn, 0)
+    proposal = beam.propose(legs, width)
+    if Cost.of(legs, proposal.starts) < @best_cost { @adopt(legs, proposal.starts) }
+    if not proposal.could_widen { return @explore(legs, edit tree, @branches_left) }
+    width *= 2
+  }
+
+  true
 }
 
 // Makes a safe plan the best so far.
@@ -114,11 +142,12 @@ fn Search.adopt(edit self, legs: Legs, starts: [Int]) {
 
 // Settles conflicts depth first, cheapest choice first, until it reaches a better plan.
 fn Search.descend(edit self, legs: Legs, edit tree: Tree, max_branches: Int) -> Outcome {
+  branches_per_conflict = if legs.has_shift { legs.all.size.ceil_div(legs_per_branch) } else { 1 }
   stop_at = max(@branches_left - max_branches, 0)
   loop {
     if tree.next_conflict(legs) is some(conflict) {
-      if @branches_left == stop_at { return :gave_up }
-      @branches_left -= 1
+      if @branches_left <= stop_at { return :gave_up }
+      @branches_left = max(@branches_left - branches_per_conflict, 0)
       tree.pending.append(branches(legs, edit tree.schedule, conflict.choices))
     } else if Cost.of(legs, tree.schedule.starts) < @best_cost {
       @adopt(legs, tree.schedule.starts)

@@ -139,7 +139,8 @@ test "more branches never give a worse plan" (seed: u64, fewer: u8, extra: u8) {
 
 // This crosses the point where the groups end and the full tree begins, a branch at a time.
 test "no single branch makes it worse, and it's never called best too soon" {
-  mine = tiny_mine(u64(each(0..12)), 3)
+  seed = u64(each(0..12))
+  mine = each(tiny_mine(seed, 3), tiny_shift(seed, 2), tiny_shift(seed, 3))
   best = model.best_arrivals(mine, OldDispatch.find_routes(mine))
   var found = plan(mine, 0), max_branches = 0
   while not found.is_best {
@@ -154,7 +155,7 @@ test "no single branch makes it worse, and it's never called best too soon" {
 
 // The groups usually find the best plan first, which would hide a tree that boasts too soon.
 test "the full tree alone isn't called best too soon either" (seed: u64) {
-  mine = tiny_mine(seed, 3)
+  mine = each(tiny_mine(seed, 3), tiny_shift(seed, 2))
   routes = OldDispatch.find_routes(mine)
   legs = Legs.of(mine, routes)
   baseline = Timetable.in_stages(routes, OldDispatch.reserve_routes(mine, routes))
@@ -205,6 +206,26 @@ test "a busy mine gains, though its tree is far too large to finish" {
   found = plan(mine, 10_000)
   expect not found.is_best
   expect found.timetable.last_arrival(mine) * 2 < plan(mine, 0).timetable.last_arrival(mine)
+}
+
+// Here a conflict counts as several branches, and the beam and the tree have a few turns each.
+test "no single branch makes a long shift worse" {
+  var mine = with_shifts(random_mine(each(1, 2, 3), 12, 4), 1, 12)
+  var before = rank(mine, plan(mine, 0).timetable)
+  expect Legs.of(mine, OldDispatch.find_routes(mine)).all.size > legs_per_branch
+  for max_branches in 1..300 {
+    after = rank(mine, plan(mine, max_branches).timetable)
+    expect after <= before
+    before = after
+  }
+}
+
+test "a shift that meets nobody is known to be best, however long it is" {
+  var mine = one_bay_shift()
+  if edit mine.loaders[0].shift is some(shift) { shift.loads = 500 }
+  mine.loaders.truncate(1)
+  found = plan(mine, each(0, 1))
+  expect found.is_best and found.timetable.last_arrival(mine) == 500 * 305 - 100
 }
 
 // These arrivals add up to more than 2^63. From a mine file, that takes thousands of loaders.
