@@ -7,7 +7,8 @@
 import ./legs { Hold, Legs }
 import ./schedule { Cost }
 
-// If `could_widen` is false, no draft was dropped for lack of room.
+// Every leg starts as early as the plan's order allows. If `could_widen` is false, no draft was
+// dropped for lack of room.
 pub data Proposal { starts: List<Int>, could_widen: Bool }
 
 // A loader's next legs, up to but not including `end_leg`, which it would take without a pause.

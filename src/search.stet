@@ -116,7 +116,7 @@ fn Search.explore(edit self, legs: Legs, edit tree: Tree, max_branches: Int) -> 
 // Returns true if the tree tried everything.
 fn Search.replan_shift(edit self, legs: Legs) -> Bool {
   // The old plan may leave later than its order needs, even if no plan arrives sooner.
-  if @branches_left > 0 { @adopt(legs, @best_starts) }
+  if @branches_left > 0 { @adopt(legs, running_order.close_up(legs, @best_starts)) }
 
   var tree = Tree { schedule: Schedule.new(legs), loaders: everyone(legs) }, width = 1, turn = 0
   while not @explore(legs, edit tree, turn) {
@@ -135,9 +135,8 @@ fn Search.replan_shift(edit self, legs: Legs) -> Bool {
 
 // Makes a safe plan the best so far.
 fn Search.adopt(edit self, legs: Legs, starts: [Int]) {
-  // Closing up could change the report on a mine without shifts, which has to stay as it was.
-  @best_starts = if legs.has_shift { running_order.close_up(legs, starts) } else { starts }
-  @best_cost = Cost.of(legs, @best_starts)
+  @best_starts = starts
+  @best_cost = Cost.of(legs, starts)
 }
 
 // Settles conflicts depth first, cheapest choice first, until it reaches a better plan.
@@ -150,7 +149,9 @@ fn Search.descend(edit self, legs: Legs, edit tree: Tree, max_branches: Int) -> 
       @branches_left = max(@branches_left - branches_per_conflict, 0)
       tree.pending.append(branches(legs, edit tree.schedule, conflict.choices))
     } else if Cost.of(legs, tree.schedule.starts) < @best_cost {
-      @adopt(legs, tree.schedule.starts)
+      // Closing up could change the report on a mine without shifts, which has to stay as it was.
+      starts = tree.schedule.starts
+      @adopt(legs, if legs.has_shift { running_order.close_up(legs, starts) } else { starts })
       return :improved
     }
 
