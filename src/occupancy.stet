@@ -23,7 +23,9 @@ fn visits_to(spot: Spot, moves: [Move]) -> List<Visit> {
         visits.push(Visit { first: move.enters, last: move.leaves })
       }
       :mouth(place) => {
-        if move.from == place { visits.push(Visit { first: move.enters, last: move.enters }) }
+        // Driving past is one visit, and not two.
+        leaving = Visit { first: move.enters, last: move.enters }
+        if move.from == place and visits.last() != leaving { visits.push(leaving) }
         if move.to == place { visits.push(Visit { first: move.leaves, last: move.leaves }) }
       }
       :bay(place) => if index > 0 and move.from == place and moves[index - 1].leaves < move.enters {
@@ -58,8 +60,11 @@ fn first_crowd(by_loader: [List<Visit>], room: Size) -> Int? {
     every second: Int { present_count(by_loader, second) <= room }
   }
 
+  tally = Tally.of(by_loader)
   for visits in by_loader {
     for visit in visits {
+      // In a long shift it would take too long to count the loaders at every visit.
+      if tally.under_way(visit.first) <= room { continue }
       if present_count(by_loader, visit.first) > room { return visit.first }
     }
   }
@@ -73,6 +78,30 @@ fn first_crowd(by_loader: [List<Visit>], room: Size) -> Int? {
 
 fn present_count(by_loader: [List<Visit>], second: Int) -> Int {
   by_loader.count(visits => is_present(visits, second))
+}
+
+// The first and last seconds of everyone's visits. It can only overcount loaders, when two visits
+// of one loader overlap.
+data Tally { firsts: List<Int>, lasts: List<Int> }
+
+fn Tally.of(by_loader: [List<Visit>]) -> Tally {
+  var tally = Tally { firsts: [], lasts: [] }
+  for visits in by_loader {
+    for visit in visits {
+      if visit.first > visit.last { continue }
+      tally.firsts.push(visit.first)
+      tally.lasts.push(visit.last)
+    }
+  }
+
+  tally.firsts.sort()
+  tally.lasts.sort()
+  tally
+}
+
+// Counts the visits that have begun by this second, and haven't ended before it.
+fn Tally.under_way(self, second: Int) -> Int {
+  @firsts.partition_point(first => first <= second) - @lasts.partition_point(last => last < second)
 }
 
 // If no visit begins in this second, everyone who is present was there a second earlier.

@@ -203,6 +203,17 @@ test "a loader keeps to one speed when it's loaded, and to the other when it's e
   )
 }
 
+test "a meeting is found in the middle of a long shift" {
+  var mine = one_bay_shift()
+  if edit mine.loaders[0].shift is some(shift) { shift.loads = 500 }
+  routes = OldDispatch.find_routes(mine)
+
+  // Each of L1's rounds takes 305 s. It enters the section to the tip as L2 gets to the bay.
+  round = 305 * each(1, 250, 499)
+  expect replay(mine, routes, Timetable.nonstop(routes, [0, round + 70])) fails :crowded(_, second)
+    and second == round + 130
+}
+
 test "the old plan always passes" (seed: u64) {
   mine = each(random_mine(seed, 8, 6), with_shifts(random_mine(seed, 8, 6), seed, 3))
   routes = OldDispatch.find_routes(mine)

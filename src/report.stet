@@ -111,7 +111,9 @@ fn describe_wait(mine: Mine, timetable: Timetable, place: Size, from: Int, until
 
   var passers = List<Text>()
   for index, journey in timetable.journeys {
-    if journey.moves.any(move => move.from == place and from < move.enters < until) {
+    first = journey.moves.partition_point(move => move.enters <= from)
+    end = journey.moves.partition_point(move => move.enters < until)
+    if journey.moves[first..end].any(move => move.from == place) {
       passers.push(mine.loaders[index].name)
     }
   }
