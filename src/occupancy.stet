@@ -82,25 +82,45 @@ fn present_count(by_loader: [List<Visit>], second: Int) -> Int {
 
 // The first and last seconds of everyone's visits. It can only overcount loaders, when two visits
 // of one loader overlap.
-data Tally { firsts: List<Int>, lasts: List<Int> }
+type Tally { firsts: List<Int>, lasts: List<Int> }
+  claim @firsts.is_sorted() and @lasts.is_sorted()
+
+spec fn visits_under_way(firsts: [Int], lasts: [Int], second: Int) -> Int {
+  firsts.count(first => first <= second) - lasts.count(last => last < second)
+}
 
 fn Tally.of(by_loader: [List<Visit>]) -> Tally {
-  var tally = Tally { firsts: [], lasts: [] }
-  for visits in by_loader {
-    for visit in visits {
+  claim every second: Int {
+    present_count(by_loader, second) <= visits_under_way(result.firsts, result.lasts, second)
+  }
+
+  var firsts = List<Int>(), lasts = List<Int>()
+  for loader, visits in by_loader {
+    invariant every second: Int {
+      present_count(by_loader[..loader], second) <= visits_under_way(firsts, lasts, second)
+    }
+
+    for index, visit in visits {
+      invariant every second: Int {
+        present_count(by_loader[..loader], second) + Int(is_present(visits[..index], second))
+          <= visits_under_way(firsts, lasts, second)
+      }
+
       if visit.first > visit.last { continue }
-      tally.firsts.push(visit.first)
-      tally.lasts.push(visit.last)
+      firsts.push(visit.first)
+      lasts.push(visit.last)
     }
   }
 
-  tally.firsts.sort()
-  tally.lasts.sort()
-  tally
+  firsts.sort()
+  lasts.sort()
+  Tally { firsts, lasts }
 }
 
 // Counts the visits that have begun by this second, and haven't ended before it.
 fn Tally.under_way(self, second: Int) -> Int {
+  claim result == visits_under_way(@firsts, @lasts, second)
+
   @firsts.partition_point(first => first <= second) - @lasts.partition_point(last => last < second)
 }
 

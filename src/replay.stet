@@ -55,7 +55,12 @@ fn does_work(loader: Loader, moves: [Move]) -> Bool {
 
   shift = loader.shift else return not moves.any(move => move.action.is_work())
   var tipped = 0, has_load = false
-  for move in moves {
+  for index, move in moves {
+    invariant rules.work_in(moves[..index]) == 2 * tipped + Int(has_load)
+    invariant every i in 0..index {
+      rules.is_due(loader, shift, rules.is_loaded(moves, i), moves[i])
+    }
+
     match move.action {
       :drive(_) => {}
       :load => {
@@ -84,7 +89,9 @@ fn first_too_fast(mine: Mine, loader: Loader, moves: [Move]) -> Size? {
   }
 
   var has_load = false
-  for move in moves {
+  for index, move in moves {
+    invariant has_load == rules.is_loaded(moves, index)
+
     if move.action is :drive(section) {
       kmh = if has_load { loader.kmh } else { loader.shift?.empty_kmh else loader.kmh }
       if is_too_fast(mine, kmh, section, move) { return section }

@@ -55,6 +55,8 @@ fn Journey.in_stages(steps: [Step], departures: [Int]) -> Journey {
 
   var moves = List<Move>(), work_done = 0
   for step in steps {
+    invariant work_done == rules.work_in(moves) and rules.is_nonstop(moves, departures)
+
     enters = if step.action.is_work() {
       departures[2 * work_done + 1]
     } else if moves.last() is some(last) and not last.action.is_work() {
