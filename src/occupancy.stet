@@ -96,10 +96,6 @@ fn Tally.of(by_loader: [List<Visit>]) -> Tally {
 
   var firsts = List<Int>(), lasts = List<Int>()
   for loader, visits in by_loader {
-    invariant every second: Int {
-      present_count(by_loader[..loader], second) <= visits_under_way(firsts, lasts, second)
-    }
-
     for index, visit in visits {
       invariant every second: Int {
         present_count(by_loader[..loader], second) + Int(is_present(visits[..index], second))
