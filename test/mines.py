@@ -39,6 +39,20 @@ def dead_end_drift(seed, loaders):
     }
 
 
+def with_shifts(mine, seed, most_loads, longest):
+    """Gives most of the mine's loaders a shift, and some of those the optional fields."""
+    rng = random.Random(seed)
+    for loader in mine["loaders"]:
+        if rng.random() < 0.8:
+            loader.update(loads=rng.randint(1, most_loads), load_seconds=rng.randint(1, longest),
+                          tip_seconds=rng.randint(1, longest))
+            if rng.random() < 0.7:
+                loader["empty_kmh"] = rng.choice([5, 14, 20])
+            if rng.random() < 0.3:
+                loader["start"] = rng.choice(mine["stations"])
+    return mine
+
+
 def run(mine, branches=None):
     with open("mine.json", "w") as file:
         json.dump(mine, file)

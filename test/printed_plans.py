@@ -1,11 +1,13 @@
 #!/usr/bin/env python3
 """Runs the built program, and checks the rules again from nothing but the text that it prints."""
+import bisect
 import collections
 import json
 import pathlib
 import re
+import time
 
-from mines import main_drift, run
+from mines import main_drift, run, with_shifts
 
 # How often each kind of line has been checked.
 seen = collections.Counter()
@@ -21,7 +23,10 @@ def clock(total):
 
 
 # `route` lists places, and `leaves` has the second in which the loader drives on from each.
-Trip = collections.namedtuple("Trip", "route leaves arrival")
+Journey = collections.namedtuple("Journey", "route leaves stages arrival")
+
+# A trip, a loading or a tipping. `parts` is what it holds in the old plan.
+Stage = collections.namedtuple("Stage", "begins ready ends parts has_stop")
 
 
 def read_timetable(table):
@@ -35,40 +40,63 @@ def read_timetable(table):
     return rows
 
 
+def work_of(loader):
+    """Lists each loading and tipping in order, as its words, its station and its seconds."""
+    count = loader.get("loads", 0)
+    return [(f"{verb}s at {loader[end]} ({load} of {count})", loader[end],
+             loader[f"{verb}_seconds"])
+            for load in range(1, count + 1) for verb, end in [("load", "from"), ("tip", "to")]]
+
+
 def check_timetable(mine, rows):
-    """Returns each loader's Trip, by name."""
+    """Returns each loader's Journey, by name."""
     assert list(rows) == [loader["name"] for loader in mine["loaders"]]
     metres = {frozenset([s["from"], s["to"]]): s["metres"] for s in mine["sections"]}
     holds = {bay["name"]: bay["holds"] for bay in mine["bays"]}
-    visits, trips, bay_waits = collections.defaultdict(set), {}, []
+    visits, journeys, bay_waits = collections.defaultdict(set), {}, []
     for loader in mine["loaders"]:
-        name, route, leaves, now = loader["name"], [loader["from"]], [], loader.get("ready", 0)
+        name, now = loader["name"], loader.get("ready", 0)
+        route, leaves, stages = [loader.get("start", loader["from"])], [], []
         if loader["from"] == loader["to"]:
             assert rows[name] == [(now, now, f"is already at {loader['to']}")]
-            trips[name] = Trip(route, leaves, now)
+            journeys[name] = Journey(route, leaves, stages, now)
             continue
 
+        work, ready, is_on_trip = collections.deque(work_of(loader)), now, False
         for start, end, words in rows[name]:
             here = route[-1]
             assert start == now < end, (name, words)
             if words.startswith(f"drives {here} -> "):
                 there = words.split(" -> ")[1]
                 section = frozenset([here, there])
-                assert end - start == -(-metres[section] * 18 // (loader["kmh"] * 5))
+                is_empty = work and work[0][0].startswith("loads")
+                kmh = loader.get("empty_kmh", loader["kmh"]) if is_empty else loader["kmh"]
+                assert end - start == -(-metres[section] * 18 // (kmh * 5))
                 visits[section, 1].add((start, end, name))
                 for place, second in [(here, start), (there, end)]:
                     if place not in mine["stations"]:
                         visits[("mouth", place), 1].add((second, second, name))
                 route.append(there)
                 leaves.append(start)
+                trip = stages.pop() if is_on_trip else Stage(start, ready, start, set(), False)
+                parts = trip.parts | {section} | ({there} - set(mine["stations"]))
+                stages.append(Stage(trip.begins, trip.ready, end, parts,
+                                    trip.has_stop or trip.ends < start))
+                ready, is_on_trip = end, True
+            elif words.startswith(("loads", "tips")):
+                assert (words, here, end - start) == work.popleft(), (name, words)
+                visits[here, 1].add((start, end, name))
+                stages.append(Stage(start, ready, end, {here}, False))
+                ready, is_on_trip = end, False
             elif here in holds:
                 bay_waits.append((here, start, end, words))
                 visits[here, holds[here]].add((start, end, name))
             else:
                 assert words == f"waits at {here}" and here in mine["stations"]
             now = end
-        assert route[-1] == loader["to"], name
-        trips[name] = Trip(route, leaves, now)
+        assert route[-1] == loader["to"] and not work, name
+        assert words.startswith("tips" if "loads" in loader else "drives"), name
+        journeys[name] = Journey(route, leaves, stages, now)
 
     for (spot, room), spans in visits.items():
         present = []
@@ -76,33 +104,36 @@ def check_timetable(mine, rows):
             present = [until for until in present if until >= start] + [end]
             assert len(present) <= room, (spot, start)
 
-    check_passers(trips, bay_waits)
-    return trips
+    check_passers(journeys, bay_waits)
+    return journeys
 
 
-def check_passers(trips, bay_waits):
-    """A wait names everyone else who drives on from that bay during it."""
-    leaves = {name: dict(zip(trip.route, trip.leaves)) for name, trip in trips.items()}
+def check_passers(journeys, bay_waits):
+    """A wait names everyone else who drives on from that bay during it, and names them once."""
+    leaves = collections.defaultdict(list)
+    for name, journey in journeys.items():
+        for place, second in zip(journey.route, journey.leaves):
+            leaves[name, place].append(second)
+
     for bay, start, end, words in bay_waits:
-        passers = [name for name in trips if start < leaves[name].get(bay, start) < end]
+        passes = {name: bisect.bisect_left(leaves[name, bay], end)
+                  - bisect.bisect_right(leaves[name, bay], start) for name in journeys}
+        passers = [name for name in journeys if passes[name]]
         passed_by = f", passed by {', '.join(passers)}" if passers else ""
         assert words == f"waits in {bay}{passed_by}", (words, passers)
         seen[f"waits passed by {min(len(passers), 2)}"] += 1
+        if max(passes.values()) > 1:
+            seen["passed twice"] += 1
 
 
-def check_old_rule(mine, rows, trips):
-    """Each loader leaves as soon as nobody who went before it holds a part of its route."""
-    ready = {loader["name"]: loader.get("ready", 0) for loader in mine["loaders"]}
-    parts = {name: set(map(frozenset, zip(trip.route, trip.route[1:])))
-             | (set(trip.route) - set(mine["stations"])) for name, trip in trips.items()}
-    for name, trip in trips.items():
-        if not trip.leaves:
-            continue
-        assert all(words.startswith("drives") for _, _, words in rows[name][1:]), name
-        earlier = [other.arrival + 1 for rival, other in trips.items()
-                   if rival != name and parts[name] & parts[rival]
-                   and other.leaves[0] <= trip.leaves[0]]
-        assert trip.leaves[0] == max([ready[name], *earlier]), name
+def check_old_rule(journeys):
+    """Each stage begins as soon as nobody who went before it holds a part of it."""
+    stages = [stage for journey in journeys.values() for stage in journey.stages]
+    clear_from = collections.defaultdict(int)
+    for stage in sorted(stages, key=lambda stage: stage.begins):
+        assert not stage.has_stop, stage
+        assert stage.begins == max(stage.ready, *(clear_from[part] for part in stage.parts)), stage
+        clear_from.update(dict.fromkeys(stage.parts, stage.ends + 1))
 
 
 def check_arrivals(table, old, new):
@@ -127,13 +158,12 @@ def check_verdict(verdict, old_last, new_last):
 def check(mine, branches):
     """Returns the old plan's last arrival, and the new one's."""
     _, old_table, _, new_table, _, arrivals, verdict = run(mine, branches).split("\n\n")
-    old_rows = read_timetable(old_table)
-    old = check_timetable(mine, old_rows)
+    old = check_timetable(mine, read_timetable(old_table))
     new = check_timetable(mine, read_timetable(new_table))
-    check_old_rule(mine, old_rows, old)
+    check_old_rule(old)
     check_arrivals(arrivals, old, new)
 
-    old_last, new_last = (max(trip.arrival for trip in plan.values()) for plan in [old, new])
+    old_last, new_last = (max(each.arrival for each in plan.values()) for plan in [old, new])
     assert all(new[name].route == old[name].route for name in old) and new_last <= old_last
     check_verdict(verdict, old_last, new_last)
     return old_last, new_last
@@ -162,9 +192,37 @@ assert new < old, (old, new)
 # Times far in the future don't overflow.
 check(main_drift(1, stops=12, loaders=6, longest=2**32 - 1), 2_000)
 
+# Shifts, among loaders that make one trip. Some load where others tip.
+for seed in range(60):
+    mine = main_drift(seed, stops=4 + seed % 9, loaders=2 + seed % 7, longest=12)
+    check(with_shifts(mine, seed, most_loads=4, longest=12), [1, 2_000][seed % 2])
+
+# The real shift, with default options.
+mine = json.loads((examples / "level-940-shift.json").read_text())
+started = time.monotonic()
+old, new = check(mine, None)
+assert time.monotonic() - started < 10
+assert old == seconds("22:16:16") and new <= seconds("8:00:00"), (old, new)
+
+# The most loads that a file may ask for, and then with the longest times too.
+for loader in mine["loaders"]:
+    loader["loads"] = 500
+old, new = check(mine, None)
+assert new * 3 < old, (old, new)
+
+most = 2**32 - 1
+for section in mine["sections"]:
+    section["metres"] = most
+for loader in mine["loaders"]:
+    loader.update(kmh=1, empty_kmh=1, ready=most, load_seconds=most, tip_seconds=most)
+check(mine, 2_000)
+
 # A search that's cut short depends on its draws, and they're the same in every run.
 mine = main_drift(2, stops=20, loaders=15, longest=300)
 assert run(mine, 3_000) == run(mine, 3_000)
+mine = with_shifts(mine, 2, most_loads=4, longest=60)
+assert run(mine, 3_000) == run(mine, 3_000)
 
 # The mines above reach each kind of line that's checked.
-assert set(seen) == {"gains", "ties", *(f"waits passed by {count}" for count in range(3))}, seen
+passed_by = [f"waits passed by {count}" for count in range(3)]
+assert set(seen) == {"gains", "ties", "passed twice", *passed_by}, seen
