@@ -17,7 +17,8 @@ pub fn find_routes(mine: &Mine) -> Result<Vec<Route>, Box<dyn Error>> {
 
     let mut routes = Vec::new();
     for (index, loader) in mine.loaders.iter().enumerate() {
-        let steps = steps_of(mine, &exits, loader).map_err(|trip| NoRoute { loader: index, trip })?;
+        let steps =
+            steps_of(mine, &exits, loader).map_err(|trip| NoRoute { loader: index, trip })?;
         routes.push(Route { steps });
     }
     Ok(routes)
@@ -34,7 +35,8 @@ fn steps_of(mine: &Mine, exits: &Exits, loader: &Loader) -> Result<Vec<Step>, He
     let mut steps = trip(shift.start, loader.from, shift.empty_kmh, Heading::FromStart)?;
     let outward = outward?;
     let back = trip(loader.to, loader.from, shift.empty_kmh, Heading::Back)?;
-    let work = |action, at, seconds: u32| Step { action, from: at, to: at, seconds: seconds.into() };
+    let work =
+        |action, at, seconds: u32| Step { action, from: at, to: at, seconds: seconds.into() };
     for load in 1..=shift.loads {
         steps.push(work(Action::Load, loader.from, shift.load_seconds));
         steps.extend_from_slice(&outward);
@@ -47,7 +49,13 @@ fn steps_of(mine: &Mine, exits: &Exits, loader: &Loader) -> Result<Vec<Step>, He
 }
 
 /// Dijkstra's algorithm, by length.
-fn shortest_route(mine: &Mine, exits: &Exits, start: usize, end: usize, kmh: u32) -> Option<Vec<Step>> {
+fn shortest_route(
+    mine: &Mine,
+    exits: &Exits,
+    start: usize,
+    end: usize,
+    kmh: u32,
+) -> Option<Vec<Step>> {
     let mut metres_to = vec![u64::MAX; mine.places.len()];
     let mut reached_by: Vec<Option<Step>> = vec![None; mine.places.len()];
     let mut frontier = BinaryHeap::from([Reverse((0, start))]);
@@ -70,7 +78,8 @@ fn shortest_route(mine: &Mine, exits: &Exits, start: usize, end: usize, kmh: u32
             if total < metres_to[to] {
                 let seconds = travel_seconds(length, kmh);
                 metres_to[to] = total;
-                reached_by[to] = Some(Step { action: Action::Drive { section }, from, to, seconds });
+                reached_by[to] =
+                    Some(Step { action: Action::Drive { section }, from, to, seconds });
                 frontier.push(Reverse((total, to)));
             }
         }
@@ -123,7 +132,8 @@ pub fn reserve_routes(mine: &Mine, routes: &[Route]) -> Vec<Vec<i64>> {
 /// Cuts a route before and after each loading and tipping.
 fn stages_of(route: &Route) -> Vec<&[Step]> {
     let is_drive = |step: &Step| matches!(step.action, Action::Drive { .. });
-    let mut stages: Vec<&[Step]> = route.steps.chunk_by(|a, b| is_drive(a) && is_drive(b)).collect();
+    let mut stages: Vec<&[Step]> =
+        route.steps.chunk_by(|a, b| is_drive(a) && is_drive(b)).collect();
     if !route.steps.first().is_some_and(is_drive) {
         stages.insert(0, &[]);
     }
