@@ -38,7 +38,8 @@ None.
   together, come to more than 2^60 seconds.
 - In the old plan, a trip holds its route's sections, junctions and bays until it gets to the end,
   and loading or tipping begins once the station is free. If several could begin at once, the one
-  that has been ready for that trip, loading or tipping longest goes, and then the first in the file.
+  that has been ready for that trip, loading or tipping longest goes, and then the first in the
+  file.
 - If any loader has "loads", each step of the new plan begins as early as the order at each section,
   junction, bay and station allows. So a loader drives on to a bay that has room, and waits there.
   With `--branches 0` no order is chosen, and the old plan stands.

@@ -3,7 +3,8 @@
 Decides where driverless loaders pass each other in single-lane tunnels. The mine's old Rust module
 finds each loader's route, and makes it wait until that entire route is clear. This command keeps
 the routes, branches on who goes first at each conflict, and lets loaders wait in bays. It prints
-both timetables, replays them, and compares when the last load arrives.
+both timetables, replays them, and compares when the last load arrives. A loader may make one trip,
+or work a whole shift of loading, hauling and tipping.
 
 ## Running it
 Building needs `cargo` as well as Stet. Keep the folder tmp/main.foreign beside the program.
@@ -11,6 +12,7 @@ Building needs `cargo` as well as Stet. Keep the folder tmp/main.foreign beside 
     stet build
     tmp/main examples/one-bay.json
     tmp/main --branches 1000000 examples/level-940.json
+    tmp/main examples/level-940-shift.json
 
 The first example prints the old plan, and then:
 
@@ -46,6 +48,16 @@ A search that stops early still gives a safe plan that's no later than the old o
 two tips, 30 loaders take under 2 seconds, and 200 take up to about a minute. Loaders that meet
 nobody add little, so 400 trips with one meeting among them are finished at once.
 
+**Shifts.** If any loader has `loads`, the search also chooses who loads or tips first. It plans the
+shift from start to finish, keeping more alternatives each time, and branches on conflicts in
+between. Its steps are then counted by how much work they are, so the default takes a few seconds at
+most for up to 30 loaders, even with 500 loads each. 100 loaders with 500 loads each take about 20
+seconds and 700 MB. It only gets to try everything on small shifts, such as three loaders with four
+loads each.
+
+In examples/level-940-shift.json, six loaders haul 30 loads each. The old plan ends at 22:16:16, and
+the new one at 6:33:20, after about two seconds. That isn't known to be the best.
+
 It exits with 1 if a loader has no route or a plan is rejected, with 2 for a bad option or mine
 file, and with 3 if its report was lost. If the Rust module crashes, or fails with an error of its
 own, the command prints the cause and no plan, and exits with 101.
@@ -55,7 +67,8 @@ own, the command prints the cause and no plan, and exits with 101.
   description of it. To compare with the real one, call it from that file's two functions.
 - The printed gain is measured against that module's plan, and its slack is trusted. If it gives
   longer travel times or later departures than it needs to, the gain grows, with no warning.
-- Each loader makes one trip, from a station to a station, and a station has room for all of them.
+- Every trip runs from a station to a station, and a station has room for all loaders to wait.
+- In a shift, a loader keeps to one face and one tip, and takes no breaks.
 - A loader is a point, and the next one may enter a section or a junction one second after it has
   left. No time is allowed for braking, or for pulling into a bay.
 
@@ -65,11 +78,27 @@ It's JSON, as in [examples/level-940.json](examples/level-940.json). Numbers are
 
 | Field | Each entry |
 |-|-|
-| `stations` | The name of a place where trips begin and end. It has room for every loader. |
+| `stations` | The name of a place where trips begin and end. It has room for every loader, but only one at a time loads or tips there. |
 | `junctions` (optional) | The name of a place where nobody may stop. |
 | `bays` (optional) | A `name`, and how many waiting loaders it `holds`. Only a loader whose route runs through it can use it. |
 | `sections` | A single-lane tunnel `from` one place `to` another, driven either way, and its `metres`. |
 | `loaders` | A `name`, the stations it goes `from` and `to`, its `kmh`, and the second when it's `ready` (0 by default). |
+
+**A shift.** A loader with `loads` drives empty from its `start` to `from`, if they differ. It loads
+there, drives to `to` at its `kmh`, and tips. While loads remain, it drives back empty and repeats.
+It stays at `to`, and has arrived when its last tipping ends.
+
+| A loader's field | What it is |
+|-|-|
+| `loads` | From 1 to 500. The loader's `from` and `to` must differ. |
+| `load_seconds`, `tip_seconds` | Each is at least 1, and both are required. |
+| `empty_kmh` (optional) | Its speed without a load: at least 1, and its `kmh` by default. |
+| `start` (optional) | The station where it's parked, which is its `from` by default. |
+
+The other four are refused without `loads`, and a file may mix loaders with and without it. The next
+loader may begin to load or tip at a station one second after the last has finished, and any number
+may wait there or drive through meanwhile. The timetables have rows such as "loads at face (1 of 3)"
+and "tips at tip (1 of 3)".
 
 **A second tunnel.** A file is refused if two sections join the same two places, in either
 direction, since a timetable couldn't say which to take. Enter a real second tunnel with a junction
@@ -102,23 +131,27 @@ command prints no plan, and exits with 1.
 
 **Proved.** The replay passes a plan exactly when:
 - No two loaders are in one section, or pass one junction or bay's mouth, in the same second.
+- No two loaders load or tip at one station in the same second.
 - No bay holds more than it can in any second.
 - Every loader drives through connected sections from the station where it starts to the one where
   it ends, on the old module's route and travel times. It leaves no sooner than it's ready, and
   stops only in bays and stations.
-- No travel time is too short for the section's metres at the loader's speed.
+- A loader with `loads` loads at its `from` and tips at its `to` by turns, that many times and each
+  in its full time, and ends with a tipping. Any other loader does neither.
+- No travel time is too short for the section's metres at the loader's speed, loaded or empty.
 
 As a check on how those rules are stated, it's proved from them that two loaders never meet in a
-section or reach a junction together, that nobody stands in a junction or an overfull bay, and that
-nobody arrives sooner than its speed allows.
+section, reach a junction together or work at a station together, that nobody stands in a junction
+or an overfull bay, that no load is lost or tipped twice, that nobody hauls faster than its loaded
+speed, and that nobody arrives sooner than its higher speed allows.
 
 Around the replay, it's proved that:
 - The mine has just the places, sections and loaders that were decoded from the file, with the same
-  names and numbers.
+  names and numbers, and the defaults above for a shift.
 - In every mine that's accepted, two place names identify at most one section, and every bay has at
   least two sections.
-- The routes are those that the old module gave for that mine. In the old plan, each loader leaves
-  in the second that the module gave, and doesn't stop.
+- The routes are those that the old module gave for that mine. In the old plan, each trip, loading
+  and tipping begins in the second that the module gave, and no trip has a stop.
 - The search's plan is accepted exactly when it passes the replay and is no later.
 - Apart from the help, all that goes to standard output is the report on two accepted plans.
 
@@ -129,19 +162,23 @@ accepted plans on the way out, so they don't cover the report's words.
 - That the Rust module and the search make plans that pass, and that a loader is said to have no
   route only if it has none.
 - That a wrong answer from the Rust module is rejected without a panic.
-- That routes are the shortest, that travel times are no longer than they need to be, and that the
+- That each trip's route is the shortest, that travel times are no longer than they need to be, and that the
   old plan waits no longer than its rule says. The reported gain depends on all three. Each is
   compared with a plain version on drawn mines.
 - "No plan on these routes finishes sooner." That's compared with a slow planner that tries every
-  move in every second, on small mines with up to four loaders. It's about plans that keep the rules
-  above, so none in which a loader slows down, or leaves its route for a bay.
+  move in every second, on small mines with up to four loaders, or three with shifts. It's about
+  plans that keep the rules above, so none in which a loader slows down, or leaves its route for a
+  bay.
+- That in a mine with shifts, each step of the new plan begins as early as its order allows.
+- That a mine without shifts gets the report that it got before there were shifts.
+- That the example shift ends by 8:00:00, and takes under ten seconds to plan.
 - That more branches never give a worse plan, by the last arrival and then by the total of arrivals,
   and that two runs give the same plan.
 - Decoding the JSON, the rules for names, that a good file is never refused, the other mistakes that
   are refused, the messages and the exit statuses.
-- The report's words. With up to 200 loaders, a script checks the rules again from the printed
-  timetables, along with the old plan's waits, the names after "passed by", the table of arrivals
-  and the size of the gain.
+- The report's words. With up to 200 loaders, or six with 500 loads each, a script checks the rules
+  again from the printed timetables, along with the old plan's waits, the numbers of the loads, the
+  names after "passed by", the table of arrivals and the size of the gain.
 
 ## The code
 | In src/ | What it does |
@@ -151,5 +188,5 @@ accepted plans on the way out, so they don't cover the report's words.
 | timetable, rules | What a plan is, and the rules that it has to keep |
 | harms | What those rules are proved to prevent |
 | replay, occupancy | The proved check of those rules |
-| legs, schedule, conflicts, running_order, search | The search for a better plan |
+| legs, schedule, conflicts, running_order, beam, search | The search for a better plan |
 | comparison, report, main | Accepting both plans, and printing them |

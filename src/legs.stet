@@ -11,7 +11,8 @@ pub data Hold { resource: Size, loader: Size, leg: Size, first: Int, last: Int }
 
 pub data Leg { loader: Size, steps: List<Step>, seconds: Int, holds: List<Hold> }
 
-// A loader's legs are those from `first_leg` up to, but not including, `end_leg`.
+// A loader's legs, for one trip or a whole shift, are those from `first_leg` up to, but not
+// including, `end_leg`.
 pub data Trip { ready: Int, first_leg: Size, end_leg: Size }
 
 // Each of `arriving_legs` ends here, and the leg after it starts here.
