@@ -50,10 +50,10 @@ nobody add little, so 400 trips with one meeting among them are finished at once
 
 **Shifts.** If any loader has `loads`, the search also chooses who loads or tips first. It plans the
 shift from start to finish, keeping more alternatives each time, and branches on conflicts in
-between. Its steps are then counted by how much work they are, so the default takes a few seconds at
-most for up to 30 loaders, even with 500 loads each. 100 loaders with 500 loads each take about 20
-seconds and 700 MB. It only gets to try everything on small shifts, such as three loaders with four
-loads each.
+between. Its steps are then counted by how much work they are. On a drift with two tips and 500
+loads for each loader, the default took 4 seconds for 30 loaders, and 17 seconds and 700 MB for 100.
+Memory grows with `--branches` too, to 1 or 2 GB at ten million. It only gets to try everything on
+small shifts, such as three loaders with four loads each.
 
 In examples/level-940-shift.json, six loaders haul 30 loads each. The old plan ends at 22:16:16, and
 the new one at 6:33:20, after about two seconds. That isn't known to be the best.
@@ -169,7 +169,8 @@ accepted plans on the way out, so they don't cover the report's words.
   move in every second, on small mines with up to four loaders, or three with shifts. It's about
   plans that keep the rules above, so none in which a loader slows down, or leaves its route for a
   bay.
-- That in a mine with shifts, each step of the new plan begins as early as its order allows.
+- That in a mine with shifts, each step of the new plan begins as early as its order allows. With
+  `--branches 0` no order is chosen, and the old plan stands.
 - That a mine without shifts gets the report that it got before there were shifts.
 - That the example shift ends by 8:00:00, and takes under ten seconds to plan.
 - That more branches never give a worse plan, by the last arrival and then by the total of arrivals,
