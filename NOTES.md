@@ -1,7 +1,15 @@
 # Notes
 
 ## Open questions about the spec
-None.
+- **May `--first` make the last load later than in the old plan?** The ticket wants the named loader
+  in as early as it can be, and SPEC.md says that the last arrival is never later than in the old
+  plan. In some mines both can't be had, as when a loader with far to go would have to stand by for
+  the named one. For now SPEC.md wins (rule 5): the named loader arrives as early as it can among
+  the plans that end no later than the old one, so it may still have to wait. "No plan on these
+  routes does better with L2 first" is about those plans.
+- **Should `--branches 0` always leave the old plan?** With `--first` it does, as the ticket says.
+  Without it, if no two loaders would meet when nobody waits, the new plan has no waits, even with
+  `--branches 0`. Rule 13 keeps it that way.
 
 ## Rules that must always hold
 1. Two loaders are never in one tunnel section in the same second.
@@ -10,7 +18,7 @@ None.
 4. Every plan that's printed brings every loader to its destination. It leaves no sooner than it's
    ready, keeps the old module's route and travel times on every trip, loaded or empty, and stops
    only in bays and stations.
-5. The last load never arrives later than it does in the old plan.
+5. The last load never arrives later than it does in the old plan, with or without `--first`.
 6. No plan that's printed gives a loader less time for a section than its metres take at the
    loader's speed, loaded or empty, whatever the old module says.
 7. In every mine that's accepted, two place names identify at most one section.
@@ -20,6 +28,8 @@ None.
     and in its full time.
 11. A file in which no loader has "loads" gets exactly the report that it got before there were
     shifts.
+12. The loader that `--first` names never arrives later than it does in the old plan.
+13. Without `--first`, every file gets exactly the report that it got before there was that option.
 
 ## Other rules
 - The old module may run loaders on separate routes at once. "One machine at a time" means one for
@@ -42,9 +52,12 @@ None.
   file.
 - If any loader has "loads", each step of the new plan begins as early as the order at each section,
   junction, bay and station allows. So a loader drives on to a bay that has room, and waits there.
-  With `--branches 0` no order is chosen, and the old plan stands.
+  With `--branches 0` no order is chosen (see the open questions).
 - Of two plans with the same last arrival, the one with the lower total of arrival times is better.
-  A particular loader may arrive later than it does in the old plan.
+  With `--first`, the named loader's arrival counts before either. Any other loader may arrive later
+  than it does in the old plan.
+- A name after `--first` that no loader has is refused once the mine file has been accepted, and
+  before any route is looked for.
 - The same file and `--branches` always give the same plan, and more branches never give a worse one.
 - A loader without "loads" whose "from" is its "to" arrives when it's ready.
 - A mine file is refused if it has an unknown field or place, a repeated place or loader name, a name
