@@ -1,8 +1,8 @@
 #!/usr/bin/env python3
-"""Checks that mines without shifts get the very reports that they got before there were shifts."""
+"""Checks that without --first, mines get the very reports that earlier builds gave them."""
 import hashlib
 
-from mines import dead_end_drift, main_drift, run
+from mines import dead_end_drift, main_drift, run, with_shifts
 
 # The last build without shifts gave these, for each limit on branches.
 DIGESTS = {
@@ -18,4 +18,20 @@ for branches, expected in DIGESTS.items():
         two_tips = main_drift(seed, 4 + seed % 9, 2 + seed % 11, longest=[12, 300][seed % 2])
         digest.update(run(two_tips, branches).encode())
         digest.update(run(dead_end_drift(seed, 1 + seed % 8), branches).encode())
+    assert digest.hexdigest() == expected, (branches, digest.hexdigest())
+
+# The last build without --first gave these, for mines with shifts.
+SHIFT_DIGESTS = {
+    0: "bb4fe85b3dde84a36fe45e8fb66ec0e7c8e43e18da29d101be705c52e678cc88",
+    20: "6a30db741aa6eaae28f0ae2bbf563eef6aa45b5c066dac35157237490131579a",
+    500: "05714154d9591d3f6aeff9d48e53806a0b85b96c2b305eb3e246880a1bbb4147",
+    10_000: "811b808e61fc999389c815ec88a0d44e08d61a9961be1fd501bb6f2d974aa9f1",
+}
+
+for branches, expected in SHIFT_DIGESTS.items():
+    digest = hashlib.sha256()
+    for seed in range(30):
+        longest = [12, 300][seed % 2]
+        mine = main_drift(seed, 4 + seed % 9, 1 + seed % 7, longest)
+        digest.update(run(with_shifts(mine, seed, 1 + seed % 12, longest), branches).encode())
     assert digest.hexdigest() == expected, (branches, digest.hexdigest())
