@@ -18,8 +18,12 @@ pub data Trip { ready: Int, first_leg: Size, end_leg: Size }
 // Each of `arriving_legs` ends here, and the leg after it starts here.
 pub data Bay { room: Size, arriving_legs: List<Size> }
 
+// The others give way to `loader`, so long as everyone still arrives by `deadline`.
+pub data RightOfWay { loader: Size, deadline: Int }
+
 pub data Legs {
   has_shift: Bool,
+  right_of_way: RightOfWay?,
   all: List<Leg>,
   trips: List<Trip>,
   resources: Map<Spot, Size>,  // numbers the spots that some leg holds
@@ -28,9 +32,10 @@ pub data Legs {
 }
 
 // The routes have to have passed a replay.
-pub fn Legs.of(mine: Mine, routes: [Route]) -> Legs {
+pub fn Legs.of(mine: Mine, routes: [Route], right_of_way: RightOfWay? = none) -> Legs {
   var legs = Legs {
     has_shift: mine.loaders.any(loader => loader.shift is not none),
+    right_of_way,
     all: [],
     trips: [],
     resources: Map(),
@@ -95,6 +100,11 @@ fn Legs.resource(edit self, spot: Spot) -> Size {
 pub fn Legs.section_count(self, loader: Size) -> Int {
   trip = @trips[loader]
   @all[trip.first_leg..trip.end_leg].sum(leg => leg.steps.size)
+}
+
+pub fn Legs.arrival(self, starts: [Int], trip: Trip) -> Int {
+  last = trip.end_leg - 1
+  if last < trip.first_leg { trip.ready } else { starts[last] + @all[last].seconds }
 }
 
 pub fn Legs.timetable(self, starts: [Int]) -> Timetable {

@@ -85,3 +85,32 @@ pub fn best_arrivals(mine: Mine, routes: [Route]) -> (Int, Int) {
     now += 1
   }
 }
+
+// Of the plans that end by `deadline`, takes those that bring `first` in earliest. Returns that
+// arrival, their earliest last arrival, and the least total of arrivals that goes with both.
+pub fn best_with_first(mine: Mine, routes: [Route], first: Size, deadline: Int) -> (Int, Int, Int) {
+  ticks = routes.map(route => ticks_of(route.steps))
+  start = List.filled(routes.size, Progress { driven: 0, just_drove: false })
+  var tallies = Map.of_pairs([(start, (0, 0))]), finished = List<(Int, Int, Int)>()
+  for now in 0..=deadline {
+    var next_tallies = Map<List<Progress>, (Int, Int)>()
+    for state, (own, total) in tallies {
+      is_under_way = List.filled_by(
+        state.size,
+        i => state[i].driven < ticks[i].size or now < mine.loaders[i].ready,
+      )
+
+      if not is_under_way.has(true) { finished.push((own, now, total)) }
+      tally = (own + Int(is_under_way[first]), total + is_under_way.count(is_so => is_so))
+      for drivers in 0..(1 << state.size) {
+        next = advance(mine, ticks, state, now, drivers) else continue
+        edit least = next_tallies.get_or_insert(next, tally)
+        if tally < least { least = tally }
+      }
+    }
+
+    tallies = next_tallies
+  }
+
+  finished.min() else panic("no plan ends by the deadline")
+}

@@ -6,19 +6,28 @@ pub data Decision { earlier: Size, later: Size, gap: Int }
 
 pub fn Decision.is_met(self, starts: [Int]) -> Bool { starts[@later] >= starts[@earlier] + @gap }
 
-// Plans are ranked by their last arrival, and then by the total of their arrivals. A decision can
-// only delay loaders, so it never lowers a cost.
-pub data Cost { last_arrival: Int, total: i128 }
+// Plans are ranked by these fields, in order. A decision can only delay loaders, so it never lowers
+// a cost. The first two are 0 unless a loader has right of way.
+pub data Cost {
+  overrun: Int = 0,           // how far the last arrival is past the deadline
+  favoured_arrival: Int = 0,  // of the loader that has right of way
+  last_arrival: Int,
+  total: i128,
+}
 
 Cost is Ordered
 
 pub fn Cost.of(legs: Legs, starts: [Int]) -> Cost {
   var cost = Cost { last_arrival: 0, total: 0 }
   for trip in legs.trips {
-    last = trip.end_leg - 1
-    arrival = if last < trip.first_leg { trip.ready } else { starts[last] + legs.all[last].seconds }
+    arrival = legs.arrival(starts, trip)
     cost.last_arrival = max(cost.last_arrival, arrival)
     cost.total += arrival
+  }
+
+  if legs.right_of_way is some(right) {
+    cost.overrun = max(cost.last_arrival - right.deadline, 0)
+    cost.favoured_arrival = legs.arrival(starts, legs.trips[right.loader])
   }
 
   cost

@@ -8,7 +8,7 @@
 import random
 import ./beam
 import ./conflicts { Conflict }
-import ./legs { Legs }
+import ./legs { Legs, RightOfWay }
 import ./mine { Mine }
 import ./old_dispatch { Route }
 import ./running_order
@@ -37,10 +37,24 @@ const idle_rounds_per_loader = 2
 const legs_per_branch = 100
 const looks_per_branch = 50
 
-// Returns `baseline`, which has to have passed a replay, unless it finds something better.
-pub fn improve(mine: Mine, routes: [Route], baseline: Timetable, max_branches: Size) -> Found {
-  legs = Legs.of(mine, routes)
+// Returns `baseline`, which has to have passed a replay, unless it finds something better. A plan
+// that brings the loader `first` in sooner is better, unless it ends later than `baseline`.
+pub fn improve(
+  mine: Mine,
+  routes: [Route],
+  baseline: Timetable,
+  max_branches: Size,
+  first: Size? = none,
+) -> Found {
+  deadline = baseline.last_arrival(mine)
+  legs = Legs.of(mine, routes, first.map(loader => RightOfWay { loader, deadline }))
   var search = Search.new(legs, baseline, max_branches)
+
+  // Even with no branches, the tree would take a plan in which nobody meets.
+  if first is not none and max_branches == 0 {
+    return Found { timetable: baseline, is_best: search.best_starts == Schedule.new(legs).starts }
+  }
+
   is_best = if legs.has_shift {
     search.replan_shift(legs)
   } else {

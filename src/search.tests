@@ -238,3 +238,99 @@ test "the total of arrivals can't overflow" {
   found = improve(mine, routes, baseline, 1_000_000)
   expect found.is_best and found.timetable.last_arrival(mine) == 5 * (1 << 60) + 64
 }
+
+fn old_plan(mine: Mine) -> Timetable {
+  routes = OldDispatch.find_routes(mine)
+  Timetable.in_stages(routes, OldDispatch.reserve_routes(mine, routes))
+}
+
+// Improves the old plan with one loader first, and replays the result.
+fn plan_with_first(mine: Mine, first: Size, max_branches: Size = 1_000_000) -> Found {
+  routes = OldDispatch.find_routes(mine)
+  baseline = old_plan(mine)
+  found = improve(mine, routes, baseline, max_branches, first)
+  replay(mine, routes, found.timetable)
+  expect found.timetable.last_arrival(mine) <= baseline.last_arrival(mine)
+  expect rank_with_first(mine, first, found.timetable) <= rank_with_first(mine, first, baseline)
+  found
+}
+
+// Returns that loader's arrival, the last arrival and the total of arrivals.
+fn rank_with_first(mine: Mine, first: Size, timetable: Timetable) -> (Int, Int, Int) {
+  (last, total) = rank(mine, timetable)
+  (timetable.journeys[first].arrival(mine.loaders[first]), last, total)
+}
+
+fn model_with_first(mine: Mine, first: Size) -> (Int, Int, Int) {
+  deadline = old_plan(mine).last_arrival(mine)
+  model.best_with_first(mine, OldDispatch.find_routes(mine), first, deadline)
+}
+
+// If L2 is to drive straight through, L1 can't leave until 161, and arrives at 311. The old plan
+// ends at 301, unless a third loader is only ready later than that.
+test "a loader has right of way only if the plan still ends no later than the old one" {
+  var mine = one_bay()
+  mine.loaders.push(Loader { name: "L3", from: 0, to: 0, kmh: 12, ready: 311 })
+  expect entries(plan_with_first(mine, 1))[..2] == [[161, 251], [10, 70]]
+
+  mine.loaders[2].ready = each(0, 310)
+  found = plan_with_first(mine, 1)
+  expect found.is_best and entries(found)[..2] == [[0, 90], [10, 91]]
+}
+
+test "it finds the best plan that there is with one loader first" (seed: u64, pick: u8) {
+  mine = each(
+    tiny_mine(seed, 2),
+    tiny_mine(seed, 3),
+    tiny_mine(seed, 4),
+    tiny_shift(seed, 2),
+    tiny_shift(seed, 3),
+  )
+  first = pick % mine.loaders.size
+  best = model_with_first(mine, first)
+  found = plan_with_first(mine, first)
+  expect found.is_best and rank_with_first(mine, first, found.timetable) == best
+
+  // The full tree has to get there alone too, since `is_best` relies on that.
+  right = RightOfWay { loader: first, deadline: old_plan(mine).last_arrival(mine) }
+  legs = Legs.of(mine, OldDispatch.find_routes(mine), right)
+  var search = Search.new(legs, old_plan(mine), 1_000_000)
+  expect search.replan_everyone(legs)
+  expect rank_with_first(mine, first, legs.timetable(search.best_starts)) == best
+}
+
+test "with one loader first, no single branch makes it worse, and it's never called best too soon" {
+  seed = u64(each(0..12))
+  mine = each(tiny_mine(seed, 3), tiny_shift(seed, 2), tiny_shift(seed, 3))
+  first = Int(seed) % mine.loaders.size
+  var found = plan_with_first(mine, first, 0), max_branches = 0
+  while not found.is_best {
+    before = rank_with_first(mine, first, found.timetable)
+    max_branches += 1
+    found = plan_with_first(mine, first, max_branches)
+    expect rank_with_first(mine, first, found.timetable) <= before
+  }
+
+  expect rank_with_first(mine, first, found.timetable) == model_with_first(mine, first)
+}
+
+test "with one loader first, more branches never give a worse plan" (
+  seed: u64,
+  fewer: u8,
+  extra: u8,
+) {
+  mine = each(random_mine(seed, 8, 7), with_shifts(random_mine(seed, 8, 4), seed, 3))
+  worse = rank_with_first(mine, 2, plan_with_first(mine, 2, fewer).timetable)
+  expect rank_with_first(mine, 2, plan_with_first(mine, 2, Int(fewer) + extra).timetable) <= worse
+}
+
+// L2 is far enough behind L1 that they'd never meet, but the old plan holds it back.
+test "with one loader first and no branches, the old plan stands even if nobody would meet" {
+  var mine = one_bay()
+  mine.loaders[1] = Loader { ..mine.loaders[0], name: "L2", ready: 100 }
+  expect plan_with_first(mine, 1, 0) == Found { timetable: old_plan(mine), is_best: false }
+  expect entries(plan_with_first(mine, 1, 1)) == [[0, 90], [100, 190]]
+
+  mine.loaders[1].ready = 151
+  expect plan_with_first(mine, 1, 0) == Found { timetable: old_plan(mine), is_best: true }
+}
