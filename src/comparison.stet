@@ -9,6 +9,7 @@ import ./timetable { Timetable }
 
 pub type Comparison {
   pub readonly mine: Mine,
+  pub readonly first: Size?,  // the loader that has right of way
   routes: List<Route>,
   pub readonly old_plan: Timetable,
   pub readonly new_plan: Timetable,
@@ -19,12 +20,17 @@ pub type Comparison {
   claim rules.is_no_later(@mine, @new_plan, @old_plan)
 
 // Only a bug in the Rust module or the search can cause one of these.
-pub type Rejected = old_plan(Violation) | times_too_large | new_plan(Violation) | later_than_old
+pub type Rejected =
+  | old_plan(Violation)
+  | times_too_large
+  | new_plan(Violation)
+  | later_than_old
+  | first_is_later(loader: Size)
 
 // The search adds up travel times, and this leaves it room to do that in an Int.
 const max_seconds = 1 << 60
 
-pub fn Comparison.plan(mine: Mine, max_branches: Size) -> Comparison {
+pub fn Comparison.plan(mine: Mine, max_branches: Size, first: Size? = none) -> Comparison {
   claim if succeeds { result.mine == mine }
 
   // The routes and the old plan are the old module's own answers for this mine.
@@ -47,7 +53,8 @@ pub fn Comparison.plan(mine: Mine, max_branches: Size) -> Comparison {
   check_routes(mine, routes)
   old_plan = lay_out(routes, OldDispatch.reserve_routes(mine, routes))
   replay(mine, routes, old_plan) catch violation { fail Rejected.old_plan(violation) }
-  Comparison.accept(mine, routes, old_plan, search.improve(mine, routes, old_plan, max_branches))
+  found = search.improve(mine, routes, old_plan, max_branches, first)
+  Comparison.accept(mine, first, routes, old_plan, found)
 }
 
 fn check_routes(mine: Mine, routes: [Route]) {
@@ -75,6 +82,7 @@ fn lay_out(routes: [Route], departures: [List<Int>]) -> Timetable {
 
 fn Comparison.accept(
   mine: Mine,
+  first: Size?,
   routes: [Route],
   old_plan: Timetable,
   found: search.Found,
@@ -94,5 +102,9 @@ fn Comparison.accept(
   new_plan = found.timetable
   replay(mine, routes, new_plan) catch violation { fail Rejected.new_plan(violation) }
   if new_plan.last_arrival(mine) > old_plan.last_arrival(mine) { fail Rejected.later_than_old }
-  Comparison { mine, routes, old_plan, new_plan, is_best: found.is_best }
+  if first is some(loader) and new_plan.arrival(mine, loader) > old_plan.arrival(mine, loader) {
+    fail Rejected.first_is_later(loader)
+  }
+
+  Comparison { mine, first, routes, old_plan, new_plan, is_best: found.is_best }
 }

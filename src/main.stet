@@ -1,4 +1,4 @@
-// who-waits [--branches N] MINE
+// who-waits [--branches N] [--first NAME] MINE
 //
 // Decides where driverless loaders pass each other in single-lane tunnels.
 import cli
@@ -25,9 +25,12 @@ claim before io.write_stdout(printed) {
 data Options {
   mine: cli.File,            // a JSON file of places, sections and loaders
   branches: Size = 200_000,  // stop searching after this many steps
+  first: Text?,              // give this loader right of way, but end no later than the old plan
 }
 
-Options is cli.Cli { mine as "MINE", branches as "--branches N" }
+Options is cli.Cli {
+  mine as "MINE", branches as "--branches N", first as "--first NAME"
+}
 
 table Cause   | exit_code: u8 {
   no_plan     | 1
@@ -49,9 +52,15 @@ fn read_mine(file: cli.File) -> Mine {
   }
 }
 
+fn find_loader(mine: Mine, name: Str) -> Size {
+  mine.loaders.find_where(loader => loader.name == name)
+    else fail Failure { cause: :bad_input, message: "--first: no loader is named \"{name}\"" }
+}
+
 fn run(options: Options) {
   mine = read_mine(options.mine)
-  comparison = Comparison.plan(mine, options.branches) catch e {
+  first = options.first.map(name => find_loader(mine, name))
+  comparison = Comparison.plan(mine, options.branches, first) catch e {
     message = match e {
       NoRoute(no_route) => report.no_route(mine, no_route)
       Rejected(rejected) => report.rejection(mine, rejected)

@@ -683,3 +683,245 @@ test "a loader that's parked where it has no route exits with 1" {
   expect run_on(with_entry(file, "stations", `"shop"`)) == 1
   expect complains("L2 has no route from shop to tip")
 }
+
+fn run_with(options: List<Text>, contents: [u8]) -> u8 {
+  Fs.files["mine.json"] = contents
+  Env.arguments = options + ["mine.json"]
+  main()
+}
+
+const two_bays = `{"stations": ["face", "tip"], `
+  + `"bays": [{"name": "bay 1", "holds": 1}, {"name": "bay 2", "holds": 1}], `
+  + `"sections": [{"from": "face", "to": "bay 1", "metres": 100}, `
+  + `{"from": "bay 1", "to": "bay 2", "metres": 300}, `
+  + `{"from": "bay 2", "to": "tip", "metres": 150}], `
+  + `"loaders": [{"name": "L1", "from": "face", "to": "tip", "kmh": 12}, `
+  + `{"name": "L2", "from": "tip", "to": "face", "kmh": 12, "ready": 20}]}`
+
+test "the loader that --first names drives through, and the other waits in a bay" {
+  expect run_with(["--first", "L2"], two_bays) == 0
+  expect Stdout.out == """
+    Old plan: each loader waits until its entire route is clear
+
+    Loader     From    Until  Movement
+    L1      0:00:00  0:00:30  drives face -> bay 1
+            0:00:30  0:02:00  drives bay 1 -> bay 2
+            0:02:00  0:02:45  drives bay 2 -> tip
+    L2      0:00:20  0:02:46  waits at tip
+            0:02:46  0:03:31  drives tip -> bay 2
+            0:03:31  0:05:01  drives bay 2 -> bay 1
+            0:05:01  0:05:31  drives bay 1 -> face
+
+    New plan: loaders may wait in bays
+
+    Loader     From    Until  Movement
+    L1      0:00:00  0:00:30  drives face -> bay 1
+            0:00:30  0:02:36  waits in bay 1, passed by L2
+            0:02:36  0:04:06  drives bay 1 -> bay 2
+            0:04:06  0:04:51  drives bay 2 -> tip
+    L2      0:00:20  0:01:05  drives tip -> bay 2
+            0:01:05  0:02:35  drives bay 2 -> bay 1
+            0:02:35  0:03:05  drives bay 1 -> face
+
+    Arrivals, with both plans replayed and found safe
+
+    Loader  Old plan  New plan
+    L1       0:02:45   0:04:51
+    L2       0:05:31   0:03:05
+
+    L2 arrives at 0:03:05, 0:02:26 sooner than the old plan's 0:05:31.
+    The last load arrives at 0:04:51, 0:00:40 sooner than the old plan's 0:05:31.
+    No plan on these routes does better with L2 first.
+
+    """
+}
+
+test "without --first, that loader is the one that waits" {
+  expect run_on(two_bays) == 0
+  expect Stdout.out.ends_with("""
+    New plan: loaders may wait in bays
+
+    Loader     From    Until  Movement
+    L1      0:00:00  0:00:30  drives face -> bay 1
+            0:00:30  0:02:00  drives bay 1 -> bay 2
+            0:02:00  0:02:45  drives bay 2 -> tip
+    L2      0:00:20  0:01:05  drives tip -> bay 2
+            0:01:05  0:02:01  waits in bay 2, passed by L1
+            0:02:01  0:03:31  drives bay 2 -> bay 1
+            0:03:31  0:04:01  drives bay 1 -> face
+
+    Arrivals, with both plans replayed and found safe
+
+    Loader  Old plan  New plan
+    L1       0:02:45   0:02:45
+    L2       0:05:31   0:04:01
+
+    The last load arrives at 0:04:01, 0:01:30 sooner than the old plan's 0:05:31.
+    No plan on these routes finishes sooner.
+
+    """)
+}
+
+test "the named loader may gain nothing, while the others still do" {
+  expect run_with(["--first", "L1"], one_bay) == 0
+  expect Stdout.out.ends_with("""
+    New plan: loaders may wait in bays
+
+    Loader     From    Until  Movement
+    L1      0:00:00  0:01:30  drives face -> bay
+            0:01:30  0:02:30  drives bay -> tip
+    L2      0:00:10  0:01:10  drives tip -> bay
+            0:01:10  0:01:31  waits in bay, passed by L1
+            0:01:31  0:03:01  drives bay -> face
+
+    Arrivals, with both plans replayed and found safe
+
+    Loader  Old plan  New plan
+    L1       0:02:30   0:02:30
+    L2       0:05:01   0:03:01
+
+    L1 arrives at 0:02:30, the same as in the old plan.
+    The last load arrives at 0:03:01, 0:02:00 sooner than the old plan's 0:05:01.
+    No plan on these routes does better with L1 first.
+
+    """)
+}
+
+test "the named loader goes ahead of those that were ready before it" {
+  file = `{"stations": ["face", "tip"], "bays": [{"name": "bay", "holds": 1}], `
+    + `"sections": [{"from": "face", "to": "bay", "metres": 200}, `
+    + `{"from": "bay", "to": "tip", "metres": 200}], `
+    + `"loaders": [{"name": "L1", "from": "face", "to": "tip", "kmh": 12}, `
+    + `{"name": "L2", "from": "face", "to": "tip", "kmh": 18, "ready": 5}, `
+    + `{"name": "fuel truck", "from": "face", "to": "tip", "kmh": 12, "ready": 10}]}`
+  expect run_with(["--first", "fuel truck"], file) == 0
+  expect Stdout.out.ends_with("""
+    New plan: loaders may wait in bays
+
+    Loader         From    Until  Movement
+    L1          0:00:00  0:01:52  waits at face
+                0:01:52  0:02:52  drives face -> bay
+                0:02:52  0:03:52  drives bay -> tip
+    L2          0:00:05  0:01:11  waits at face
+                0:01:11  0:01:51  drives face -> bay
+                0:01:51  0:02:11  waits in bay
+                0:02:11  0:02:51  drives bay -> tip
+    fuel truck  0:00:10  0:01:10  drives face -> bay
+                0:01:10  0:02:10  drives bay -> tip
+
+    Arrivals, with both plans replayed and found safe
+
+    Loader      Old plan  New plan
+    L1           0:02:00   0:03:52
+    L2           0:03:21   0:02:51
+    fuel truck   0:05:22   0:02:10
+
+    fuel truck arrives at 0:02:10, 0:03:12 sooner than the old plan's 0:05:22.
+    The last load arrives at 0:03:52, 0:01:30 sooner than the old plan's 0:05:22.
+    No plan on these routes does better with fuel truck first.
+
+    """)
+}
+
+test "in a shift, the others give way at loading and tipping too" {
+  shift = `"loads": 2, "empty_kmh": 18, "load_seconds": 30, "tip_seconds": 20`
+  file = `{"stations": ["face", "tip"], "bays": [{"name": "bay", "holds": 1}], `
+    + `"sections": [{"from": "face", "to": "bay", "metres": 150}, `
+    + `{"from": "bay", "to": "tip", "metres": 100}], `
+    + `"loaders": [{"name": "L1", "from": "face", "to": "tip", "kmh": 12, `
+    + shift
+    + `}, `
+    + `{"name": "L2", "from": "face", "to": "tip", "kmh": 12, "ready": 10, `
+    + shift
+    + `}]}`
+  expect run_with(["--first", "L2"], file) == 0
+  expect Stdout.out.ends_with("""
+    New plan: loaders may wait in bays
+
+    Loader     From    Until  Movement
+    L1      0:00:00  0:00:41  waits at face
+            0:00:41  0:01:11  loads at face (1 of 2)
+            0:01:11  0:01:26  waits at face
+            0:01:26  0:02:11  drives face -> bay
+            0:02:11  0:02:36  waits in bay, passed by L2
+            0:02:36  0:03:06  drives bay -> tip
+            0:03:06  0:03:26  tips at tip (1 of 2)
+            0:03:26  0:03:46  drives tip -> bay
+            0:03:46  0:04:21  waits in bay, passed by L2
+            0:04:21  0:04:51  drives bay -> face
+            0:04:51  0:05:21  loads at face (2 of 2)
+            0:05:21  0:06:06  drives face -> bay
+            0:06:06  0:06:36  drives bay -> tip
+            0:06:36  0:06:56  tips at tip (2 of 2)
+    L2      0:00:10  0:00:40  loads at face (1 of 2)
+            0:00:40  0:01:25  drives face -> bay
+            0:01:25  0:01:55  drives bay -> tip
+            0:01:55  0:02:15  tips at tip (1 of 2)
+            0:02:15  0:02:35  drives tip -> bay
+            0:02:35  0:03:05  drives bay -> face
+            0:03:05  0:03:35  loads at face (2 of 2)
+            0:03:35  0:04:20  drives face -> bay
+            0:04:20  0:04:50  drives bay -> tip
+            0:04:50  0:05:10  tips at tip (2 of 2)
+
+    Arrivals, with both plans replayed and found safe
+
+    Loader  Old plan  New plan
+    L1       0:06:19   0:06:56
+    L2       0:07:35   0:05:10
+
+    L2 arrives at 0:05:10, 0:02:25 sooner than the old plan's 0:07:35.
+    The last load arrives at 0:06:56, 0:00:39 sooner than the old plan's 0:07:35.
+    No plan on these routes does better with L2 first.
+
+    """)
+}
+
+test "with --first and no branches, the old plan stands" {
+  expect run_with(["--first", "L2", "--branches", "0"], two_bays) == 0
+  expect Stdout.out.ends_with("""
+    New plan: loaders may wait in bays
+
+    Loader     From    Until  Movement
+    L1      0:00:00  0:00:30  drives face -> bay 1
+            0:00:30  0:02:00  drives bay 1 -> bay 2
+            0:02:00  0:02:45  drives bay 2 -> tip
+    L2      0:00:20  0:02:46  waits at tip
+            0:02:46  0:03:31  drives tip -> bay 2
+            0:03:31  0:05:01  drives bay 2 -> bay 1
+            0:05:01  0:05:31  drives bay 1 -> face
+
+    Arrivals, with both plans replayed and found safe
+
+    Loader  Old plan  New plan
+    L1       0:02:45   0:02:45
+    L2       0:05:31   0:05:31
+
+    L2 arrives at 0:05:31, the same as in the old plan.
+    The last load arrives at 0:05:31, the same as in the old plan.
+    The search stopped at its limit. A higher --branches may find a better plan.
+
+    """)
+}
+
+// Driving straight through, L2 would be in at 0:02:40, and L1 ten seconds after the old plan ends.
+test "the named loader still waits if the plan would otherwise end later than the old one" {
+  expect run_with(["--first", "L2"], one_bay) == 0
+  expect Stdout.out.ends_with("""
+    L2 arrives at 0:03:01, 0:02:00 sooner than the old plan's 0:05:01.
+    The last load arrives at 0:03:01, 0:02:00 sooner than the old plan's 0:05:01.
+    No plan on these routes does better with L2 first.
+
+    """)
+}
+
+test "a named loader with nowhere to go arrives when it's ready" {
+  expect run_with(["--first", "L2"], one_bay.replace(`"to": "face"`, `"to": "tip"`)) == 0
+  expect Stdout.out.contains("\nL2 arrives at 0:00:10, the same as in the old plan.\n")
+}
+
+test "a name that no loader has exits with 2, and is repeated" {
+  name = each("L9", "l2", "L2 ", "L", "", "face", "lastare å")
+  expect run_with(["--first", name], two_bays) == 2
+  expect complains("--first: no loader is named \"{name}\"")
+}

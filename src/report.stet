@@ -32,21 +32,30 @@ fn arrivals(comparison: Comparison) -> Text {
 }
 
 fn verdict(comparison: Comparison) -> Text {
-  before = comparison.old_plan.last_arrival(comparison.mine)
-  after = comparison.new_plan.last_arrival(comparison.mine)
-  gain: Text = if after == before {
+  (mine, old_plan, new_plan) = (comparison.mine, comparison.old_plan, comparison.new_plan)
+  var text = "", outlook: Text = "No plan on these routes finishes sooner."
+  if comparison.first is some(first) {
+    name = mine.loaders[first].name
+    text = gain(name, old_plan.arrival(mine, first), new_plan.arrival(mine, first))
+    outlook = "No plan on these routes does better with {name} first."
+  }
+
+  if not comparison.is_best {
+    outlook = "The search stopped at its limit. A higher --branches may find a better plan."
+  }
+
+  text.add(gain("The last load", old_plan.last_arrival(mine), new_plan.last_arrival(mine)))
+  "{text}{outlook}\n"
+}
+
+fn gain(who: Str, before: Int, after: Int) -> Text {
+  change: Text = if after == before {
     "the same as in the old plan"
   } else {
     "{clock(before - after)} sooner than the old plan's {clock(before)}"
   }
 
-  outlook = if comparison.is_best {
-    "No plan on these routes finishes sooner."
-  } else {
-    "The search stopped at its limit. A higher --branches may find a better plan."
-  }
-
-  "The last load arrives at {clock(after)}, {gain}.\n{outlook}\n"
+  "{who} arrives at {clock(after)}, {change}.\n"
 }
 
 // Writes seconds as H:MM:SS. The hours go on past 24.
@@ -139,6 +148,8 @@ pub fn rejection(mine: Mine, rejected: Rejected) -> Text {
     :times_too_large => "the old plan failed its replay: its times are too large to work with"
     :new_plan(broken) => "the new plan failed its replay: {violation(mine, broken)}"
     :later_than_old => "the new plan finishes later than the old one"
+    :first_is_later(loader) =>
+      "the new plan brings {mine.loaders[loader].name} in later than the old one"
   }
 }
 

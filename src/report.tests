@@ -45,6 +45,8 @@ test "a rejection says which plan was at fault" {
   expect rejection(one_bay(), :new_plan(:wrong_loader_count))
     == "the new plan failed its replay: it doesn't have one trip for each loader"
   expect rejection(one_bay(), :later_than_old) == "the new plan finishes later than the old one"
+  expect rejection(one_bay(), :first_is_later(1))
+    == "the new plan brings L2 in later than the old one"
 }
 
 test "a trip with no route is told by its ends" {

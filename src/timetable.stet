@@ -72,6 +72,10 @@ fn Journey.in_stages(steps: [Step], departures: [Int]) -> Journey {
   Journey { moves }
 }
 
+pub fn Timetable.arrival(self, mine: Mine, loader: Size) -> Int {
+  @journeys[loader].arrival(mine.loaders[loader])
+}
+
 // This is 0 for a mine with no loaders.
 pub fn Timetable.last_arrival(self, mine: Mine) -> Int {
   claim result >= 0 and rules.all_arrive_by(mine, self, result)
