@@ -4,8 +4,11 @@
 //
 // A draft can't deadlock, since a loader that finds a bay full drives on to the next stop with
 // room.
+//
+// A loader with right of way is planned before all the others, with no waits. They fit their runs
+// into the gaps that it leaves, and it never needs the bays where they wait for one.
 import ./legs { Hold, Legs }
-import ./schedule { Cost }
+import ./schedule { Cost, Schedule }
 
 // Every leg starts as early as the plan's order allows. If `could_widen` is false, no draft was
 // dropped for lack of room.
@@ -21,6 +24,9 @@ data Use { loader: Size, free_from: Int, waiting: Size }
 // Drafts share their past, as a chain of these in Beam.choices.
 data Choice { run: Run, previous: Size? }
 
+// Some seconds, including both ends.
+data Span { first: Int, last: Int }
+
 data Draft {
   stopped_at: List<Int>,  // by loader
   runs: List<Run>,        // by loader
@@ -35,6 +41,8 @@ type Beam {
   seconds_left: List<Int>,  // by leg, until its loader arrives if it never waits
   first_ready: Int,
   choices: List<Choice>,
+  bookings: List<List<Span>> = [],  // by resource and in order of time, if anyone has booked
+  no_gaps: Map<(Size, Size), Span> = Map(),  // when a run of legs is known to meet a booking
 }
 
 // With hundreds of loaders queuing for one tunnel, trying each of them would be too slow.
@@ -43,8 +51,10 @@ const max_rivals = 6
 // Keeps up to `width` drafts at a time.
 pub fn propose(legs: Legs, width: Size) -> Proposal {
   var beam = Beam.new(legs), could_widen = false
+  var first_draft = beam.first_draft(), booked = 0
+  if legs.right_of_way is some(right) { booked = beam.book(edit first_draft, right.loader) }
   var by_legs_planned = List.filled(legs.all.size + 1, List<Draft>())
-  by_legs_planned[0].push(beam.first_draft())
+  by_legs_planned[booked].push(first_draft)
   for planned in 0..legs.all.size {
     drafts = distinct(replace(edit by_legs_planned[planned], []))
     if drafts.size > width { could_widen = true }
@@ -94,7 +104,7 @@ fn Beam.new(legs: Legs) -> Beam {
   }
 }
 
-fn Beam.first_draft(self) -> Draft {
+fn Beam.first_draft(edit self) -> Draft {
   var draft = Draft {
     stopped_at: @legs.trips.map(trip => trip.ready),
     runs: @legs.trips.map(trip => Run {
@@ -110,6 +120,28 @@ fn Beam.first_draft(self) -> Draft {
 
   @look_ahead(edit draft)
   draft
+}
+
+// Plans all of this loader's legs without a pause, in a draft where nobody has gone yet. Returns
+// how many there are.
+fn Beam.book(edit self, edit draft: Draft, loader: Size) -> Int {
+  trip = @legs.trips[loader]
+  starts = Schedule.new(@legs).starts
+  @bookings = List.filled(@legs.resources.size, List<Span>())
+  for leg in trip.first_leg..trip.end_leg {
+    for hold in @legs.all[leg].holds {
+      booking = Span { first: starts[leg] + hold.first, last: starts[leg] + hold.last }
+      @bookings[hold.resource].push(booking)
+    }
+  }
+
+  ends = @legs.arrival(starts, trip)
+  run = Run { first_leg: trip.first_leg, end_leg: trip.end_leg, begins: trip.ready, ends }
+  draft.stopped_at[loader] = ends
+  draft.runs[loader].first_leg = trip.end_leg
+  draft.choice = Choice { run, previous: none }
+  @look_ahead(edit draft)
+  trip.end_leg - trip.first_leg
 }
 
 // Returns the loader that could go soonest, and the others that it would hold up by going.
@@ -139,7 +171,7 @@ fn Beam.overlap(self, one: Run, other: Run) -> Bool {
 }
 
 // Returns the draft in which this loader makes its run next.
-fn Beam.let_go(self, take draft: Draft, loader: Size, previous: Size?) -> Draft {
+fn Beam.let_go(edit self, take draft: Draft, loader: Size, previous: Size?) -> Draft {
   run = draft.runs[loader]
   var now = run.begins
   for leg in @legs.all[run.first_leg..run.end_leg] {
@@ -172,7 +204,7 @@ fn Beam.mouth_after(self, leg: Size) -> Size {
 // Works out each loader's next run, and judges the draft by when they would arrive with no more
 // waits. The last arrival alone would see no harm in holding up the others, and the total would let
 // the longest shift fall behind. A sum of eighth powers did best on mines with 4 to 30 loaders.
-fn Beam.look_ahead(self, edit draft: Draft) {
+fn Beam.look_ahead(edit self, edit draft: Draft) {
   var powers = 0.0, total: i128 = 0
   for loader in 0..draft.runs.size {
     run = @next_run(draft, loader)
@@ -186,7 +218,7 @@ fn Beam.look_ahead(self, edit draft: Draft) {
   draft.outlook = (powers, total)
 }
 
-fn Beam.next_run(self, draft: Draft, loader: Size) -> Run {
+fn Beam.next_run(edit self, draft: Draft, loader: Size) -> Run {
   first_leg = draft.runs[loader].first_leg
   var end_leg = first_leg, begins = draft.stopped_at[loader], seconds = 0
   for leg in first_leg..@legs.trips[loader].end_leg {
@@ -201,7 +233,44 @@ fn Beam.next_run(self, draft: Draft, loader: Size) -> Run {
     if draft.uses[@mouth_after(leg)].waiting < room { break }
   }
 
+  if not @bookings.is_empty() { begins = @first_gap(first_leg, end_leg, begins) }
   Run { first_leg, end_leg, begins, ends: begins + seconds }
+}
+
+// Returns the first second from `earliest` on in which a run of these legs meets no booking. That
+// may be a whole shift away, and each draft asks again, so the last answer is remembered.
+fn Beam.first_gap(edit self, first_leg: Size, end_leg: Size, earliest: Int) -> Int {
+  var begins = earliest
+  while @delay_by_booking(first_leg, end_leg, begins) is some(delay) {
+    begins += delay
+    if @no_gaps.get((first_leg, end_leg)) is some(span) and span.first <= begins <= span.last {
+      begins = span.last + 1
+    }
+  }
+
+  if begins > earliest {
+    @no_gaps[(first_leg, end_leg)] = Span { first: earliest, last: begins - 1 }
+  }
+
+  begins
+}
+
+// If a run of these legs would meet a booking, returns how much later it has to begin to follow it.
+fn Beam.delay_by_booking(self, first_leg: Size, end_leg: Size, begins: Int) -> Int? {
+  var now = begins
+  for leg in @legs.all[first_leg..end_leg] {
+    for hold in leg.holds {
+      bookings = @bookings[hold.resource]
+      next = bookings.partition_point(booking => booking.last < now + hold.first)
+      if bookings.get(next) is some(booking) and booking.first <= now + hold.last {
+        return booking.last + 1 - (now + hold.first)
+      }
+    }
+
+    now += leg.seconds
+  }
+
+  none
 }
 
 // Returns the choice's position in `choices`.

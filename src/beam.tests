@@ -1,3 +1,4 @@
+import ./legs { RightOfWay }
 import ./old_dispatch { OldDispatch }
 import ./replay { replay }
 import ./running_order
@@ -25,4 +26,26 @@ test "once it says that it's wide enough, a wider one finds the same plan" (seed
   var width = 1
   while propose(legs, width).could_widen { width += 1 }
   expect propose(legs, width) == propose(legs, 1000)
+}
+
+test "the others fit in around a loader that has right of way" {
+  (loader, starts) = each<(Size, List<Int>)>((0, [0, 90, 10, 91]), (1, [161, 251, 10, 70]))
+  right = RightOfWay { loader, deadline: 1000 }
+  expect propose(Legs.of(one_bay(), OldDispatch.find_routes(one_bay()), right), 4).starts == starts
+}
+
+test "a loader with right of way never waits, and the plan is safe and has no slack" (
+  seed: u64,
+  others: SomeLoaders,
+  pick: u8,
+) {
+  mine = with_shifts(random_mine(seed, 8, others + 1), seed, 3)
+  routes = OldDispatch.find_routes(mine)
+  loader = pick % mine.loaders.size
+  legs = Legs.of(mine, routes, RightOfWay { loader, deadline: 1000 })
+  starts = propose(legs, each(1, 5)).starts
+  replay(mine, routes, legs.timetable(starts))
+  expect running_order.close_up(legs, starts) == starts
+  expect legs.timetable(starts).arrival(mine, loader)
+    == mine.loaders[loader].ready + routes[loader].steps.sum(step => step.seconds)
 }

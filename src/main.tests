@@ -925,3 +925,11 @@ test "a name that no loader has exits with 2, and is repeated" {
   expect run_with(["--first", name], two_bays) == 2
   expect complains("--first: no loader is named \"{name}\"")
 }
+
+// A script runs it with the default. 5:32:01 is L3's time with no waits.
+test "in a real shift L3 can go first, and the shift still ends within nine hours" {
+  expect run_with(["--first", "L3", "--branches", "2000"], real_shift) == 0
+  [own, last, _] = Stdout.out.utf8_lossy().lines().last_items(3) else panic("a report is longer")
+  expect own == "L3 arrives at 5:32:01, 16:30:36 sooner than the old plan's 22:02:37."
+  expect last.starts_with("The last load arrives at 7:")
+}
