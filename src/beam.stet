@@ -5,14 +5,22 @@
 // A draft can't deadlock, since a loader that finds a bay full drives on to the next stop with
 // room.
 //
-// A loader with right of way is planned before all the others, with no waits. They fit their runs
-// into the gaps that it leaves, and it never needs the bays where they wait for one.
-import ./legs { Hold, Legs }
+// A loader with right of way books its legs before anyone else goes, with no waits. The others fit
+// their runs into the gaps that it leaves, and it doesn't need the bays where they wait for one.
+import ./legs { Hold, Legs, RightOfWay, Trip }
 import ./schedule { Cost, Schedule }
 
 // Every leg starts as early as the plan's order allows. If `could_widen` is false, no draft was
 // dropped for lack of room.
 pub data Proposal { starts: List<Int>, could_widen: Bool }
+
+// How much the beam does for a loader with right of way, since doing all that it can may end the
+// plan too late. At 0 it does nothing. Up to `half_favour`, that loader's waits count for more and
+// more. Beyond that, it also books more and more of its legs.
+pub type Favour = Int where 0 <= it <= full_favour
+
+pub const full_favour = 256
+const half_favour = full_favour / 2
 
 // A loader's next legs, up to but not including `end_leg`, which it would take without a pause.
 // There are none if it has arrived.
@@ -40,6 +48,7 @@ type Beam {
   rooms: List<Size?>,       // by leg, if it ends at a bay
   seconds_left: List<Int>,  // by leg, until its loader arrives if it never waits
   first_ready: Int,
+  leans: List<Int>,  // by loader, seconds that are added to its arrival to judge a draft
   choices: List<Choice>,
   bookings: List<List<Span>> = [],  // by resource and in order of time, if anyone has booked
   no_gaps: Map<(Size, Size), Span> = Map(),  // when a run of legs is known to meet a booking
@@ -49,10 +58,10 @@ type Beam {
 const max_rivals = 6
 
 // Keeps up to `width` drafts at a time.
-pub fn propose(legs: Legs, width: Size) -> Proposal {
+pub fn propose(legs: Legs, width: Size, favour: Favour = full_favour) -> Proposal {
   var beam = Beam.new(legs), could_widen = false
   var first_draft = beam.first_draft(), booked = 0
-  if legs.right_of_way is some(right) { booked = beam.book(edit first_draft, right.loader) }
+  if legs.right_of_way is some(right) { booked = beam.give_way(edit first_draft, right, favour) }
   var by_legs_planned = List.filled(legs.all.size + 1, List<Draft>())
   by_legs_planned[booked].push(first_draft)
   for planned in 0..legs.all.size {
@@ -100,6 +109,7 @@ fn Beam.new(legs: Legs) -> Beam {
     rooms: legs.all.map(leg => legs.bays.get(leg.steps[leg.steps.size - 1].to)?.room),
     seconds_left,
     first_ready: legs.trips.map(trip => trip.ready).min() else 0,
+    leans: List.filled(legs.trips.size, 0),
     choices: [],
   }
 }
@@ -122,10 +132,24 @@ fn Beam.first_draft(edit self) -> Draft {
   draft
 }
 
-// Plans all of this loader's legs without a pause, in a draft where nobody has gone yet. Returns
-// how many there are.
-fn Beam.book(edit self, edit draft: Draft, loader: Size) -> Int {
-  trip = @legs.trips[loader]
+// Nobody has gone yet in the draft. Returns how many legs were booked.
+fn Beam.give_way(edit self, edit draft: Draft, right: RightOfWay, favour: Favour) -> Int {
+  span = i128(right.deadline - @first_ready)
+  @leans[right.loader] = Int(span * min(favour, half_favour) / half_favour)
+
+  // What's booked ends at a station, where waiting takes nobody's room.
+  trip = @legs.trips[right.loader]
+  var count = (trip.end_leg - trip.first_leg) * max(favour - half_favour, 0) / half_favour
+  while count > 0 and @rooms[trip.first_leg + count - 1] is not none { count -= 1 }
+  if count > 0 {
+    @book(edit draft, right.loader, Trip { ..trip, end_leg: trip.first_leg + count })
+  }
+
+  count
+}
+
+// Plans the loader's first legs, which are those of `trip`, without a pause.
+fn Beam.book(edit self, edit draft: Draft, loader: Size, trip: Trip) {
   starts = Schedule.new(@legs).starts
   @bookings = List.filled(@legs.resources.size, List<Span>())
   for leg in trip.first_leg..trip.end_leg {
@@ -141,7 +165,6 @@ fn Beam.book(edit self, edit draft: Draft, loader: Size) -> Int {
   draft.runs[loader].first_leg = trip.end_leg
   draft.choice = Choice { run, previous: none }
   @look_ahead(edit draft)
-  trip.end_leg - trip.first_leg
 }
 
 // Returns the loader that could go soonest, and the others that it would hold up by going.
@@ -210,7 +233,7 @@ fn Beam.look_ahead(edit self, edit draft: Draft) {
     run = @next_run(draft, loader)
     left = if run.first_leg < run.end_leg { @seconds_left[run.first_leg] } else { 0 }
     arrival = run.begins + left - @first_ready
-    powers += F64(arrival).powi(8)
+    powers += F64(arrival + @leans[loader]).powi(8)
     total += arrival
     draft.runs[loader] = run
   }

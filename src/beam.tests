@@ -49,3 +49,20 @@ test "a loader with right of way never waits, and the plan is safe and has no sl
   expect legs.timetable(starts).arrival(mine, loader)
     == mine.loaders[loader].ready + routes[loader].steps.sum(step => step.seconds)
 }
+
+test "with any favour, its plan is safe and has no slack" (seed: u64, favour: Favour, pick: u8) {
+  mine = with_shifts(random_mine(seed, 8, each(2, 6)), seed, 3)
+  routes = OldDispatch.find_routes(mine)
+  right = RightOfWay { loader: pick % mine.loaders.size, deadline: 1000 }
+  legs = Legs.of(mine, routes, right)
+  starts = propose(legs, each(1, 5), favour).starts
+  replay(mine, routes, legs.timetable(starts))
+  expect running_order.close_up(legs, starts) == starts
+}
+
+test "with no favour, it plans as if nobody had right of way" (seed: u64) {
+  mine = with_shifts(random_mine(seed, 8, 5), seed, 3)
+  routes = OldDispatch.find_routes(mine)
+  legs = Legs.of(mine, routes, RightOfWay { loader: 1, deadline: 1000 })
+  expect propose(legs, 1, 0) == propose(Legs.of(mine, routes), 1)
+}

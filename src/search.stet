@@ -139,12 +139,37 @@ fn Search.replan_shift(edit self, legs: Legs) -> Bool {
     if @branches_left < (if width == 1 { 1 } else { turn }) { return false }
     @branches_left = max(@branches_left - turn, 0)
     proposal = beam.propose(legs, width)
-    if Cost.of(legs, proposal.starts) < @best_cost { @adopt(legs, proposal.starts) }
+    is_in_time = @consider(legs, proposal.starts)
+    if not is_in_time and not @compromise(legs, width, turn) { return false }
     if not proposal.could_widen { return @explore(legs, edit tree, @branches_left) }
     width *= 2
   }
 
   true
+}
+
+// Looks for the most that the beam can do for the loader with right of way and still end in time,
+// by bisection. Each try costs `turn` branches. Returns false if they ran out.
+fn Search.compromise(edit self, legs: Legs, width: Size, turn: Int) -> Bool {
+  // With no favour it's likeliest to be in time, so the narrowest beam tries that for nothing.
+  var favour = 0, enough = 0, too_much = beam.full_favour, price = if width == 1 { 0 } else { turn }
+  while enough + 1 < too_much {
+    if @branches_left < price { return false }
+    @branches_left -= price
+    is_in_time = @consider(legs, beam.propose(legs, width, favour).starts)
+    if is_in_time { enough = favour } else if favour > 0 { too_much = favour }
+    favour = (enough + too_much) / 2
+    price = turn
+  }
+
+  true
+}
+
+// Adopts a safe plan if it's the best so far. Returns false if it ends after the deadline.
+fn Search.consider(edit self, legs: Legs, starts: [Int]) -> Bool {
+  cost = Cost.of(legs, starts)
+  if cost < @best_cost { @adopt(legs, starts) }
+  cost.overrun == 0
 }
 
 // Makes a safe plan the best so far.

@@ -1,4 +1,4 @@
-import ./mine { Loader }
+import ./mine { Loader, Shift }
 import ./model
 import ./old_dispatch { OldDispatch }
 import ./replay { replay }
@@ -103,7 +103,9 @@ test "wherever it's stopped, no step of a shift could begin sooner" (seed: u64, 
   routes = OldDispatch.find_routes(mine)
   legs = Legs.of(mine, routes)
   if not legs.has_shift { return }
-  starts = legs.starts_in(plan(mine, each(1, Int(extra) + 1)).timetable)
+  max_branches = each(1, Int(extra) + 1)
+  found = each(plan(mine, max_branches), plan_with_first(mine, 1, max_branches))
+  starts = legs.starts_in(found.timetable)
   for trip in legs.trips {
     for first in trip.first_leg..trip.end_leg {
       var sooner = copy starts
@@ -333,4 +335,36 @@ test "with one loader first and no branches, the old plan stands even if nobody 
 
   mine.loaders[1].ready = 151
   expect plan_with_first(mine, 1, 0) == Found { timetable: old_plan(mine), is_best: true }
+}
+
+// Two loaders haul through a tunnel with no bay. Neither can drive it while the other loads or
+// tips, so if one never waited, the other could hardly begin until it had finished.
+fn shared_tunnel(loads: u32) -> Mine {
+  var mine = one_bay()
+  mine.places[2].kind = :junction
+  shift = Shift { start: 0, loads, load_seconds: 60, tip_seconds: 30, empty_kmh: 12 }
+  mine.loaders = List.filled(2, Loader { ..mine.loaders[0], shift })
+  mine
+}
+
+test "in a long shift that can't spare it a clear way, the first loader gets what can be spared" {
+  mine = shared_tunnel(100)
+  no_waits = 100 * 390 - 150
+  (without, _, _) = rank_with_first(mine, 1, plan(mine, 2000).timetable)
+  (own, _, _) = rank_with_first(mine, 1, plan_with_first(mine, 1, 2000).timetable)
+  expect no_waits < own < without - 3600
+
+  // One branch is enough to do as well as with nobody first.
+  expect rank_with_first(mine, 1, plan_with_first(mine, 1, 1).timetable)
+    <= rank_with_first(mine, 1, plan(mine, 1).timetable)
+}
+
+test "no single branch makes such a compromise worse" {
+  mine = shared_tunnel(12)
+  var before = rank_with_first(mine, 1, old_plan(mine))
+  for max_branches in 1..200 {
+    after = rank_with_first(mine, 1, plan_with_first(mine, 1, max_branches).timetable)
+    expect after <= before
+    before = after
+  }
 }
