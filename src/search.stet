@@ -58,6 +58,8 @@ pub fn improve(
   is_best = if legs.has_shift {
     search.replan_shift(legs)
   } else {
+    // In a large mine, the groups might never get round to the loader that goes first.
+    if first is not none { _ = search.consider(legs, beam.propose(legs, 1).starts) }
     search.replan_groups(legs)
     search.replan_everyone(legs)
   }

@@ -368,3 +368,11 @@ test "no single branch makes such a compromise worse" {
     before = after
   }
 }
+
+test "in a busy mine, one branch is enough to clear the way for any loader" {
+  mine = random_mine(each(1, 2, 3), 20, 20)
+  first = each(0..20)
+  seconds = OldDispatch.find_routes(mine)[first].steps.sum(step => step.seconds)
+  expect plan_with_first(mine, first, 1).timetable.arrival(mine, first)
+    == mine.loaders[first].ready + seconds
+}
