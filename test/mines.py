@@ -53,8 +53,9 @@ def with_shifts(mine, seed, most_loads, longest):
     return mine
 
 
-def run(mine, branches=None):
+def run(mine, branches=None, first=None):
     with open("mine.json", "w") as file:
         json.dump(mine, file)
     options = [] if branches is None else ["--branches", str(branches)]
+    options += [] if first is None else ["--first", first]
     return subprocess.check_output([os.environ["PROGRAM"], *options, "mine.json"], text=True)

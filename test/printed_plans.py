@@ -143,30 +143,48 @@ def check_arrivals(table, old, new):
         [name, clock(old[name].arrival), clock(new[name].arrival)] for name in old]
 
 
-def check_verdict(verdict, old_last, new_last):
-    gain = f"{clock(old_last - new_last)} sooner than the old plan's {clock(old_last)}"
-    if new_last == old_last:
+def check_gain(line, who, old, new):
+    assert new <= old, line
+    gain = f"{clock(old - new)} sooner than the old plan's {clock(old)}"
+    if new == old:
         gain = "the same as in the old plan"
-    seen["gains" if new_last < old_last else "ties"] += 1
-    comparison, outlook = verdict.splitlines()
-    assert comparison == f"The last load arrives at {clock(new_last)}, {gain}.", comparison
-    assert outlook in [
-        "No plan on these routes finishes sooner.",
-        "The search stopped at its limit. A higher --branches may find a better plan."]
+    seen["gains" if new < old else "ties"] += 1
+    assert line == f"{who} arrives at {clock(new)}, {gain}.", line
 
 
-def check(mine, branches):
-    """Returns the old plan's last arrival, and the new one's."""
-    _, old_table, _, new_table, _, arrivals, verdict = run(mine, branches).split("\n\n")
+def check_report(mine, branches, first):
+    """Returns the new plan's journeys, the old plan's last arrival, and the new one's."""
+    _, old_table, _, new_table, _, arrivals, verdict = run(mine, branches, first).split("\n\n")
     old = check_timetable(mine, read_timetable(old_table))
     new = check_timetable(mine, read_timetable(new_table))
     check_old_rule(old)
     check_arrivals(arrivals, old, new)
 
     old_last, new_last = (max(each.arrival for each in plan.values()) for plan in [old, new])
-    assert all(new[name].route == old[name].route for name in old) and new_last <= old_last
-    check_verdict(verdict, old_last, new_last)
-    return old_last, new_last
+    assert all(new[name].route == old[name].route for name in old)
+    lines, is_best = verdict.splitlines(), "No plan on these routes finishes sooner."
+    if first is not None:
+        check_gain(lines.pop(0), first, old[first].arrival, new[first].arrival)
+        is_best = f"No plan on these routes does better with {first} first."
+    comparison, outlook = lines
+    check_gain(comparison, "The last load", old_last, new_last)
+    assert outlook in [
+        is_best, "The search stopped at its limit. A higher --branches may find a better plan."]
+    return new, old_last, new_last
+
+
+def check(mine, branches):
+    """Returns the old plan's last arrival, and the new one's."""
+    return check_report(mine, branches, None)[1:]
+
+
+def check_first(mine, branches, first):
+    """Returns whether that loader waits in the new plan, its arrival, and the last arrival."""
+    new, _, last = check_report(mine, branches, first)
+    stages = new[first].stages
+    waits = any(stage.has_stop or stage.begins > stage.ready for stage in stages)
+    seen["first waits" if waits else "first has a clear way"] += 1
+    return waits, new[first].arrival, last
 
 
 # Short sections make ties common.
@@ -188,6 +206,8 @@ assert new * 4 < old, (old, new)
 
 old, new = check(main_drift(1, stops=100, loaders=200, longest=300), 20_000)
 assert new < old, (old, new)
+waits, _, _ = check_first(main_drift(1, stops=100, loaders=200, longest=300), 2_000, "L198")
+assert not waits
 
 # Times far in the future don't overflow.
 check(main_drift(1, stops=12, loaders=6, longest=2**32 - 1), 2_000)
@@ -197,6 +217,13 @@ for seed in range(60):
     mine = main_drift(seed, stops=4 + seed % 9, loaders=2 + seed % 7, longest=12)
     check(with_shifts(mine, seed, most_loads=4, longest=12), [1, 2_000][seed % 2])
 
+# With one loader first, in single trips and in shifts.
+for seed in range(120):
+    mine = main_drift(seed, stops=1 + seed % 9, loaders=2 + seed % 7, longest=12)
+    if seed % 2:
+        mine = with_shifts(mine, seed, most_loads=8, longest=12)
+    check_first(mine, [0, 1, 2_000, 2_000, 2_000][seed % 5], f"L{seed % len(mine['loaders'])}")
+
 # The real shift, with default options.
 mine = json.loads((examples / "level-940-shift.json").read_text())
 started = time.monotonic()
@@ -204,11 +231,18 @@ old, new = check(mine, None)
 assert time.monotonic() - started < 10
 assert old == seconds("22:16:16") and new <= seconds("8:00:00"), (old, new)
 
+started = time.monotonic()
+waits, own, last = check_first(mine, None, "L3")
+assert time.monotonic() - started < 10
+assert not waits and own == seconds("5:32:01") and last <= seconds("9:00:00"), (own, last)
+
 # The most loads that a file may ask for, and then with the longest times too.
 for loader in mine["loaders"]:
     loader["loads"] = 500
 old, new = check(mine, None)
 assert new * 3 < old, (old, new)
+waits, _, last = check_first(mine, None, "L1")
+assert not waits and last * 2 < old, (old, last)
 
 most = 2**32 - 1
 for section in mine["sections"]:
@@ -216,13 +250,16 @@ for section in mine["sections"]:
 for loader in mine["loaders"]:
     loader.update(kmh=1, empty_kmh=1, ready=most, load_seconds=most, tip_seconds=most)
 check(mine, 2_000)
+check_first(mine, 2_000, "L3")
 
 # A search that's cut short depends on its draws, and they're the same in every run.
 mine = main_drift(2, stops=20, loaders=15, longest=300)
 assert run(mine, 3_000) == run(mine, 3_000)
 mine = with_shifts(mine, 2, most_loads=4, longest=60)
 assert run(mine, 3_000) == run(mine, 3_000)
+assert run(mine, 3_000, "L7") == run(mine, 3_000, "L7")
 
 # The mines above reach each kind of line that's checked.
 passed_by = [f"waits passed by {count}" for count in range(3)]
-assert set(seen) == {"gains", "ties", "passed twice", *passed_by}, seen
+firsts = ["first waits", "first has a clear way"]
+assert set(seen) == {"gains", "ties", "passed twice", *passed_by, *firsts}, seen
