@@ -18,6 +18,7 @@ pub type Comparison {
   claim rules.is_safe(@mine, @routes, @old_plan)
   claim rules.is_safe(@mine, @routes, @new_plan)
   claim rules.is_no_later(@mine, @new_plan, @old_plan)
+  claim rules.first_is_no_later(@mine, @first, @new_plan, @old_plan)
 
 // Only a bug in the Rust module or the search can cause one of these.
 pub type Rejected =
@@ -31,7 +32,7 @@ pub type Rejected =
 const max_seconds = 1 << 60
 
 pub fn Comparison.plan(mine: Mine, max_branches: Size, first: Size? = none) -> Comparison {
-  claim if succeeds { result.mine == mine }
+  claim if succeeds { result.mine == mine and result.first == first }
 
   // The routes and the old plan are the old module's own answers for this mine.
   claim if succeeds {
@@ -90,13 +91,14 @@ fn Comparison.accept(
   proved require rules.is_safe(mine, routes, old_plan)
   claim succeeds
     == (rules.is_safe(mine, routes, found.timetable)
-      and rules.is_no_later(mine, found.timetable, old_plan))
+      and rules.is_no_later(mine, found.timetable, old_plan)
+      and rules.first_is_no_later(mine, first, found.timetable, old_plan))
   claim if succeeds {
     result.mine == mine and result.routes == routes and result.old_plan == old_plan
   }
 
   claim if succeeds {
-    result.new_plan == found.timetable and result.is_best == found.is_best
+    result.new_plan == found.timetable and result.is_best == found.is_best and result.first == first
   }
 
   new_plan = found.timetable

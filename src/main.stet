@@ -53,11 +53,27 @@ fn read_mine(file: cli.File) -> Mine {
 }
 
 fn find_loader(mine: Mine, name: Str) -> Size {
+  claim succeeds == mine.loaders.any(loader => loader.name == name)
+  claim if succeeds {
+    result < mine.loaders.size and mine.loaders[result].name == name
+  }
+
   mine.loaders.find_where(loader => loader.name == name)
     else fail Failure { cause: :bad_input, message: "--first: no loader is named \"{name}\"" }
 }
 
 fn run(options: Options) {
+  // The loader that goes first in the report is the one that was named, if any.
+  claim before report.write(comparison) {
+    if options.first is some(name) {
+      comparison.first is some(first)
+        and first < comparison.mine.loaders.size
+        and comparison.mine.loaders[first].name == name
+    } else {
+      comparison.first is none
+    }
+  }
+
   mine = read_mine(options.mine)
   first = options.first.map(name => find_loader(mine, name))
   comparison = Comparison.plan(mine, options.branches, first) catch e {

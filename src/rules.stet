@@ -196,6 +196,29 @@ pub spec fn is_no_later(mine: Mine, new_plan: Timetable, old_plan: Timetable) ->
   }
 }
 
+// Whenever the loader that goes first has arrived in the old plan, it has arrived in the new one.
+pub spec fn first_is_no_later(
+  mine: Mine,
+  first: Size?,
+  new_plan: Timetable,
+  old_plan: Timetable,
+) -> Bool {
+  loader = first else return true
+  every second: Int {
+    if arrives_by(mine, old_plan, loader, second) { arrives_by(mine, new_plan, loader, second) }
+  }
+}
+
+pub spec fn arrives_by(mine: Mine, timetable: Timetable, loader: Size, second: Int) -> Bool {
+  if loader >= mine.loaders.size or loader >= timetable.journeys.size { return false }
+  moves = timetable.journeys[loader].moves
+  if moves.size == 0 {
+    mine.loaders[loader].ready <= second
+  } else {
+    moves[moves.size - 1].leaves <= second
+  }
+}
+
 pub spec fn all_arrive_by(mine: Mine, timetable: Timetable, second: Int) -> Bool {
   timetable.journeys.size <= mine.loaders.size and every i in 0..timetable.journeys.size {
     moves = timetable.journeys[i].moves

@@ -73,6 +73,9 @@ fn Journey.in_stages(steps: [Step], departures: [Int]) -> Journey {
 }
 
 pub fn Timetable.arrival(self, mine: Mine, loader: Size) -> Int {
+  claim rules.arrives_by(mine, self, loader, result)
+  claim not rules.arrives_by(mine, self, loader, result - 1)
+
   @journeys[loader].arrival(mine.loaders[loader])
 }
 
