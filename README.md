@@ -13,6 +13,7 @@ Building needs `cargo` as well as Stet. Keep the folder tmp/main.foreign beside 
     tmp/main examples/one-bay.json
     tmp/main --branches 1000000 examples/level-940.json
     tmp/main examples/level-940-shift.json
+    tmp/main --first L3 examples/level-940-shift.json
 
 The first example prints the old plan, and then:
 
@@ -57,6 +58,29 @@ small shifts, such as three loaders with four loads each.
 
 In examples/level-940-shift.json, six loaders haul 30 loads each. The old plan ends at 22:16:16, and
 the new one at 6:33:20, after about two seconds. That isn't known to be the best.
+
+**Right of way.** `--first NAME` names one loader, exactly as the mine file spells it. In the new
+plan the others give way to it, in the tunnels and at loading and tipping, so that it arrives as
+early as it can. Among plans that bring it in equally early, the last arrival decides, and then the
+total. It never arrives later than in the old plan, and with `--branches 0` the old plan stands. A
+name that no loader has is a bad option. The last example above ends:
+
+    L3 arrives at 5:32:01, 16:30:36 sooner than the old plan's 22:02:37.
+    The last load arrives at 7:26:37, 14:49:39 sooner than the old plan's 22:16:16.
+    The search stopped at its limit. A higher --branches may find a better plan.
+
+That's L3's time with no waits. If the search tried everything, the last line is "No plan on these
+routes does better with L3 first."
+
+The last load still never arrives later than in the old plan, so the named loader may have to wait.
+In examples/one-bay.json, L2 could drive straight through and be in at 0:02:40, but L1 would then
+arrive ten seconds after the old plan ends. So with `--first L2` it waits in the bay all the same,
+and "No plan on these routes does better" leaves out the plans that end too late. In a long shift
+with no bays, the old plan may leave little to spare, and a search that stops at its limit may gain
+the named loader nothing.
+
+The option can slow the largest mines. With 500 loads each, it made 30 loaders take about twice as
+long, and 100 take three or four times as long.
 
 It exits with 1 if a loader has no route or a plan is rejected, with 2 for a bad option or mine
 file, and with 3 if its report was lost. If the Rust module crashes, or fails with an error of its
@@ -126,8 +150,8 @@ print alike, as when one has a Cyrillic letter for a Latin one.
 
 ## How sure it is
 **Checked on every run.** Neither the Rust module nor the search is proved. Instead, both plans have
-to pass a replay, and the new plan's last load has to be no later than the old one's. Otherwise the
-command prints no plan, and exits with 1.
+to pass a replay, and the new plan's last load has to be no later than the old one's. So does the
+loader that `--first` names. Otherwise the command prints no plan, and exits with 1.
 
 **Proved.** The replay passes a plan exactly when:
 - No two loaders are in one section, or pass one junction or bay's mouth, in the same second.
@@ -152,7 +176,9 @@ Around the replay, it's proved that:
   least two sections.
 - The routes are those that the old module gave for that mine. In the old plan, each trip, loading
   and tipping begins in the second that the module gave, and no trip has a stop.
-- The search's plan is accepted exactly when it passes the replay and is no later.
+- The search's plan is accepted exactly when it passes the replay, and neither its last load nor the
+  loader that `--first` names is later than in the old plan.
+- That loader is one with exactly the name that was given, and without `--first` there's none.
 - Apart from the help, all that goes to standard output is the report on two accepted plans.
 
 These proofs cover runs that don't panic. They stop at the decoded JSON on the way in, and at the
@@ -169,12 +195,16 @@ accepted plans on the way out, so they don't cover the report's words.
   move in every second, on small mines with up to four loaders, or three with shifts. It's about
   plans that keep the rules above, so none in which a loader slows down, or leaves its route for a
   bay.
+- That the loader that `--first` names arrives as early as it can, and "No plan on these routes does
+  better with L2 first." Both are compared with that slow planner, on mines of the same size.
 - That in a mine with shifts, each step of the new plan begins as early as its order allows. With
-  `--branches 0` no order is chosen, and the old plan stands.
-- That a mine without shifts gets the report that it got before there were shifts.
-- That the example shift ends by 8:00:00, and takes under ten seconds to plan.
-- That more branches never give a worse plan, by the last arrival and then by the total of arrivals,
-  and that two runs give the same plan.
+  `--branches 0` no order is chosen.
+- That a mine without shifts gets the report that it got before there were shifts, and that without
+  `--first` any mine gets the report that it got before there was that option.
+- That the example shift ends by 8:00:00, or by 9:00:00 with L3 first and in at 5:32:01, and takes
+  under ten seconds to plan.
+- That more branches never give a worse plan, by the named loader's arrival if there is one, then by
+  the last arrival and then by the total of arrivals, and that two runs give the same plan.
 - Decoding the JSON, the rules for names, that a good file is never refused, the other mistakes that
   are refused, the messages and the exit statuses.
 - The report's words. With up to 200 loaders, or six with 500 loads each, a script checks the rules
