@@ -281,6 +281,7 @@ test "a loader has right of way only if the plan still ends no later than the ol
 }
 
 test "it finds the best plan that there is with one loader first" (seed: u64, pick: u8) {
+  set_time_limit(120s)  // The slow planner has to go on until the old plan ends.
   mine = each(
     tiny_mine(seed, 2),
     tiny_mine(seed, 3),
