@@ -150,13 +150,14 @@ print alike, as when one has a Cyrillic letter for a Latin one.
 
 ## How sure it is
 **Checked on every run.** Neither the Rust module nor the search is proved. Instead, both plans have
-to pass a replay, and the new plan's last load has to be no later than the old one's. So does the
-loader that `--first` names. Otherwise the command prints no plan, and exits with 1.
+to pass a replay. Neither the last load nor the loader that `--first` names may arrive later in the
+new plan than in the old one. If a check fails, the command prints no plan, and exits with 1.
 
 **Proved.** The replay passes a plan exactly when:
 - No two loaders are in one section, or pass one junction or bay's mouth, in the same second.
-- No two loaders load or tip at one station in the same second.
-- No bay holds more than it can in any second.
+- No two loaders load or tip at one station in the same second. Nothing keeps apart those that wait
+  there or drive through.
+- No more loaders wait in a bay than it holds, in any second. One that drives past takes no room.
 - Every loader drives through connected sections from the station where it starts to the one where
   it ends, on the old module's route and travel times. It leaves no sooner than it's ready, and
   stops only in bays and stations.
@@ -176,13 +177,13 @@ Around the replay, it's proved that:
   least two sections.
 - The routes are those that the old module gave for that mine. In the old plan, each trip, loading
   and tipping begins in the second that the module gave, and no trip has a stop.
-- The search's plan is accepted exactly when it passes the replay, and neither its last load nor the
-  loader that `--first` names is later than in the old plan.
-- That loader is one with exactly the name that was given, and without `--first` there's none.
+- The search's plan is accepted exactly when it passes the checks under "Checked on every run".
+- With `--first`, the loader whose arrival is checked has exactly the name that was given.
 - Apart from the help, all that goes to standard output is the report on two accepted plans.
 
-These proofs cover runs that don't panic. They stop at the decoded JSON on the way in, and at the
-accepted plans on the way out, so they don't cover the report's words.
+No proof says that the new plan is better than the old one, or that anyone gives way to the loader
+that `--first` names. The proofs cover runs that don't panic. They start at the decoded JSON and end
+at the accepted plans, so they don't cover the report's words.
 
 **Only tested.**
 - That the Rust module and the search make plans that pass, and that a loader is said to have no
@@ -196,7 +197,9 @@ accepted plans on the way out, so they don't cover the report's words.
   plans that keep the rules above, so none in which a loader slows down, or leaves its route for a
   bay.
 - That the loader that `--first` names arrives as early as it can, and "No plan on these routes does
-  better with L2 first." Both are compared with that slow planner, on mines of the same size.
+  better with L2 first." Both are compared with that slow planner, on mines of the same size. If the
+  search stops at its limit, that loader can be hours later than it need be, and even later than it
+  would be without `--first`. REVIEWS.md has an example of each.
 - That in a mine with shifts, each step of the new plan begins as early as its order allows. With
   `--branches 0` no order is chosen.
 - That a mine without shifts gets the report that it got before there were shifts, and that without
