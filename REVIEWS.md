@@ -1,5 +1,67 @@
 # Reviews
 
+## 2027-01-09, of 7c63bb3 (a second look, with the same code)
+One more bug, in speed. No unsafe plan, panic or false "No plan on these routes…" was seen. The
+bug and the six gaps in the review below still stand.
+
+### Bug: loaders that meet nobody turn seconds into minutes
+Take 30 single trips on a long drift, which are all in by 0:51:52. Add trips down the same drift,
+one every three minutes from 8:20:00, all one way and at one speed. These meet nobody, and none of
+them waits in the new plan. In test/, this prints the mine:
+
+    import json
+    from mines import main_drift
+    mine = main_drift(1, stops=40, loaders=30, longest=300)
+    mine["loaders"] += [{"name": f"Q{i}", "from": "tipA", "to": "tipB", "kmh": 9,
+                         "ready": 30000 + 180 * i} for i in range(1000)]
+    print(json.dumps(mine))
+
+| Added trips | 0 | 400 | 1,000 | 2,000 |
+|-|-|-|-|-|
+| Seconds for those alone | | 0.2 | 1 | 5 |
+| Seconds with the 30 | 2 | **19** | **88** | **322** |
+
+**The right answer** takes seconds. README.md says "Loaders that meet nobody add little", and the
+program plans each part alone in five seconds or less.
+
+**What it did.** With default options it took up to five minutes. A second run with 1,000 took 114
+seconds. It's as slow if the added trips are 5,000 seconds apart, so that they don't wait in the old
+plan either. README.md's own example, 400 trips with one meeting, does finish at once. But on level
+940's tunnels, 400 trips with 20 meetings took 15 seconds, and the 20 meetings alone took 2.
+
+### For the owner to decide
+These go on from the six below. The first follows from NOTES.md. In the other two, the report does
+say that the search stopped at its limit.
+
+7. **A parked loader counts as "the last load".** To examples/level-940-shift.json, add
+   `{"name": "spare", "from": "ore pass", "to": "ore pass", "kmh": 9, "ready": 86400}`. It never
+   moves, yet the report says "The last load arrives at 24:00:00, the same as in the old plan",
+   which hides a gain of 14 hours. It also changes the others' plan, since only the total is left
+   to choose by. The last real load is tipped at 8:12:01, and without the spare at 6:33:20.
+8. **One loader with `loads` can make the plan for all the single trips worse**, even if it meets
+   none of them. Take `main_drift(2, 40, 30, 300)`, and add a separate 10 m tunnel with one loader
+   at 9 km/h. The last load arrives at 0:36:29. Give that loader one load, with 5 seconds each to
+   load and tip, and it's 0:44:38, or 0:43:43 with 10,000,000 branches. On 41 mines, adding such a
+   loader cost over 10% in 7, and 39% at worst. README.md doesn't warn of it.
+9. **Larger bays can give a later plan**, which misleads anyone who uses the command to size them.
+   Take three 200 m sections from face to tip, with two bays between them, and 16 loaders with 30
+   loads each (9 km/h, 14 empty, 45 seconds to load and 30 to tip). With `"holds": 1` the shift ends
+   at 17:53:04, and with `"holds": 4` at 19:02:41, though the first plan still fits. With 2,000,000
+   branches it's 17:57:01. In 47 other such mines, a larger bay cost about 1% at most.
+
+### What was tried
+- Rules 11 and 13, against builds of the commits before shifts and before `--first`. On 2,000 drawn
+  mines, at six values of `--branches`, every report was the same as in the builds that apply.
+- 1,450 drawn mines with real lengths and up to 25 loaders, each also shuffled, and with up to three
+  loaders in turn as `--first`. No run beat any of the 5,336 that said "No plan on these routes…".
+- Up to 20 copies of a level in one file, day and night crews, and Unix times as `ready`.
+- Shifts of equal loaders on one drift. With bays for four, each ended within 22% of a lower bound.
+- Routes of hundreds of sections, 20,000 unused sections, and bays for up to 30. None took a minute.
+- Memory at 10,000,000 branches, with up to 500 loads each. It stayed under README.md's 2 GB.
+- Odd numbers in the file and after `--branches`, a byte order mark, UTF-16, Latin-1, deep nesting
+  and right-to-left marks. The program was also linked, moved, and run with no environment. Without
+  its folder main.foreign it says what's missing, but exits with 2, as for a bad mine file.
+
 ## 2027-01-09, of 336d140 (after `--first`)
 One bug, in `--first`. No unsafe plan, panic or false "No plan on these routes…" was seen.
 
