@@ -673,6 +673,15 @@ test "a mistake in a shift exits with 2, and says which loader and field" {
   expect complains("mine.json: {message}")
 }
 
+test "a number that doesn't fit in 32 bits is refused with its field's own limits" {
+  (file, message) = each<(List<u8>, Text)>(
+    (with_fields(two_loads.replace("2", "-1")), `"loaders[1].loads": must be 1 to 500`),
+    (with_fields(two_loads.replace("2", "4294967296")), `"loaders[1].loads": must be 1 to 500`),
+    (one_bay.replace(`"holds": 1`, `"holds": -1`), `"bays[0].holds": must be at least 1`),
+  )
+  expect run_on(file) == 2 and complains("mine.json: {message}")
+}
+
 test "a shift that would tip where it loads exits with 2" {
   expect run_on(with_fields(two_loads).replace(`"to": "face"`, `"to": "tip"`)) == 2
   expect complains(`mine.json: L2 has "loads", so its "from" and "to" must differ`)
