@@ -71,6 +71,61 @@ test "none of a shift's fields can be null" {
     and error.path == "loaders[1].{field}"
 }
 
+// Each number that a file can have, and its limits in README.md.
+table Field    | entry: Str    | least: Int | most: Int {
+  holds        | "bays[0]"     | 1          | 4294967295
+  metres       | "sections[0]" | 1          | 4294967295
+  kmh          | "loaders[0]"  | 1          | 4294967295
+  ready        | "loaders[0]"  | 0          | 4294967295
+  loads        | "loaders[0]"  | 1          | 500
+  load_seconds | "loaders[0]"  | 1          | 4294967295
+  tip_seconds  | "loaders[0]"  | 1          | 4294967295
+  empty_kmh    | "loaders[0]"  | 1          | 4294967295
+}
+
+const every_number = `{"stations": ["S", "T"], "bays": [{"name": "B", "holds": 7}], `
+  + `"sections": [{"from": "S", "to": "B", "metres": 7}, {"from": "B", "to": "T", "metres": 1}], `
+  + `"loaders": [{"name": "L", "from": "S", "to": "T", "kmh": 7, "ready": 7, "loads": 7, `
+  + `"load_seconds": 7, "tip_seconds": 7, "empty_kmh": 7}]}`
+
+// Returns why the field can't have this value, or none if it can.
+fn refusal(field: Field, value: Str) -> Text? {
+  file = every_number.replace("\"{field.name}\": 7", "\"{field.name}\": {value}")
+  _ = parse(file) catch json.Error(error) {
+    expect error.path == "{field.entry}.{field.name}"
+    return "{error.reason}"
+  }
+
+  none
+}
+
+test "any whole number is accepted in its field's range, and else told that range" (
+  drawn: Int,
+  zeros: u8,
+) {
+  field = each(Field.all)
+  number = each(drawn, field.least - 1, field.least, field.most, field.most + 1)
+  digits: Text = if number == 0 { "0" } else { "{number}{"0".repeat(each(0, Int(zeros)))}" }
+  expected: Text? = if digits.to_int() is some(value) and field.least <= value <= field.most {
+    none
+  } else if number <= 0 and field is not :loads | :ready {
+    "must be at least 1"
+  } else {
+    "must be {field.least} to {field.most}"
+  }
+
+  expect refusal(field, digits) == expected
+}
+
+test "a value that isn't written as a whole number is told so" {
+  (value, reason) = each(
+    ("1.5", "must be a whole number"),
+    (`"-1"`, "must be a whole number"),
+    ("1e2", "can't have an exponent"),
+  )
+  expect refusal(each(Field.all), value) == reason
+}
+
 const one_of_each = `{"stations": ["S"], "junctions": ["J"], "bays": [{"name": "B", "holds": 1}], `
   + `"sections": [{"from": "S", "to": "B", "metres": 1}, {"from": "B", "to": "J", "metres": 1}], `
   + `"loaders": [{"name": "L", "from": "S", "to": "S", "kmh": 1}]}`
