@@ -64,4 +64,7 @@
   that's blank or has control characters, or a section from a place to itself. README.md gives the
   rules for second tunnels, dead-end bays and names that print alike.
 - A "start" has to be a station. None of a shift's fields may be null.
+- A whole number that's out of range is never offered a value that its field refuses. "loads" is
+  told "must be 1 to 500". In the other fields that refuse 0, a number below 1 is told "must be at
+  least 1", and one that's too large "must be 1 to 4294967295".
 - If a mine file has several mistakes, only one is reported.

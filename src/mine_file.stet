@@ -174,10 +174,29 @@ pub fn parse(source: [u8]) -> Mine {
     }
   }
 
-  mine = resolve_names(json.decode_strict<MineFile>(source))
+  file = json.decode_strict<MineFile>(source) catch error { fail with_own_limits(error, source) }
+  mine = resolve_names(file)
   refuse_repeated_sections(mine)
   refuse_dead_end_bays(mine)
   mine
+}
+
+// The decoder refuses a number that isn't a u32 before it looks at the field's own rule, so it
+// offers 0. Only "ready" may be that. A wider type wouldn't do, since a number can be of any size.
+fn with_own_limits(take error: json.Error, source: [u8]) -> json.Error {
+  if "{error.reason}" != "must be 0 to 4294967295" or error.path.ends_with(".ready") {
+    return error
+  }
+
+  error.reason = if error.path.ends_with(".loads") {
+    "must be 1 to 500"
+  } else if error.offset is some(at) and source[at] == '-' {
+    "must be at least 1"
+  } else {
+    "must be 1 to 4294967295"
+  }
+
+  error
 }
 
 fn resolve_names(file: MineFile) -> Mine {
