@@ -236,6 +236,14 @@ waits, own, last = check_first(mine, None, "L3")
 assert time.monotonic() - started < 10
 assert not waits and own == seconds("5:32:01") and last <= seconds("9:00:00"), (own, last)
 
+# A spare that never moves adds its three rows, and changes nothing else.
+spare = {"name": "spare", "from": "ore pass", "to": "ore pass", "kmh": 9, "ready": 86400}
+for first in [None, "L3"]:
+    lines = run({**mine, "loaders": mine["loaders"] + [spare]}, None, first).splitlines()
+    others = [line.split() for line in lines if not line.startswith("spare")]
+    assert others == [line.split() for line in run(mine, None, first).splitlines()]
+    assert len(lines) == len(others) + 3
+
 # The most loads that a file may ask for, and then with the longest times too.
 for loader in mine["loaders"]:
     loader["loads"] = 500
