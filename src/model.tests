@@ -59,7 +59,8 @@ fn advance(
   if has_room(mine, spots) { next } else { none }
 }
 
-// Returns the earliest last arrival, and the least total of arrivals that goes with it.
+// Returns the earliest last arrival, and the least total of arrivals that goes with it. A parked
+// loader has nothing to drive, so it counts in neither.
 pub fn best_arrivals(mine: Mine, routes: [Route]) -> (Int, Int) {
   ticks = routes.map(route => ticks_of(route.steps))
   start = List.filled(routes.size, Progress { driven: 0, just_drove: false })
@@ -69,7 +70,7 @@ pub fn best_arrivals(mine: Mine, routes: [Route]) -> (Int, Int) {
     for state, total in totals {
       // Each loader adds one to the total for each second in which it hasn't arrived.
       under_way = List
-        .filled_by(state.size, i => state[i].driven < ticks[i].size or now < mine.loaders[i].ready)
+        .filled_by(state.size, i => state[i].driven < ticks[i].size)
         .count(is_under_way => is_under_way)
 
       if under_way == 0 { finished.push(total) }
@@ -95,11 +96,7 @@ pub fn best_with_first(mine: Mine, routes: [Route], first: Size, deadline: Int) 
   for now in 0..=deadline {
     var next_tallies = Map<List<Progress>, (Int, Int)>()
     for state, (own, total) in tallies {
-      is_under_way = List.filled_by(
-        state.size,
-        i => state[i].driven < ticks[i].size or now < mine.loaders[i].ready,
-      )
-
+      is_under_way = List.filled_by(state.size, i => state[i].driven < ticks[i].size)
       if not is_under_way.has(true) { finished.push((own, now, total)) }
       tally = (own + Int(is_under_way[first]), total + is_under_way.count(is_so => is_so))
       for drivers in 0..(1 << state.size) {
@@ -112,5 +109,6 @@ pub fn best_with_first(mine: Mine, routes: [Route], first: Size, deadline: Int) 
     tallies = next_tallies
   }
 
-  finished.min() else panic("no plan ends by the deadline")
+  (own, last, total) = finished.min() else panic("no plan ends by the deadline")
+  (if ticks[first].is_empty() { mine.loaders[first].ready } else { own }, last, total)
 }

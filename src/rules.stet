@@ -219,13 +219,12 @@ pub spec fn arrives_by(mine: Mine, timetable: Timetable, loader: Size, second: I
   }
 }
 
+// A loader carries a load if it has a shift, or somewhere else to go.
 pub spec fn all_arrive_by(mine: Mine, timetable: Timetable, second: Int) -> Bool {
   timetable.journeys.size <= mine.loaders.size and every i in 0..timetable.journeys.size {
-    moves = timetable.journeys[i].moves
-    if moves.size == 0 {
-      mine.loaders[i].ready <= second
-    } else {
-      moves[moves.size - 1].leaves <= second
+    loader = mine.loaders[i]
+    if loader.shift is not none or loader.from != loader.to {
+      arrives_by(mine, timetable, i, second)
     }
   }
 }

@@ -1,4 +1,4 @@
-import ./mine { Loader, Shift }
+import ./mine { Loader, Place, Section, Shift }
 import ./model
 import ./old_dispatch { OldDispatch }
 import ./replay { replay }
@@ -14,9 +14,10 @@ fn plan(mine: Mine, max_branches: Size = 1_000_000) -> Found {
   found
 }
 
-// Returns the last arrival and the total of arrivals. The lower pair is the better plan.
+// Returns the last arrival and the total of arrivals, of the loaders that move. The lower pair is
+// the better plan.
 fn rank(mine: Mine, timetable: Timetable) -> (Int, Int) {
-  arrivals = List.filled_by(mine.loaders.size, i => timetable.journeys[i].arrival(mine.loaders[i]))
+  arrivals = timetable.journeys.filter_map(journey => journey.moves.last()?.leaves)
   (arrivals.max() else 0, arrivals.sum())
 }
 
@@ -170,9 +171,17 @@ test "the full tree alone isn't called best too soon either" (seed: u64) {
   expect rank(mine, legs.timetable(search.best_starts)) == model.best_arrivals(mine, routes)
 }
 
+// Adds a loader that has a tunnel to itself, and arrives in this second.
+fn with_late_trip(take mine: Mine, arrival: u32) -> Mine {
+  shop = mine.places.size
+  mine.places.push(Place { name: "shop", kind: :station })
+  mine.sections.push(Section { from: 0, to: shop, metres: 10 })
+  mine.loaders.push(Loader { name: "L3", from: 0, to: shop, kmh: 36, ready: arrival - 1 })
+  mine
+}
+
 test "the total of arrivals settles a tie in the last arrival" {
-  var mine = one_bay()
-  mine.loaders.push(Loader { name: "L3", from: 0, to: 0, kmh: 12, ready: 1000 })
+  mine = with_late_trip(one_bay(), 1000)
   expect rank(mine, plan(mine, 0).timetable) == (1000, 150 + 301 + 1000)
   expect rank(mine, plan(mine).timetable) == (1000, 150 + 181 + 1000)
 }
@@ -269,14 +278,11 @@ fn model_with_first(mine: Mine, first: Size) -> (Int, Int, Int) {
 }
 
 // If L2 is to drive straight through, L1 can't leave until 161, and arrives at 311. The old plan
-// ends at 301, unless a third loader is only ready later than that.
+// ends at 301, unless a third loader arrives later than that.
 test "a loader has right of way only if the plan still ends no later than the old one" {
-  var mine = one_bay()
-  mine.loaders.push(Loader { name: "L3", from: 0, to: 0, kmh: 12, ready: 311 })
-  expect entries(plan_with_first(mine, 1))[..2] == [[161, 251], [10, 70]]
+  expect entries(plan_with_first(with_late_trip(one_bay(), 311), 1))[..2] == [[161, 251], [10, 70]]
 
-  mine.loaders[2].ready = each(0, 310)
-  found = plan_with_first(mine, 1)
+  found = plan_with_first(with_late_trip(one_bay(), each(1, 310)), 1)
   expect found.is_best and entries(found)[..2] == [[0, 90], [10, 91]]
 }
 

@@ -18,9 +18,10 @@ test "each stage of a shift begins at its own departure" {
   expect timetable.journeys[0].arrival(one_bay_shift().loaders[0]) == 915
 }
 
-test "a loader with nowhere to go arrives when it's ready" {
+test "a loader with nowhere to go arrives when it's ready, but isn't the last load" {
   var mine = one_bay()
   mine.loaders[1].to = mine.loaders[1].from
   mine.loaders[1].ready = 999
-  expect Timetable.nonstop(OldDispatch.find_routes(mine), [0, 999]).last_arrival(mine) == 999
+  timetable = Timetable.nonstop(OldDispatch.find_routes(mine), [0, 999])
+  expect timetable.arrival(mine, 1) == 999 and timetable.last_arrival(mine) == 150
 }

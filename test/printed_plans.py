@@ -160,7 +160,8 @@ def check_report(mine, branches, first):
     check_old_rule(old)
     check_arrivals(arrivals, old, new)
 
-    old_last, new_last = (max(each.arrival for each in plan.values()) for plan in [old, new])
+    old_last, new_last = (max(each.arrival for each in plan.values() if each.stages)
+                          for plan in [old, new])
     assert all(new[name].route == old[name].route for name in old)
     lines, is_best = verdict.splitlines(), "No plan on these routes finishes sooner."
     if first is not None:
@@ -191,7 +192,7 @@ def check_first(mine, branches, first):
 for seed in range(60):
     check(main_drift(seed, stops=4 + seed % 9, loaders=2 + seed % 11, longest=12), 2_000)
 
-# A loader with nowhere to go may be the last to arrive.
+# A loader with nowhere to go isn't the last load, however late it's ready.
 for ready in [0, 10_000]:
     mine = main_drift(1, stops=8, loaders=4, longest=300)
     mine["loaders"][1].update({"from": "F0", "to": "F0", "ready": ready})
