@@ -26,10 +26,12 @@
 9. Two loaders never load or tip at one station in the same second.
 10. Every plan that's printed has each load loaded, hauled and tipped exactly once, in that order,
     and in its full time.
-11. A file in which no loader has "loads" gets exactly the report that it got before there were
-    shifts.
+11. A file in which no loader has "loads" or is parked gets exactly the report that it got before
+    there were shifts.
 12. The loader that `--first` names never arrives later than it does in the old plan.
-13. Without `--first`, every file gets exactly the report that it got before there was that option.
+13. Without `--first`, every file with no parked loader gets exactly the report that it got before
+    there was that option.
+14. A parked loader changes no other loader's plan, nor when the last load arrives.
 
 ## Other rules
 - The old module may run loaders on separate routes at once. "One machine at a time" means one for
@@ -59,7 +61,11 @@
 - A name after `--first` that no loader has is refused once the mine file has been accepted, and
   before any route is looked for.
 - The same file and `--branches` always give the same plan, and more branches never give a worse one.
-- A loader without "loads" whose "from" is its "to" arrives when it's ready.
+- A loader without "loads" whose "from" is its "to" is parked. It has its rows in the timetables and
+  the table of arrivals, where it arrives when it's ready, but counts in neither the last load nor
+  the total. If all are parked, the last load arrives at 0:00:00.
+- `--first` may name a parked loader. The others then get the plan that they get without the option,
+  except that `--branches 0` leaves the old plan.
 - A mine file is refused if it has an unknown field or place, a repeated place or loader name, a name
   that's blank or has control characters, or a section from a place to itself. README.md gives the
   rules for second tunnels, dead-end bays and names that print alike.

@@ -75,7 +75,7 @@ test "in a shift, a conflict is found just when a replay fails" (seed: u64) {
   var starts = beam.propose(legs, 1).starts, rng = random.new(seed)
   for _ in 0..10 {
     expect (earliest(legs, starts) is none) == passes_replay(mine, routes, legs.timetable(starts))
-    trip = legs.trips[rng.below(3)]
+    trip = rng.choice(legs.trips) else return
     for leg in rng.between(trip.first_leg, trip.end_leg)..trip.end_leg { starts[leg] += 1 }
   }
 }

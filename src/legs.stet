@@ -1,6 +1,9 @@
 // Cuts routes into legs. A leg runs from one place where a loader may wait to the next, so the
 // second in which it starts fixes all of its moves. A loading or a tipping is a leg of its own. A
 // plan is then just a start for each leg.
+//
+// Parked loaders are left out, so that they can't sway the search. Here and in the search, a loader
+// is known by its position in Legs.trips.
 import ./mine { Mine, Spot }
 import ./old_dispatch { Route, Step }
 import ./timetable { Journey, Move, Timetable }
@@ -26,24 +29,32 @@ pub data Legs {
   right_of_way: RightOfWay?,
   all: List<Leg>,
   trips: List<Trip>,
+  is_parked: List<Bool>,       // by position in the mine
   resources: Map<Spot, Size>,  // numbers the spots that some leg holds
   holds_by_resource: List<List<Hold>>,
   bays: Map<Size, Bay>,  // those that some leg ends at, by place
 }
 
-// The routes have to have passed a replay.
+// The routes have to have passed a replay. `right_of_way` has the loader's position in the mine.
 pub fn Legs.of(mine: Mine, routes: [Route], right_of_way: RightOfWay? = none) -> Legs {
   var legs = Legs {
     has_shift: mine.loaders.any(loader => loader.shift is not none),
-    right_of_way,
+    right_of_way: none,
     all: [],
     trips: [],
+    is_parked: routes.map(route => route.steps.is_empty()),
     resources: Map(),
     holds_by_resource: [],
     bays: Map(),
   }
 
-  for loader, route in routes {
+  for position, route in routes {
+    if legs.is_parked[position] { continue }
+    loader = legs.trips.size
+    if right_of_way is some(right) and right.loader == position {
+      legs.right_of_way = RightOfWay { ..right, loader }
+    }
+
     first_leg = legs.all.size
     var first_step = 0
     for index, step in route.steps {
@@ -52,7 +63,7 @@ pub fn Legs.of(mine: Mine, routes: [Route], right_of_way: RightOfWay? = none) ->
       first_step = index + 1
     }
 
-    legs.trips.push(Trip { ready: mine.loaders[loader].ready, first_leg, end_leg: legs.all.size })
+    legs.trips.push(Trip { ready: mine.loaders[position].ready, first_leg, end_leg: legs.all.size })
   }
 
   legs
@@ -104,7 +115,7 @@ pub fn Legs.section_count(self, loader: Size) -> Int {
 
 pub fn Legs.arrival(self, starts: [Int], trip: Trip) -> Int {
   last = trip.end_leg - 1
-  if last < trip.first_leg { trip.ready } else { starts[last] + @all[last].seconds }
+  starts[last] + @all[last].seconds
 }
 
 pub fn Legs.timetable(self, starts: [Int]) -> Timetable {
@@ -117,17 +128,22 @@ pub fn Legs.timetable(self, starts: [Int]) -> Timetable {
     }
   }
 
+  for position, is_parked in @is_parked {
+    if is_parked { journeys.insert(position, Journey { moves: [] }) }
+  }
+
   Timetable { journeys }
 }
 
 // Returns the second in which each leg starts, in a timetable for the same routes.
 pub fn Legs.starts_in(self, timetable: Timetable) -> List<Int> {
   var starts = List<Int>()
-  for loader, trip in @trips {
+  for journey in timetable.journeys {
     var move = 0
-    for leg in @all[trip.first_leg..trip.end_leg] {
-      starts.push(timetable.journeys[loader].moves[move].enters)
-      move += leg.steps.size
+    while move < journey.moves.size {
+      step_count = @all[starts.size].steps.size
+      starts.push(journey.moves[move].enters)
+      move += step_count
     }
   }
 

@@ -33,8 +33,11 @@ pub data Loader {
   shift: Shift? = none,
 }
 
-// Returns the station where the loader is parked.
+// Returns the station where the loader begins.
 pub fn Loader.start(self) -> Size { @shift?.start else @from }
+
+// A parked loader never moves, and carries no load.
+pub fn Loader.is_parked(self) -> Bool { @from == @to and @shift is none }
 
 pub data Mine { places: List<Place>, sections: List<Section>, loaders: List<Loader> }
 

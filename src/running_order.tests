@@ -15,7 +15,8 @@ test "kept loaders have no conflicts with each other, and are no later" (seed: u
   baseline = Timetable.in_stages(routes, OldDispatch.reserve_routes(mine, routes))
   legs = Legs.of(mine, routes)
   before = legs.starts_in(search.improve(mine, routes, baseline, 500).timetable)
-  after = keep(legs, before, [7]).starts
+  freed: List<Size> = if legs.is_parked[7] { [] } else { [legs.trips.size - 1] }
+  after = keep(legs, before, freed).starts
   for leg, start in after { expect start <= before[leg] }
 
   var timetable = legs.timetable(after)

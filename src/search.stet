@@ -59,7 +59,7 @@ pub fn improve(
     search.replan_shift(legs)
   } else {
     // In a large mine, the groups might never get round to the loader that goes first.
-    if first is not none { _ = search.consider(legs, beam.propose(legs, 1).starts) }
+    if legs.right_of_way is not none { _ = search.consider(legs, beam.propose(legs, 1).starts) }
     search.replan_groups(legs)
     search.replan_everyone(legs)
   }

@@ -79,12 +79,16 @@ pub fn Timetable.arrival(self, mine: Mine, loader: Size) -> Int {
   @journeys[loader].arrival(mine.loaders[loader])
 }
 
-// This is 0 for a mine with no loaders.
+// Returns when the last load arrives, or 0 if there are none.
 pub fn Timetable.last_arrival(self, mine: Mine) -> Int {
   claim result >= 0 and rules.all_arrive_by(mine, self, result)
   claim result == 0 or not rules.all_arrive_by(mine, self, result - 1)
 
   var last = 0
-  for index, journey in @journeys { last = max(last, journey.arrival(mine.loaders[index])) }
+  for index, journey in @journeys {
+    loader = mine.loaders[index]
+    if not loader.is_parked() { last = max(last, journey.arrival(loader)) }
+  }
+
   last
 }
