@@ -1030,3 +1030,29 @@ test "if every loader is parked, the last load arrives at once" {
 
     """)
 }
+
+// One tunnel with no bay, and a loader for each entry of `loads`.
+fn one_tunnel(loads: [Int], load_seconds: Int, tip_seconds: Int) -> Text {
+  loaders = List.filled_by(loads.size, i => {
+    "\{\"name\": \"L{i + 1}\", \"loads\": {loads[i]}, "
+      + `"from": "face", "to": "tip", "kmh": 9, "empty_kmh": 14, `
+      + "\"load_seconds\": {load_seconds}, \"tip_seconds\": {tip_seconds}}"
+  })
+
+  `{"stations": ["face", "tip"], "sections": [{"from": "face", "to": "tip", "metres": 300}], `
+    + "\"loaders\": [{loaders.join(", ")}]}"
+}
+
+// Reads a time from the report's closing lines. Those under ten hours sort as text does.
+fn arrival_of(who: Str) -> Text {
+  report = Stdout.out.utf8_lossy()
+  (_, some(rest)) = report.cut_text("\n{who} arrives at ") else panic("the report says when")
+  time = rest.cut(',').0
+  expect time.size == "0:00:00".size
+  time
+}
+
+test "right of way doesn't cost L1 the time that it has without it" {
+  expect run_with(["--first", "L1"], one_tunnel([40, 20], 90, 30)) == 0
+  expect arrival_of("L1") <= "3:40:50"
+}
