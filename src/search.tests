@@ -383,3 +383,45 @@ test "in a busy mine, one branch is enough to clear the way for any loader" {
   expect plan_with_first(mine, first, 1).timetable.arrival(mine, first)
     == mine.loaders[first].ready + seconds
 }
+
+// Loaders with up to 20 loads each share a tunnel. That's too many for the search to try
+// everything, and the old plan leaves little to spare.
+fn crowded_shift(seed: u64) -> Mine {
+  var rng = random.new(seed), mine = shared_tunnel(1)
+  mine.sections = [Section { from: 0, to: 1, metres: u32(rng.between(200, 400)) }]
+  mine.loaders = List.filled(rng.between(2, 3), mine.loaders[0])
+  (load_seconds, tip_seconds) = (u32(rng.between(30, 120)), u32(rng.between(10, 60)))
+  for edit loader in mine.loaders {
+    loads = u32(rng.between(5, 20))
+    loader.shift = Shift { start: 0, loads, load_seconds, tip_seconds, empty_kmh: 18 }
+  }
+
+  mine
+}
+
+test "naming a loader never brings it in later, wherever the search is stopped" (
+  seed: u64,
+  pick: u8,
+  extra: u8,
+) {
+  mine = each(
+    crowded_shift(seed),
+    random_mine(seed, 2, 9),
+    with_shifts(random_mine(seed, 2, 4), seed, 6),
+  )
+  (first, max_branches) = (pick % mine.loaders.size, each(1, 8) * (Int(extra) + 1))
+  expect plan_with_first(mine, first, max_branches).timetable.arrival(mine, first)
+    <= plan(mine, max_branches).timetable.arrival(mine, first)
+}
+
+// Without the option, one more branch can make any one loader later. With it, that mustn't show.
+test "in a crowded shift, no single branch makes the plan with one loader first worse" {
+  mine = crowded_shift(u64(each(0..8)))
+  first = each(0, 1)
+  var before = rank_with_first(mine, first, old_plan(mine))
+  for max_branches in 1..120 {
+    after = rank_with_first(mine, first, plan_with_first(mine, first, max_branches).timetable)
+    expect after <= before
+    before = after
+  }
+}
