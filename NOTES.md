@@ -32,6 +32,9 @@
 13. Without `--first`, every file with no parked loader gets exactly the report that it got before
     there was that option.
 14. A parked loader changes no other loader's plan, nor when the last load arrives.
+15. Except with `--branches 0`, naming a loader with `--first` never makes it arrive later than it
+    does in the same run without the option.
+16. More branches never give a worse plan.
 
 ## Other rules
 - The old module may run loaders on separate routes at once. "One machine at a time" means one for
@@ -60,7 +63,7 @@
   than it does in the old plan.
 - A name after `--first` that no loader has is refused once the mine file has been accepted, and
   before any route is looked for.
-- The same file and `--branches` always give the same plan, and more branches never give a worse one.
+- The same file and `--branches` always give the same plan.
 - A loader without "loads" whose "from" is its "to" is parked. It has its rows in the timetables and
   the table of arrivals, where it arrives when it's ready, but counts in neither the last load nor
   the total. If all are parked, the last load arrives at 0:00:00.

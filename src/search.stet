@@ -18,7 +18,16 @@ import ./timetable { Timetable }
 // `is_best` means that the search ran to its end, so no plan on these routes is better.
 pub data Found { timetable: Timetable, is_best: Bool }
 
-type Search { best_starts: List<Int>, best_cost: Cost, branches_left: Size }
+type Search {
+  best_starts: List<Int>,
+  best_cost: Cost,
+  branches_left: Size,
+  has_clear_way: Bool = false,  // one branch was enough to let the first loader go with no waits
+  watch: Watch? = none,
+}
+
+// Of the plans that a search has adopted, the last that brings this loader in earliest.
+data Watch { loader: Size, starts: List<Int> }
 
 // A choice that's still to be tried, from the schedule as it was at `mark`.
 data Branch { mark: Size, decision: Decision, cost: Cost }
@@ -55,21 +64,42 @@ pub fn improve(
     return Found { timetable: baseline, is_best: search.best_starts == Schedule.new(legs).starts }
   }
 
-  is_best = if legs.has_shift {
-    search.replan_shift(legs)
-  } else {
-    // In a large mine, the groups might never get round to the loader that goes first.
-    if legs.right_of_way is not none { _ = search.consider(legs, beam.propose(legs, 1).starts) }
-    search.replan_groups(legs)
-    search.replan_everyone(legs)
+  is_best = search.run(legs)
+
+  // A search that favours nobody may happen to do more for that loader, unless nothing could.
+  if legs.right_of_way is some(right) and not is_best and not search.has_clear_way {
+    unfavoured = best_unfavoured(Legs.of(mine, routes), baseline, max_branches, right.loader)
+    _ = search.consider(legs, unfavoured)
   }
 
   Found { timetable: legs.timetable(search.best_starts), is_best }
 }
 
+// Runs the search in which nobody goes first, and returns the plan along its way that's best for
+// this loader. Its last plan wouldn't do, since more branches can make any one loader later there.
+fn best_unfavoured(legs: Legs, baseline: Timetable, max_branches: Size, loader: Size) -> List<Int> {
+  var search = Search.new(legs, baseline, max_branches)
+  search.watch = Watch { loader, starts: search.best_starts }
+  _ = search.run(legs)
+  search.watch?.starts else panic("a search keeps its watch")
+}
+
 fn Search.new(legs: Legs, baseline: Timetable, max_branches: Size) -> Search {
   best_starts = legs.starts_in(baseline)
   Search { best_starts, best_cost: Cost.of(legs, best_starts), branches_left: max_branches }
+}
+
+// Returns true if it tried everything.
+fn Search.run(edit self, legs: Legs) -> Bool {
+  if legs.has_shift { return @replan_shift(legs) }
+
+  // In a large mine, the groups might never get round to the loader that goes first.
+  if legs.right_of_way is not none {
+    @has_clear_way = @consider(legs, beam.propose(legs, 1).starts)
+  }
+
+  @replan_groups(legs)
+  @replan_everyone(legs)
 }
 
 fn everyone(legs: Legs) -> List<Size> { List.filled_by(legs.trips.size, loader => Size(loader)) }
@@ -142,6 +172,7 @@ fn Search.replan_shift(edit self, legs: Legs) -> Bool {
     @branches_left = max(@branches_left - turn, 0)
     proposal = beam.propose(legs, width)
     is_in_time = @consider(legs, proposal.starts)
+    if width == 1 { @has_clear_way = is_in_time }
     if not is_in_time and not @compromise(legs, width, turn) { return false }
     if not proposal.could_widen { return @explore(legs, edit tree, @branches_left) }
     width *= 2
@@ -178,6 +209,10 @@ fn Search.consider(edit self, legs: Legs, starts: [Int]) -> Bool {
 fn Search.adopt(edit self, legs: Legs, starts: [Int]) {
   @best_starts = starts
   @best_cost = Cost.of(legs, starts)
+  if edit @watch is some(watch) {
+    trip = legs.trips[watch.loader]
+    if legs.arrival(starts, trip) <= legs.arrival(watch.starts, trip) { watch.starts = starts }
+  }
 }
 
 // Settles conflicts depth first, cheapest choice first, until it reaches a better plan.
