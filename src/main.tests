@@ -1056,3 +1056,13 @@ test "right of way doesn't cost L1 the time that it has without it" {
   expect run_with(["--first", "L1"], one_tunnel([40, 20], 90, 30)) == 0
   expect arrival_of("L1") <= "3:40:50"
 }
+
+// A script runs these with the default, and more branches never give a worse plan.
+test "any of several equal loaders can gain hours, though the tunnel has no second to spare" {
+  (count, load_seconds, tip_seconds, own, last) =
+    each((6, 90, 30, "4:58:02", "9:54:05"), (4, 45, 20, "3:16:25", "6:35:48"))
+  name = "L{each(1..=count)}"
+  file = one_tunnel(List.filled(count, 30), load_seconds, tip_seconds)
+  expect run_with(["--first", name, "--branches", "20000"], file) == 0
+  expect arrival_of(name) <= own and arrival_of("The last load") == last
+}

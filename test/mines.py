@@ -39,6 +39,18 @@ def dead_end_drift(seed, loaders):
     }
 
 
+def one_tunnel(loaders, loads, load_seconds, tip_seconds):
+    """Equal loaders haul through 300 metres of tunnel with no bay."""
+    return {
+        "stations": ["face", "tip"],
+        "bays": [],
+        "sections": [{"from": "face", "to": "tip", "metres": 300}],
+        "loaders": [{"name": f"L{i + 1}", "from": "face", "to": "tip", "kmh": 9, "empty_kmh": 14,
+                     "loads": loads, "load_seconds": load_seconds, "tip_seconds": tip_seconds}
+                    for i in range(loaders)],
+    }
+
+
 def with_shifts(mine, seed, most_loads, longest):
     """Gives most of the mine's loaders a shift, and some of those the optional fields."""
     rng = random.Random(seed)

@@ -7,7 +7,7 @@ import pathlib
 import re
 import time
 
-from mines import main_drift, run, with_shifts
+from mines import main_drift, one_tunnel, run, with_shifts
 
 # How often each kind of line has been checked.
 seen = collections.Counter()
@@ -224,6 +224,14 @@ for seed in range(120):
     if seed % 2:
         mine = with_shifts(mine, seed, most_loads=8, longest=12)
     check_first(mine, [0, 1, 2_000, 2_000, 2_000][seed % 5], f"L{seed % len(mine['loaders'])}")
+
+# Equal loaders keep their tunnel busy throughout, and one of them can still be in hours sooner.
+for mine, first, target, end in [(one_tunnel(6, 30, 90, 30), "L6", "4:58:02", "9:54:05"),
+                                 (one_tunnel(4, 30, 45, 20), "L1", "3:16:25", "6:35:48")]:
+    started = time.monotonic()
+    _, own, last = check_first(mine, None, first)
+    assert time.monotonic() - started < 10
+    assert own <= seconds(target) and last == seconds(end), (own, last)
 
 # The real shift, with default options.
 mine = json.loads((examples / "level-940-shift.json").read_text())
