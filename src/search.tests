@@ -425,3 +425,25 @@ test "in a crowded shift, no single branch makes the plan with one loader first 
     before = after
   }
 }
+
+// Three such loaders can keep the tunnel busy. So with six or more, the named one and two others
+// could haul all of their loads before the rest begin, and the shift would end no later.
+test "among many equal loaders, the named one is in as soon as if it had only two rivals" (
+  seed: u64,
+) {
+  var rng = random.new(seed), mine = shared_tunnel(1)
+  mine.sections = [Section { from: 0, to: 1, metres: u32(rng.between(300, 500)) }]
+  shift = Shift {
+    start: 0,
+    loads: u32(rng.between(5, 15)),
+    load_seconds: u32(rng.between(10, 90)),
+    tip_seconds: u32(rng.between(10, 60)),
+    empty_kmh: u32(rng.between(12, 18)),
+  }
+
+  mine.loaders = List.filled(3, Loader { ..mine.loaders[0], shift })
+  with_two_rivals = old_plan(mine).last_arrival(mine)
+  mine.loaders = List.filled(rng.between(6, 10), mine.loaders[0])
+  first = rng.below(mine.loaders.size)
+  expect plan_with_first(mine, first, 5000).timetable.arrival(mine, first) <= with_two_rivals
+}
