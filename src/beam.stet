@@ -7,6 +7,8 @@
 //
 // A loader with right of way books its legs before anyone else goes, with no waits. The others fit
 // their runs into the gaps that it leaves, and it doesn't need the bays where they wait for one.
+// Where that would end the plan too late, it can go first only when that's affordable: a tunnel may
+// stand idle for it so long as all that's left to go through still fits before the deadline.
 import ./legs { Hold, Legs, RightOfWay, Trip }
 import ./schedule { Cost, Schedule }
 
@@ -16,7 +18,8 @@ pub data Proposal { starts: List<Int>, could_widen: Bool }
 
 // How much the beam does for a loader with right of way, since doing all that it can may end the
 // plan too late. At 0 it does nothing. Up to `half_favour`, that loader's waits count for more and
-// more. Beyond that, it also books more and more of its legs.
+// more, but less than the deadline. Beyond that, it books more and more of its legs, whatever the
+// deadline.
 pub type Favour = Int where 0 <= it <= full_favour
 
 pub const full_favour = 256
@@ -39,6 +42,8 @@ data Draft {
   stopped_at: List<Int>,  // by loader
   runs: List<Run>,        // by loader
   uses: List<Use>,        // by resource
+  due: List<Int> = [],    // by resource, when the holds so far must end, if the deadline counts
+  overrun: Int = 0,       // the most by which one has ended after it was due
   choice: Choice?,
   outlook: (F64, i128),
 }
@@ -85,7 +90,7 @@ pub fn propose(legs: Legs, width: Size, favour: Favour = full_favour) -> Proposa
 // Puts the most promising first. Where every loader has got equally far in two, it keeps one.
 fn distinct(take drafts: List<Draft>) -> List<Draft> {
   var seen = Set<List<Size>>(), kept = List<Draft>()
-  drafts.sort_by(draft => draft.outlook)
+  drafts.sort_by(draft => (draft.overrun, draft.outlook))
   for draft in take drafts {
     progress = draft.runs.map(run => run.first_leg)
     if seen.has(progress) { continue }
@@ -136,6 +141,9 @@ fn Beam.first_draft(edit self) -> Draft {
 fn Beam.give_way(edit self, edit draft: Draft, right: RightOfWay, favour: Favour) -> Int {
   span = i128(right.deadline - @first_ready)
   @leans[right.loader] = Int(span * min(favour, half_favour) / half_favour)
+  if 0 < favour <= half_favour {
+    draft.due = @legs.holds_by_resource.map(holds => right.deadline - @seconds_needed(holds))
+  }
 
   // What's booked ends at a station, where waiting takes nobody's room.
   trip = @legs.trips[right.loader]
@@ -146,6 +154,13 @@ fn Beam.give_way(edit self, edit draft: Draft, right: RightOfWay, favour: Favour
   }
 
   count
+}
+
+// Returns how long it takes, at the least, for a resource's holds to follow each other and for the
+// loader that comes last to arrive.
+fn Beam.seconds_needed(self, holds: [Hold]) -> Int {
+  to_arrive = holds.map(hold => @seconds_left[hold.leg] - hold.last).min()
+  holds.sum(hold => hold.seconds()) + (to_arrive else panic("some leg holds each resource"))
 }
 
 // Plans the loader's first legs, which are those of `trip`, without a pause.
@@ -171,17 +186,21 @@ fn Beam.book(edit self, edit draft: Draft, loader: Size, trip: Trip) {
 fn Beam.rivals(self, draft: Draft) -> List<Size> {
   var loaders = List.filled_by(draft.runs.size, loader => Size(loader))
   loaders.retain(loader => draft.runs[loader].first_leg < draft.runs[loader].end_leg)
-  soonest = draft.runs[loaders.min_by(loader => @turn(draft.runs[loader])) else return []]
+  soonest = draft.runs[loaders.min_by(loader => @turn(draft, loader)) else return []]
   loaders.retain(
     loader => draft.runs[loader].begins <= soonest.ends and @overlap(soonest, draft.runs[loader])
   )
-  loaders.sort_by(loader => @turn(draft.runs[loader]))
+  loaders.sort_by(loader => @turn(draft, loader))
   loaders.truncate(max_rivals)
   loaders
 }
 
-// Of two that could go at once, the one with more left to do is tried first.
-fn Beam.turn(self, run: Run) -> (Int, Int) { (run.begins, -@seconds_left[run.first_leg]) }
+// Of two that could go at once, the one with more left to do is tried first. A lean counts as more
+// to do, or in a long queue the loader with right of way would never be among the rivals.
+fn Beam.turn(self, draft: Draft, loader: Size) -> (Int, Int) {
+  run = draft.runs[loader]
+  (run.begins, -@seconds_left[run.first_leg] - @leans[loader])
+}
 
 fn Beam.overlap(self, one: Run, other: Run) -> Bool {
   for leg in @legs.all[one.first_leg..one.end_leg] {
@@ -201,6 +220,10 @@ fn Beam.let_go(edit self, take draft: Draft, loader: Size, previous: Size?) -> D
     for hold in leg.holds {
       draft.uses[hold.resource].loader = loader
       draft.uses[hold.resource].free_from = now + hold.last + 1
+      if edit draft.due.get(hold.resource) is some(due) {
+        due += hold.seconds()
+        draft.overrun = max(draft.overrun, now + hold.last - due)
+      }
     }
 
     now += leg.seconds

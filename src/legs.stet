@@ -12,6 +12,8 @@ import ./timetable { Journey, Move, Timetable }
 // ends. `resource` is a position in Legs.holds_by_resource.
 pub data Hold { resource: Size, loader: Size, leg: Size, first: Int, last: Int }
 
+pub fn Hold.seconds(self) -> Int { @last + 1 - @first }
+
 pub data Leg { loader: Size, steps: List<Step>, seconds: Int, holds: List<Hold> }
 
 // A loader's legs, for one trip or a whole shift, are those from `first_leg` up to, but not
