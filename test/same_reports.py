@@ -1,6 +1,7 @@
 #!/usr/bin/env python3
 """Checks that without --first, mines get the very reports that earlier builds gave them."""
 import hashlib
+import random
 
 from mines import dead_end_drift, main_drift, run, with_shifts
 
@@ -34,4 +35,22 @@ for branches, expected in SHIFT_DIGESTS.items():
         longest = [12, 300][seed % 2]
         mine = main_drift(seed, 4 + seed % 9, 1 + seed % 7, longest)
         digest.update(run(with_shifts(mine, seed, 1 + seed % 12, longest), branches).encode())
+    assert digest.hexdigest() == expected, (branches, digest.hexdigest())
+
+# The last build that left no trip out of the search gave these. The trips are spread over the day,
+# so that some meet nobody unless another is delayed.
+SPREAD_DIGESTS = {
+    20: "485bac11c49c3d677d2a6ff62ad45add234bb2240bf7ae989c3d45f547a6179f",
+    500: "303abb65e0768963f8a68c239cceaf5fd5e0aa3235a01878a99e90594e29e8ac",
+    10_000: "8671a89b01f448687b5cee2c9894f2450ab240f8d9188eb3f682ed0cf72a3742",
+}
+
+for branches, expected in SPREAD_DIGESTS.items():
+    digest = hashlib.sha256()
+    for seed in range(60):
+        rng, longest = random.Random(seed), [12, 300][seed % 2]
+        mine = main_drift(seed, 4 + seed % 9, 4 + seed % 23, longest)
+        for loader in mine["loaders"][seed % 7:]:
+            loader["ready"] = rng.randint(0, longest * len(mine["loaders"]) * (1 + seed % 3))
+        digest.update(run(mine, branches).encode())
     assert digest.hexdigest() == expected, (branches, digest.hexdigest())
