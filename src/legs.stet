@@ -110,6 +110,21 @@ fn Legs.resource(edit self, spot: Spot) -> Size {
   @holds_by_resource.size - 1
 }
 
+// Lists just these loaders' legs at each resource and bay, though the others' stay in `all`.
+pub fn Legs.list_only(edit self, loaders: [Size]) {
+  for edit holds in @holds_by_resource { holds.clear() }
+  for _, edit bay in @bays { bay.arriving_legs.clear() }
+  for loader in loaders {
+    for index in @trips[loader].first_leg..@trips[loader].end_leg {
+      leg = @all[index]
+      for hold in leg.holds { @holds_by_resource[hold.resource].push(hold) }
+      if edit @bays.get(leg.steps[leg.steps.size - 1].to) is some(bay) {
+        bay.arriving_legs.push(index)
+      }
+    }
+  }
+}
+
 pub fn Legs.section_count(self, loader: Size) -> Int {
   trip = @trips[loader]
   @all[trip.first_leg..trip.end_leg].sum(leg => leg.steps.size)

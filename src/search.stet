@@ -8,6 +8,7 @@
 import random
 import ./beam
 import ./conflicts { Conflict }
+import ./focus { Focus }
 import ./legs { Legs, RightOfWay }
 import ./mine { Mine }
 import ./old_dispatch { Route }
@@ -22,6 +23,7 @@ type Search {
   best_starts: List<Int>,
   best_cost: Cost,
   branches_left: Size,
+  focus: Focus?,                // none in a mine with shifts
   has_clear_way: Bool = false,  // one branch was enough to let the first loader go with no waits
   watch: Watch? = none,
 }
@@ -32,10 +34,10 @@ data Watch { loader: Size, starts: List<Int> }
 // A choice that's still to be tried, from the schedule as it was at `mark`.
 data Branch { mark: Size, decision: Decision, cost: Cost }
 
-// Where a search of these loaders' conflicts has got to.
-type Tree { schedule: Schedule, loaders: List<Size>, pending: List<Branch> = [] }
+// Where a search of a group's conflicts, or else of everyone's, has got to.
+type Tree { schedule: Schedule, group: List<Size>? = none, pending: List<Branch> = [] }
 
-type Outcome = improved | nothing_better | gave_up
+type Outcome = improved | nothing_better | gave_up | widened
 
 // These two were chosen by timing mines with 8 to 200 loaders.
 const branches_per_obstacle = 4
@@ -86,7 +88,12 @@ fn best_unfavoured(legs: Legs, baseline: Timetable, max_branches: Size, loader: 
 
 fn Search.new(legs: Legs, baseline: Timetable, max_branches: Size) -> Search {
   best_starts = legs.starts_in(baseline)
-  Search { best_starts, best_cost: Cost.of(legs, best_starts), branches_left: max_branches }
+  Search {
+    best_starts,
+    best_cost: Cost.of(legs, best_starts),
+    branches_left: max_branches,
+    focus: if legs.has_shift { none } else { Focus.new(legs) },
+  }
 }
 
 // Returns true if it tried everything.
@@ -102,36 +109,19 @@ fn Search.run(edit self, legs: Legs) -> Bool {
   @replan_everyone(legs)
 }
 
-fn everyone(legs: Legs) -> List<Size> { List.filled_by(legs.trips.size, loader => Size(loader)) }
-
-// Returns the loaders that are held up in this plan, or that would meet another if nobody waited.
-// In a quiet mine that leaves out nearly all of them, and planning those again would gain little.
-fn contenders(legs: Legs, starts: [Int]) -> List<Size> {
-  unhindered = Schedule.new(legs).starts
-  everyone(legs).filter(loader => {
-    trip = legs.trips[loader]
-    starts[trip.first_leg..trip.end_leg] != unhindered[trip.first_leg..trip.end_leg]
-      or conflicts.find(legs, unhindered, [loader]) is not none
-  })
-}
-
 // Plans a few loaders at a time around the rest, and takes larger groups as the gains dry up.
 fn Search.replan_groups(edit self, legs: Legs) {
   var rng = random.new(1)  // The seed is fixed, so that one mine always gets the same plan.
-  var loaders = contenders(legs, @best_starts), largest_group = 1, idle_rounds = 0
+  var loaders = @refocus(), largest_group = 1, idle_rounds = 0
   while largest_group < loaders.size and @branches_left > 0 {
     @branches_left -= 1  // The choice of a group is a branch too, so every round costs something.
     rng.shuffle(edit loaders)
     group = loaders[..rng.between(1, largest_group)]
-
-    // A loader has to get past each of the others, and through each section of its route.
-    obstacles = group.sum(loader => legs.trips.size + legs.section_count(loader))
-    var tree = Tree { schedule: running_order.keep(legs, @best_starts, group), loaders: group }
-    outcome = @descend(legs, edit tree, branches_per_obstacle * obstacles)
+    outcome = @replan_group(legs, group)
     idle_rounds += 1
     if outcome is :improved {
       idle_rounds = 0
-      loaders = contenders(legs, @best_starts)
+      loaders = @refocus()
     } else if idle_rounds == idle_rounds_per_loader * loaders.size {
       idle_rounds = 0
       largest_group += 1
@@ -139,9 +129,30 @@ fn Search.replan_groups(edit self, legs: Legs) {
   }
 }
 
+// Aims the focus at the best plan so far, and returns that plan's contenders.
+fn Search.refocus(edit self) -> List<Size> {
+  edit focus = @focus else panic("only single trips are planned in groups")
+  focus.aim(@best_starts)
+  focus.contenders
+}
+
+// Those that the focus takes in have to keep their order too, so then it begins again, for nothing.
+fn Search.replan_group(edit self, legs: Legs, group: [Size]) -> Outcome {
+  // A loader has to get past each of the others, and through each section of its route.
+  obstacles = group.sum(loader => legs.trips.size + legs.section_count(loader))
+  branches_left = @branches_left
+  loop {
+    focus = @focus else panic("only single trips are planned in groups")
+    var tree = Tree { schedule: running_order.keep(focus.legs, @best_starts, group), group }
+    outcome = @descend(legs, edit tree, branches_per_obstacle * obstacles)
+    if outcome is not :widened { return outcome }
+    @branches_left = branches_left
+  }
+}
+
 // Returns true if it tried everything, so that the best plan so far is the best there is.
 fn Search.replan_everyone(edit self, legs: Legs) -> Bool {
-  var tree = Tree { schedule: Schedule.new(legs), loaders: everyone(legs) }
+  var tree = Tree { schedule: Schedule.new(legs) }
   @explore(legs, edit tree, @branches_left)
 }
 
@@ -153,6 +164,7 @@ fn Search.explore(edit self, legs: Legs, edit tree: Tree, max_branches: Int) -> 
       :improved => if not tree.advance(@best_cost) { return true }
       :nothing_better => return true
       :gave_up => return false
+      :widened => {}
     }
   }
 }
@@ -164,7 +176,7 @@ fn Search.replan_shift(edit self, legs: Legs) -> Bool {
   // The old plan may leave later than its order needs, even if no plan arrives sooner.
   if @branches_left > 0 { @adopt(legs, running_order.close_up(legs, @best_starts)) }
 
-  var tree = Tree { schedule: Schedule.new(legs), loaders: everyone(legs) }, width = 1, turn = 0
+  var tree = Tree { schedule: Schedule.new(legs) }, width = 1, turn = 0
   while not @explore(legs, edit tree, turn) {
     // One branch is enough for the narrowest beam, so that even the largest mine gets its plan.
     turn = width * (legs.all.size * legs.trips.size).ceil_div(looks_per_branch)
@@ -220,7 +232,8 @@ fn Search.descend(edit self, legs: Legs, edit tree: Tree, max_branches: Int) -> 
   branches_per_conflict = if legs.has_shift { legs.all.size.ceil_div(legs_per_branch) } else { 1 }
   stop_at = max(@branches_left - max_branches, 0)
   loop {
-    if tree.next_conflict(legs) is some(conflict) {
+    if edit @focus is some(focus) and focus.widen(tree.schedule.starts) { return :widened }
+    if @next_conflict(legs, tree) is some(conflict) {
       if @branches_left <= stop_at { return :gave_up }
       @branches_left = max(@branches_left - branches_per_conflict, 0)
       tree.pending.append(branches(legs, edit tree.schedule, conflict.choices))
@@ -250,9 +263,9 @@ fn branches(legs: Legs, edit schedule: Schedule, choices: [Decision]) -> List<Br
   possible
 }
 
-fn Tree.next_conflict(self, legs: Legs) -> Conflict? {
-  if legs.has_shift { return conflicts.earliest(legs, @schedule.starts) }
-  conflicts.find(legs, @schedule.starts, @loaders)
+fn Search.next_conflict(self, legs: Legs, tree: Tree) -> Conflict? {
+  focus = @focus else return conflicts.earliest(legs, tree.schedule.starts)
+  conflicts.find(focus.legs, tree.schedule.starts, tree.group else focus.loaders)
 }
 
 // Moves to the latest choice that could still beat `best_cost`. Returns false if there's none.
