@@ -1,15 +1,7 @@
 # Notes
 
 ## Open questions about the spec
-- **May `--first` make the last load later than in the old plan?** The ticket wants the named loader
-  in as early as it can be, and SPEC.md says that the last arrival is never later than in the old
-  plan. In some mines both can't be had, as when a loader with far to go would have to stand by for
-  the named one. For now SPEC.md wins (rule 5): the named loader arrives as early as it can among
-  the plans that end no later than the old one, so it may still have to wait. "No plan on these
-  routes does better with L2 first" is about those plans.
-- **Should `--branches 0` always leave the old plan?** With `--first` it does, as the ticket says.
-  Without it, if no two loaders would meet when nobody waits, the new plan has no waits, even with
-  `--branches 0`. Rule 13 keeps it that way.
+None.
 
 ## Rules that must always hold
 1. Two loaders are never in one tunnel section in the same second.
@@ -57,17 +49,16 @@
   file.
 - If any loader has "loads", each step of the new plan begins as early as the order at each section,
   junction, bay and station allows. So a loader drives on to a bay that has room, and waits there.
-  With `--branches 0` no order is chosen (see the open questions).
+  With `--branches 0` no order is chosen.
+- With `--first`, `--branches 0` always leaves the old plan. Without it, if no two loaders would
+  meet when nobody waits, the new plan has no waits, even with `--branches 0`.
 - Of two plans with the same last arrival, the one with the lower total of arrival times is better.
   With `--first`, the named loader's arrival counts before either. Any other loader may arrive later
   than it does in the old plan.
 - A name after `--first` that no loader has is refused once the mine file has been accepted, and
   before any route is looked for.
 - The same file and `--branches` always give the same plan.
-- A loader without "loads" whose "from" is its "to" is parked. It has its rows in the timetables and
-  the table of arrivals, where it arrives when it's ready, but counts in neither the last load nor
-  the total. If all are parked, the last load arrives at 0:00:00.
-- `--first` may name a parked loader. The others then get the plan that they get without the option,
+- If `--first` names a parked loader, the others get the plan that they get without the option,
   except that `--branches 0` leaves the old plan.
 - A mine file is refused if it has an unknown field or place, a repeated place or loader name, a name
   that's blank or has control characters, or a section from a place to itself. README.md gives the

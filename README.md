@@ -46,8 +46,10 @@ drawn mines (test/search_finishes.py):
 | A tip at each end of a drift with three faces, and six bays for one or two | 20 | 20 | 17 | 14 |
 
 A search that stops early still gives a safe plan that's no later than the old one. On a drift with
-two tips, 30 loaders take under 2 seconds, and 200 take up to about a minute. Loaders that meet
-nobody add little, so 400 trips with one meeting among them are finished at once.
+two tips, 30 loaders take about 2 seconds, and 200 take up to about a minute. Trips that meet nobody
+add little: those 30 and a later convoy of 1,000 take 3 or 4 seconds. They cost more if the search
+has to try holding them up. That was 15 seconds for a convoy that sets off just as the busy trips
+end, and 10 for trips in both directions that the old plan puts in another order.
 
 **Shifts.** If any loader has `loads`, the search also chooses who loads or tips first. It plans the
 shift from start to finish, keeping more alternatives each time, and branches on conflicts in
@@ -62,8 +64,9 @@ the new one at 6:33:20, after about two seconds. That isn't known to be the best
 **Right of way.** `--first NAME` names one loader, exactly as the mine file spells it. In the new
 plan the others give way to it, in the tunnels and at loading and tipping, so that it arrives as
 early as it can. Among plans that bring it in equally early, the last arrival decides, and then the
-total. It never arrives later than in the old plan, and with `--branches 0` the old plan stands. A
-name that no loader has is a bad option. The last example above ends:
+total. It never arrives later than in the old plan. Nor does it arrive later than in the same run
+without the option, except with `--branches 0`, where the old plan stands. A name that no loader has
+is a bad option. The last example above ends:
 
     L3 arrives at 5:32:01, 16:30:36 sooner than the old plan's 22:02:37.
     The last load arrives at 7:26:37, 14:49:39 sooner than the old plan's 22:16:16.
@@ -75,12 +78,25 @@ routes does better with L3 first."
 The last load still never arrives later than in the old plan, so the named loader may have to wait.
 In examples/one-bay.json, L2 could drive straight through and be in at 0:02:40, but L1 would then
 arrive ten seconds after the old plan ends. So with `--first L2` it waits in the bay all the same,
-and "No plan on these routes does better" leaves out the plans that end too late. In a long shift
-with no bays, the old plan may leave little to spare, and a search that stops at its limit may gain
-the named loader nothing.
+and "No plan on these routes does better" leaves out the plans that end too late.
+
+In a long shift with no bays, the old plan may leave nothing to spare. The named loader then goes
+first whenever the others can still keep the tunnel busy. Of six equal loaders with 30 loads each in
+one 300 m tunnel, any one can be in by 3:18:02, and the shift still ends at 9:54:05. But a search
+that stops at its limit needn't have found the best plan, and may gain that loader little or nothing:
+- It does worst if it takes nearly all of the loaders to keep the tunnel busy. In that tunnel, the
+  last of four that take 150 seconds to load and 100 to tip gains under nine minutes.
+- In the largest shifts, the default `--branches` runs out before any such plan is tried. With 100
+  loaders and 500 loads each in that tunnel, it gains nothing, and 1,000,000 is enough.
 
 The option can slow the largest mines. With 500 loads each, it made 30 loaders take about twice as
-long, and 100 take three or four times as long.
+long, and 100 take three or four times as long. If the named loader can't be given a clear way, the
+search without the option may be run too, with as many steps again.
+
+**Parked loaders.** A loader whose `from` is its `to` never moves, and carries no load. It has its
+rows in the timetables and the table of arrivals, where it arrives when it's ready, and `--first`
+may name it. It counts in neither the last load nor the total, and the others are planned as if it
+weren't in the file. If all are parked, the last load arrives at 0:00:00.
 
 It exits with 1 if a loader has no route or a plan is rejected, with 2 for a bad option or mine
 file, and with 3 if its report was lost. If the Rust module crashes, or fails with an error of its
@@ -117,7 +133,7 @@ It stays at `to`, and has arrived when its last tipping ends.
 | `loads` | From 1 to 500. The loader's `from` and `to` must differ. |
 | `load_seconds`, `tip_seconds` | Each is at least 1, and both are required. |
 | `empty_kmh` (optional) | Its speed without a load: at least 1, and its `kmh` by default. |
-| `start` (optional) | The station where it's parked, which is its `from` by default. |
+| `start` (optional) | The station where it begins, which is its `from` by default. |
 
 The other four are refused without `loads`, and a file may mix loaders with and without it. The next
 loader may begin to load or tip at a station one second after the last has finished, and any number
@@ -178,6 +194,7 @@ Around the replay, it's proved that:
 - The routes are those that the old module gave for that mine. In the old plan, each trip, loading
   and tipping begins in the second that the module gave, and no trip has a stop.
 - The search's plan is accepted exactly when it passes the checks under "Checked on every run".
+- The last load's arrival is the latest of the loaders that aren't parked, or 0 if all are.
 - With `--first`, the loader whose arrival is checked has exactly the name that was given.
 - Apart from the help, all that goes to standard output is the report on two accepted plans.
 
@@ -198,12 +215,17 @@ at the accepted plans, so they don't cover the report's words.
   bay.
 - That the loader that `--first` names arrives as early as it can, and "No plan on these routes does
   better with L2 first." Both are compared with that slow planner, on mines of the same size. If the
-  search stops at its limit, that loader can be hours later than it need be, and even later than it
-  would be without `--first`. REVIEWS.md has an example of each.
+  search stops at its limit, that loader can still be hours later than it need be.
+- That naming a loader never makes it later than it is without `--first`, and that among six to ten
+  equal loaders in one tunnel, it's in by the time that three would take alone.
+- That a parked loader changes no other loader's plan.
+- That trips which meet nobody add little time, and that the search prints the same plan as it
+  would if it looked at all of them throughout.
 - That in a mine with shifts, each step of the new plan begins as early as its order allows. With
   `--branches 0` no order is chosen.
 - That a mine without shifts gets the report that it got before there were shifts, and that without
-  `--first` any mine gets the report that it got before there was that option.
+  `--first` any mine gets the report that it got before there was that option. Both are for mines
+  with no parked loader.
 - That the example shift ends by 8:00:00, or by 9:00:00 with L3 first and in at 5:32:01, and takes
   under ten seconds to plan.
 - That more branches never give a worse plan, by the named loader's arrival if there is one, then by
@@ -222,5 +244,5 @@ at the accepted plans, so they don't cover the report's words.
 | timetable, rules | What a plan is, and the rules that it has to keep |
 | harms | What those rules are proved to prevent |
 | replay, occupancy | The proved check of those rules |
-| legs, schedule, conflicts, running_order, beam, search | The search for a better plan |
+| legs, schedule, conflicts, running_order, focus, beam, search | The search for a better plan |
 | comparison, report, main | Accepting both plans, and printing them |

@@ -1,4 +1,6 @@
 # Reviews
+Both bugs below, and gaps 1 and 7, have since been mended. The other gaps stand, though a parked
+loader no longer gets round gap 2.
 
 ## 2027-01-09, of 7c63bb3 (a second look, with the same code)
 One more bug, in speed. No unsafe plan, panic or false "No plan on these routes…" was seen. The
