@@ -7,8 +7,8 @@
 //
 // A loader with right of way books its legs before anyone else goes, with no waits. The others fit
 // their runs into the gaps that it leaves, and it doesn't need the bays where they wait for one.
-// Where that would end the plan too late, it can go first only when that's affordable: a tunnel may
-// stand idle for it so long as all that's left to go through still fits before the deadline.
+// If that would end the plan too late, it can be given less. A tunnel then stands idle for it only
+// so long as all that's still to go through would fit before the deadline.
 import ./legs { Hold, Legs, RightOfWay, Trip }
 import ./schedule { Cost, Schedule }
 
@@ -42,10 +42,13 @@ data Draft {
   stopped_at: List<Int>,  // by loader
   runs: List<Run>,        // by loader
   uses: List<Use>,        // by resource
-  due: List<Int> = [],    // by resource, when the holds so far must end, if the deadline counts
-  overrun: Int = 0,       // the most by which one has ended after it was due
   choice: Choice?,
   outlook: (F64, i128),
+
+  // By resource, the second by which its latest hold has to end, to leave time for those that are
+  // still to be planned. It's empty unless drafts are judged by the deadline.
+  due: List<Int> = [],
+  overrun: Int = 0,  // the most by which any hold has missed that
 }
 
 type Beam {

@@ -254,9 +254,9 @@ fn read_shift(entry: LoaderEntry, places: [Place], positions: Map<Text, Size>) -
     entry.tip_seconds else fail Mistake.missing_field(entry.name, "loads", "tip_seconds")
   if entry.from == entry.to { fail Mistake.nowhere_to_haul(entry.name) }
 
-  parked_at = entry.start else entry.from
-  start = positions.get(parked_at) else fail Mistake.bad_start(entry.name, parked_at)
-  if places[start].kind != :station { fail Mistake.bad_start(entry.name, parked_at) }
+  start_name = entry.start else entry.from
+  start = positions.get(start_name) else fail Mistake.bad_start(entry.name, start_name)
+  if places[start].kind != :station { fail Mistake.bad_start(entry.name, start_name) }
   Shift { start, loads, load_seconds, tip_seconds, empty_kmh: entry.empty_kmh else entry.kmh }
 }
 

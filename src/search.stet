@@ -136,7 +136,8 @@ fn Search.refocus(edit self) -> List<Size> {
   focus.contenders
 }
 
-// Those that the focus takes in have to keep their order too, so then it begins again, for nothing.
+// Plans the group again around the rest. If the focus widens, the loaders that it takes in have to
+// keep their order too, so this starts over, and gets back the branches that it had spent.
 fn Search.replan_group(edit self, legs: Legs, group: [Size]) -> Outcome {
   // A loader has to get past each of the others, and through each section of its route.
   obstacles = group.sum(loader => legs.trips.size + legs.section_count(loader))
