@@ -83,7 +83,7 @@ and "No plan on these routes does better" leaves out the plans that end too late
 In a long shift with no bays, the old plan may leave nothing to spare. The named loader then goes
 first whenever the others can still keep the tunnel busy. Of six equal loaders with 30 loads each in
 one 300 m tunnel, any one can be in by 3:18:02, and the shift still ends at 9:54:05. But a search
-that stops at its limit needn't have found the best plan, and may gain that loader little or nothing:
+that stops at its limit may miss the best plan, and gain that loader little or nothing:
 - It does worst if it takes nearly all of the loaders to keep the tunnel busy. In that tunnel, the
   last of four that take 150 seconds to load and 100 to tip gains under nine minutes.
 - In the largest shifts, the default `--branches` runs out before any such plan is tried. With 100
