@@ -33,6 +33,8 @@ pub fn Cost.of(legs: Legs, starts: [Int]) -> Cost {
   cost
 }
 
+pub fn Cost.is_in_time(self) -> Bool { @overrun == 0 }
+
 type Change = decided(earlier: Size) | delayed(leg: Size, previous_start: Int)
 
 data Delay { leg: Size, seconds: Int, start: Int }

@@ -12,6 +12,7 @@ import ./focus { Focus }
 import ./legs { Legs, RightOfWay }
 import ./mine { Mine }
 import ./old_dispatch { Route }
+import ./progress { Onlooker, Progress }
 import ./running_order
 import ./schedule { Cost, Decision, Schedule }
 import ./timetable { Timetable }
@@ -20,16 +21,19 @@ import ./timetable { Timetable }
 pub data Found { timetable: Timetable, is_best: Bool }
 
 type Search {
-  best_starts: List<Int>,
-  best_cost: Cost,
-  branches_left: Size,
+  progress: Progress,
   focus: Focus?,                // none in a mine with shifts
   has_clear_way: Bool = false,  // one branch was enough to let the first loader go with no waits
-  watch: Watch? = none,
 }
 
-// Of the plans that a search has adopted, the last that brings this loader in earliest.
-data Watch { loader: Size, starts: List<Int> }
+// Of the plans that a search has adopted, the last in which a loader's last leg starts earliest.
+type Watch { last_leg: Size, starts: List<Int> }
+
+Watch is Onlooker {
+  fn see(edit self, starts: [Int]) {
+    if starts[@last_leg] <= @starts[@last_leg] { @starts = starts }
+  }
+}
 
 // A choice that's still to be tried, from the schedule as it was at `mark`.
 data Branch { mark: Size, decision: Decision, cost: Cost }
@@ -63,7 +67,10 @@ pub fn improve(
 
   // Even with no branches, the tree would take a plan in which nobody meets.
   if first is not none and max_branches == 0 {
-    return Found { timetable: baseline, is_best: search.best_starts == Schedule.new(legs).starts }
+    return Found {
+      timetable: baseline,
+      is_best: search.progress.best_starts == Schedule.new(legs).starts,
+    }
   }
 
   is_best = search.run(legs)
@@ -71,27 +78,28 @@ pub fn improve(
   // A search that favours nobody may happen to do more for that loader, unless nothing could.
   if legs.right_of_way is some(right) and not is_best and not search.has_clear_way {
     unfavoured = best_unfavoured(Legs.of(mine, routes), baseline, max_branches, right.loader)
-    _ = search.consider(legs, unfavoured)
+    _ = search.progress.consider(unfavoured)
   }
 
-  Found { timetable: legs.timetable(search.best_starts), is_best }
+  Found { timetable: legs.timetable(search.progress.best_starts), is_best }
 }
 
 // Runs the search in which nobody goes first, and returns the plan along its way that's best for
 // this loader. Its last plan wouldn't do, since more branches can make any one loader later there.
 fn best_unfavoured(legs: Legs, baseline: Timetable, max_branches: Size, loader: Size) -> List<Int> {
   var search = Search.new(legs, baseline, max_branches)
-  search.watch = Watch { loader, starts: search.best_starts }
-  _ = search.run(legs)
-  search.watch?.starts else panic("a search keeps its watch")
+  var watch = Watch {
+    last_leg: legs.trips[loader].end_leg - 1,
+    starts: search.progress.best_starts,
+  }
+
+  with Onlooker = edit watch { _ = search.run(legs) }
+  watch.starts
 }
 
 fn Search.new(legs: Legs, baseline: Timetable, max_branches: Size) -> Search {
-  best_starts = legs.starts_in(baseline)
   Search {
-    best_starts,
-    best_cost: Cost.of(legs, best_starts),
-    branches_left: max_branches,
+    progress: Progress.new(legs, legs.starts_in(baseline), max_branches),
     focus: if legs.has_shift { none } else { Focus.new(legs) },
   }
 }
@@ -102,7 +110,7 @@ fn Search.run(edit self, legs: Legs) -> Bool {
 
   // In a large mine, the groups might never get round to the loader that goes first.
   if legs.right_of_way is not none {
-    @has_clear_way = @consider(legs, beam.propose(legs, 1).starts)
+    @has_clear_way = @progress.consider(beam.propose(legs, 1).starts).is_in_time()
   }
 
   @replan_groups(legs)
@@ -113,8 +121,9 @@ fn Search.run(edit self, legs: Legs) -> Bool {
 fn Search.replan_groups(edit self, legs: Legs) {
   var rng = random.new(1)  // The seed is fixed, so that one mine always gets the same plan.
   var loaders = @refocus(), largest_group = 1, idle_rounds = 0
-  while largest_group < loaders.size and @branches_left > 0 {
-    @branches_left -= 1  // The choice of a group is a branch too, so every round costs something.
+  while largest_group < loaders.size and @progress.branches_left > 0 {
+    // The choice of a group is a branch too, so every round costs something.
+    @progress.branches_left -= 1
     rng.shuffle(edit loaders)
     group = loaders[..rng.between(1, largest_group)]
     outcome = @replan_group(legs, group)
@@ -132,7 +141,7 @@ fn Search.replan_groups(edit self, legs: Legs) {
 // Aims the focus at the best plan so far, and returns that plan's contenders.
 fn Search.refocus(edit self) -> List<Size> {
   edit focus = @focus else panic("only single trips are planned in groups")
-  focus.aim(@best_starts)
+  focus.aim(@progress.best_starts)
   focus.contenders
 }
 
@@ -141,28 +150,32 @@ fn Search.refocus(edit self) -> List<Size> {
 fn Search.replan_group(edit self, legs: Legs, group: [Size]) -> Outcome {
   // A loader has to get past each of the others, and through each section of its route.
   obstacles = group.sum(loader => legs.trips.size + legs.section_count(loader))
-  branches_left = @branches_left
+  branches_left = @progress.branches_left
   loop {
     focus = @focus else panic("only single trips are planned in groups")
-    var tree = Tree { schedule: running_order.keep(focus.legs, @best_starts, group), group }
+    var tree = Tree {
+      schedule: running_order.keep(focus.legs, @progress.best_starts, group),
+      group,
+    }
+
     outcome = @descend(legs, edit tree, branches_per_obstacle * obstacles)
     if outcome is not :widened { return outcome }
-    @branches_left = branches_left
+    @progress.branches_left = branches_left
   }
 }
 
 // Returns true if it tried everything, so that the best plan so far is the best there is.
 fn Search.replan_everyone(edit self, legs: Legs) -> Bool {
   var tree = Tree { schedule: Schedule.new(legs) }
-  @explore(legs, edit tree, @branches_left)
+  @explore(legs, edit tree, @progress.branches_left)
 }
 
 // Goes on from where the tree had got to. Returns true if it has now tried everything.
 fn Search.explore(edit self, legs: Legs, edit tree: Tree, max_branches: Int) -> Bool {
-  stop_at = max(@branches_left - max_branches, 0)
+  stop_at = max(@progress.branches_left - max_branches, 0)
   loop {
-    match @descend(legs, edit tree, @branches_left - stop_at) {
-      :improved => if not tree.advance(@best_cost) { return true }
+    match @descend(legs, edit tree, @progress.branches_left - stop_at) {
+      :improved => if not tree.advance(@progress.best_cost) { return true }
       :nothing_better => return true
       :gave_up => return false
       :widened => {}
@@ -175,19 +188,21 @@ fn Search.explore(edit self, legs: Legs, edit tree: Tree, max_branches: Int) -> 
 // Returns true if the tree tried everything.
 fn Search.replan_shift(edit self, legs: Legs) -> Bool {
   // The old plan may leave later than its order needs, even if no plan arrives sooner.
-  if @branches_left > 0 { @adopt(legs, running_order.close_up(legs, @best_starts)) }
+  if @progress.branches_left > 0 {
+    @progress.adopt(running_order.close_up(legs, @progress.best_starts))
+  }
 
   var tree = Tree { schedule: Schedule.new(legs) }, width = 1, turn = 0
   while not @explore(legs, edit tree, turn) {
     // One branch is enough for the narrowest beam, so that even the largest mine gets its plan.
     turn = width * (legs.all.size * legs.trips.size).ceil_div(looks_per_branch)
-    if @branches_left < (if width == 1 { 1 } else { turn }) { return false }
-    @branches_left = max(@branches_left - turn, 0)
+    if @progress.branches_left < (if width == 1 { 1 } else { turn }) { return false }
+    @progress.spend(turn)
     proposal = beam.propose(legs, width)
-    is_in_time = @consider(legs, proposal.starts)
+    is_in_time = @progress.consider(proposal.starts).is_in_time()
     if width == 1 { @has_clear_way = is_in_time }
     if not is_in_time and not @compromise(legs, width, turn) { return false }
-    if not proposal.could_widen { return @explore(legs, edit tree, @branches_left) }
+    if not proposal.could_widen { return @explore(legs, edit tree, @progress.branches_left) }
     width *= 2
   }
 
@@ -200,9 +215,9 @@ fn Search.compromise(edit self, legs: Legs, width: Size, turn: Int) -> Bool {
   // With no favour it's likeliest to be in time, so the narrowest beam tries that for nothing.
   var favour = 0, enough = 0, too_much = beam.full_favour, price = if width == 1 { 0 } else { turn }
   while enough + 1 < too_much {
-    if @branches_left < price { return false }
-    @branches_left -= price
-    is_in_time = @consider(legs, beam.propose(legs, width, favour).starts)
+    if @progress.branches_left < price { return false }
+    @progress.branches_left -= price
+    is_in_time = @progress.consider(beam.propose(legs, width, favour).starts).is_in_time()
     if is_in_time { enough = favour } else if favour > 0 { too_much = favour }
     favour = (enough + too_much) / 2
     price = turn
@@ -211,41 +226,24 @@ fn Search.compromise(edit self, legs: Legs, width: Size, turn: Int) -> Bool {
   true
 }
 
-// Adopts a safe plan if it's the best so far. Returns false if it ends after the deadline.
-fn Search.consider(edit self, legs: Legs, starts: [Int]) -> Bool {
-  cost = Cost.of(legs, starts)
-  if cost < @best_cost { @adopt(legs, starts) }
-  cost.overrun == 0
-}
-
-// Makes a safe plan the best so far.
-fn Search.adopt(edit self, legs: Legs, starts: [Int]) {
-  @best_starts = starts
-  @best_cost = Cost.of(legs, starts)
-  if edit @watch is some(watch) {
-    trip = legs.trips[watch.loader]
-    if legs.arrival(starts, trip) <= legs.arrival(watch.starts, trip) { watch.starts = starts }
-  }
-}
-
 // Settles conflicts depth first, cheapest choice first, until it reaches a better plan.
 fn Search.descend(edit self, legs: Legs, edit tree: Tree, max_branches: Int) -> Outcome {
   branches_per_conflict = if legs.has_shift { legs.all.size.ceil_div(legs_per_branch) } else { 1 }
-  stop_at = max(@branches_left - max_branches, 0)
+  stop_at = max(@progress.branches_left - max_branches, 0)
   loop {
     if edit @focus is some(focus) and focus.widen(tree.schedule.starts) { return :widened }
     if @next_conflict(legs, tree) is some(conflict) {
-      if @branches_left <= stop_at { return :gave_up }
-      @branches_left = max(@branches_left - branches_per_conflict, 0)
+      if @progress.branches_left <= stop_at { return :gave_up }
+      @progress.spend(branches_per_conflict)
       tree.pending.append(branches(legs, edit tree.schedule, conflict.choices))
-    } else if Cost.of(legs, tree.schedule.starts) < @best_cost {
+    } else if Cost.of(legs, tree.schedule.starts) < @progress.best_cost {
       // Closing up could change the report on a mine without shifts, which has to stay as it was.
       starts = tree.schedule.starts
-      @adopt(legs, if legs.has_shift { running_order.close_up(legs, starts) } else { starts })
+      @progress.adopt(if legs.has_shift { running_order.close_up(legs, starts) } else { starts })
       return :improved
     }
 
-    if not tree.advance(@best_cost) { return :nothing_better }
+    if not tree.advance(@progress.best_cost) { return :nothing_better }
   }
 }
 

@@ -91,7 +91,7 @@ fn expect_best(mine: Mine) {
   baseline = Timetable.in_stages(routes, OldDispatch.reserve_routes(mine, routes))
   var search = Search.new(legs, baseline, 1_000_000)
   expect search.replan_everyone(legs)
-  expect (search.best_cost.last_arrival, search.best_cost.total) == best
+  expect (search.progress.best_cost.last_arrival, search.progress.best_cost.total) == best
 }
 
 test "wherever it's stopped, its plan is safe and no later" (seed: u64, max_branches: u8) {
@@ -168,7 +168,8 @@ test "the full tree alone isn't called best too soon either" (seed: u64) {
     search = Search.new(legs, baseline, max_branches)
   }
 
-  expect rank(mine, legs.timetable(search.best_starts)) == model.best_arrivals(mine, routes)
+  expect rank(mine, legs.timetable(search.progress.best_starts))
+    == model.best_arrivals(mine, routes)
 }
 
 // Adds a loader that has a tunnel to itself, and arrives in this second.
@@ -305,7 +306,7 @@ test "it finds the best plan that there is with one loader first" (seed: u64, pi
   legs = Legs.of(mine, OldDispatch.find_routes(mine), right)
   var search = Search.new(legs, old_plan(mine), 1_000_000)
   expect search.replan_everyone(legs)
-  expect rank_with_first(mine, first, legs.timetable(search.best_starts)) == best
+  expect rank_with_first(mine, first, legs.timetable(search.progress.best_starts)) == best
 }
 
 test "with one loader first, no single branch makes it worse, and it's never called best too soon" {

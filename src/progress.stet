@@ -1,0 +1,50 @@
+// What every search keeps track of: the best plan so far, and how many branches it has left.
+import ./legs { Legs }
+import ./schedule { Cost }
+
+pub type Progress {
+  pub readonly legs: read Legs,
+  pub readonly best_starts: List<Int>,
+  pub readonly best_cost: Cost,
+  pub branches_left: Size,
+}
+
+// Lets a caller see each plan that a search adopts along its way. By default, nobody looks.
+pub port Onlooker {
+  see(starts: [Int])
+}
+
+type Nobody {}
+
+Nobody is Onlooker {
+  fn see(self, _starts: [Int]) {}
+}
+
+default Onlooker = Nobody {}
+
+// `starts` is the plan to beat, and has to be safe.
+pub fn Progress.new(legs: Legs, starts: [Int], max_branches: Size) -> Progress {
+  Progress {
+    legs,
+    best_starts: starts,
+    best_cost: Cost.of(legs, starts),
+    branches_left: max_branches,
+  }
+}
+
+// Takes all that's left, if that's less than the price.
+pub fn Progress.spend(edit self, price: Int) { @branches_left = max(@branches_left - price, 0) }
+
+// Makes a safe plan the best so far.
+pub fn Progress.adopt(edit self, starts: [Int]) {
+  @best_starts = starts
+  @best_cost = Cost.of(@legs, starts)
+  Onlooker.see(starts)
+}
+
+// Adopts a safe plan if it's the best so far. Either way, it returns that plan's cost.
+pub fn Progress.consider(edit self, starts: [Int]) -> Cost {
+  cost = Cost.of(@legs, starts)
+  if cost < @best_cost { @adopt(starts) }
+  cost
+}
