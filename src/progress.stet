@@ -32,19 +32,21 @@ pub fn Progress.new(legs: Legs, starts: [Int], max_branches: Size) -> Progress {
   }
 }
 
+pub fn Progress.cost_of(self, starts: [Int]) -> Cost { Cost.of(@legs, starts) }
+
 // Takes all that's left, if that's less than the price.
 pub fn Progress.spend(edit self, price: Int) { @branches_left = max(@branches_left - price, 0) }
 
 // Makes a safe plan the best so far.
 pub fn Progress.adopt(edit self, starts: [Int]) {
   @best_starts = starts
-  @best_cost = Cost.of(@legs, starts)
+  @best_cost = @cost_of(starts)
   Onlooker.see(starts)
 }
 
 // Adopts a safe plan if it's the best so far. Either way, it returns that plan's cost.
 pub fn Progress.consider(edit self, starts: [Int]) -> Cost {
-  cost = Cost.of(@legs, starts)
+  cost = @cost_of(starts)
   if cost < @best_cost { @adopt(starts) }
   cost
 }

@@ -1,3 +1,5 @@
+import random
+import ./focus { Focus }
 import ./mine { Loader, Place, Section, Shift }
 import ./model
 import ./old_dispatch { OldDispatch }
@@ -19,6 +21,20 @@ fn plan(mine: Mine, max_branches: Size = 1_000_000) -> Found {
 fn rank(mine: Mine, timetable: Timetable) -> (Int, Int) {
   arrivals = timetable.journeys.filter_map(journey => journey.moves.last()?.leaves)
   (arrivals.max() else 0, arrivals.sum())
+}
+
+// Runs the full tree, with no groups or beams to help it.
+fn tree_alone(legs: Legs, baseline: Timetable, max_branches: Size = 1_000_000) -> Found {
+  var progress = Progress.new(legs, legs.starts_in(baseline), max_branches)
+  is_best = if legs.has_shift {
+    var tree = full_tree(legs)
+    explore(edit progress, edit tree, max_branches)
+  } else {
+    var focus = Focus.new(legs)
+    trip_search.replan_everyone(edit progress, edit focus)
+  }
+
+  Found { timetable: legs.timetable(progress.best_starts), is_best }
 }
 
 fn entries(found: Found) -> List<List<Int>> {
@@ -89,9 +105,8 @@ fn expect_best(mine: Mine) {
   // The full tree has to get there alone too, since `is_best` relies on that.
   legs = Legs.of(mine, routes)
   baseline = Timetable.in_stages(routes, OldDispatch.reserve_routes(mine, routes))
-  var search = Search.new(legs, baseline, 1_000_000)
-  expect search.replan_everyone(legs)
-  expect (search.progress.best_cost.last_arrival, search.progress.best_cost.total) == best
+  alone = tree_alone(legs, baseline)
+  expect alone.is_best and rank(mine, alone.timetable) == best
 }
 
 test "wherever it's stopped, its plan is safe and no later" (seed: u64, max_branches: u8) {
@@ -162,14 +177,13 @@ test "the full tree alone isn't called best too soon either" (seed: u64) {
   routes = OldDispatch.find_routes(mine)
   legs = Legs.of(mine, routes)
   baseline = Timetable.in_stages(routes, OldDispatch.reserve_routes(mine, routes))
-  var search = Search.new(legs, baseline, 0), max_branches = 0
-  while not search.replan_everyone(legs) {
+  var found = tree_alone(legs, baseline, 0), max_branches = 0
+  while not found.is_best {
     max_branches += 1
-    search = Search.new(legs, baseline, max_branches)
+    found = tree_alone(legs, baseline, max_branches)
   }
 
-  expect rank(mine, legs.timetable(search.progress.best_starts))
-    == model.best_arrivals(mine, routes)
+  expect rank(mine, found.timetable) == model.best_arrivals(mine, routes)
 }
 
 // Adds a loader that has a tunnel to itself, and arrives in this second.
@@ -304,9 +318,8 @@ test "it finds the best plan that there is with one loader first" (seed: u64, pi
   // The full tree has to get there alone too, since `is_best` relies on that.
   right = RightOfWay { loader: first, deadline: old_plan(mine).last_arrival(mine) }
   legs = Legs.of(mine, OldDispatch.find_routes(mine), right)
-  var search = Search.new(legs, old_plan(mine), 1_000_000)
-  expect search.replan_everyone(legs)
-  expect rank_with_first(mine, first, legs.timetable(search.progress.best_starts)) == best
+  alone = tree_alone(legs, old_plan(mine))
+  expect alone.is_best and rank_with_first(mine, first, alone.timetable) == best
 }
 
 test "with one loader first, no single branch makes it worse, and it's never called best too soon" {
