@@ -9,8 +9,9 @@
 // their runs into the gaps that it leaves, and it doesn't need the bays where they wait for one.
 // If that would end the plan too late, it can be given less. A tunnel then stands idle for it only
 // so long as all that's still to go through would fit before the deadline.
-import ./legs { Hold, Legs, RightOfWay, Trip }
-import ./schedule { Cost, Schedule }
+import ./cost { Cost, RightOfWay }
+import ./legs { Hold, Legs, Mover }
+import ./schedule { Schedule }
 
 // Every leg starts as early as the plan's order allows. If `could_widen` is false, no draft was
 // dropped for lack of room.
@@ -29,8 +30,8 @@ const half_favour = full_favour / 2
 // There are none if it has arrived.
 data Run { first_leg: Size, end_leg: Size, begins: Int, ends: Int }
 
-// `loader` was the last to hold the resource. At a bay's mouth, `waiting` counts those in the bay.
-data Use { loader: Size, free_from: Int, waiting: Size }
+// `mover` was the last to hold the resource. At a bay's mouth, `waiting` counts those in the bay.
+data Use { mover: Mover, free_from: Int, waiting: Size }
 
 // Drafts share their past, as a chain of these in Beam.choices.
 data Choice { run: Run, previous: Size? }
@@ -39,9 +40,9 @@ data Choice { run: Run, previous: Size? }
 data Span { first: Int, last: Int }
 
 data Draft {
-  stopped_at: List<Int>,  // by loader
-  runs: List<Run>,        // by loader
-  uses: List<Use>,        // by resource
+  stopped_at: SideTable<Mover, Int>,
+  runs: SideTable<Mover, Run>,
+  uses: List<Use>,  // by resource
   choice: Choice?,
   outlook: (F64, i128),
 
@@ -56,7 +57,7 @@ type Beam {
   rooms: List<Size?>,       // by leg, if it ends at a bay
   seconds_left: List<Int>,  // by leg, until its loader arrives if it never waits
   first_ready: Int,
-  leans: List<Int>,  // by loader, seconds that are added to its arrival to judge a draft
+  leans: SideTable<Mover, Int>,  // seconds that are added to each arrival to judge a draft
   choices: List<Choice>,
   bookings: List<List<Span>> = [],  // by resource and in order of time, if anyone has booked
   no_gaps: Map<(Size, Size), Span> = Map(),  // when a run of legs is known to meet a booking
@@ -66,10 +67,15 @@ type Beam {
 const max_rivals = 6
 
 // Keeps up to `width` drafts at a time.
-pub fn propose(legs: Legs, width: Size, favour: Favour = full_favour) -> Proposal {
+pub fn propose(
+  legs: Legs,
+  width: Size,
+  right_of_way: RightOfWay? = none,
+  favour: Favour = full_favour,
+) -> Proposal {
   var beam = Beam.new(legs), could_widen = false
   var first_draft = beam.first_draft(), booked = 0
-  if legs.right_of_way is some(right) { booked = beam.give_way(edit first_draft, right, favour) }
+  if right_of_way is some(right) { booked = beam.give_way(edit first_draft, right, favour) }
   var by_legs_planned = List.filled(legs.all.size + 1, List<Draft>())
   by_legs_planned[booked].push(first_draft)
   for planned in 0..legs.all.size {
@@ -77,16 +83,17 @@ pub fn propose(legs: Legs, width: Size, favour: Favour = full_favour) -> Proposa
     if drafts.size > width { could_widen = true }
     for draft in drafts.first_items(width) {
       previous = beam.remember(draft.choice)
-      for loader in beam.rivals(draft) {
-        run = draft.runs[loader]
-        child = beam.let_go(draft, loader, previous)
+      for mover in beam.rivals(draft) {
+        run = draft.runs[mover]
+        child = beam.let_go(draft, mover, previous)
         by_legs_planned[planned + run.end_leg - run.first_leg].push(child)
       }
     }
   }
 
   plans = by_legs_planned[legs.all.size].map(draft => beam.starts_of(draft))
-  starts = plans.min_by(plan => Cost.of(legs, plan)) else panic("a draft can always grow")
+  starts =
+    plans.min_by(plan => Cost.of(legs, plan, right_of_way)) else panic("a draft can always grow")
   Proposal { starts, could_widen }
 }
 
@@ -95,7 +102,7 @@ fn distinct(take drafts: List<Draft>) -> List<Draft> {
   var seen = Set<List<Size>>(), kept = List<Draft>()
   drafts.sort_by(draft => (draft.overrun, draft.outlook))
   for draft in take drafts {
-    progress = draft.runs.map(run => run.first_leg)
+    progress = draft.runs.items.map(run => run.first_leg)
     if seen.has(progress) { continue }
     seen.add(progress)
     kept.push(draft)
@@ -106,8 +113,8 @@ fn distinct(take drafts: List<Draft>) -> List<Draft> {
 
 fn Beam.new(legs: Legs) -> Beam {
   var seconds_left = legs.all.map(leg => leg.seconds)
-  for trip in legs.trips {
-    for leg in reverse trip.first_leg + 1..trip.end_leg {
+  for itinerary in legs.itineraries {
+    for leg in reverse itinerary.first_leg + 1..itinerary.end_leg {
       seconds_left[leg - 1] += seconds_left[leg]
     }
   }
@@ -116,22 +123,22 @@ fn Beam.new(legs: Legs) -> Beam {
     legs,
     rooms: legs.all.map(leg => legs.bays.get(leg.steps[leg.steps.size - 1].to)?.room),
     seconds_left,
-    first_ready: legs.trips.map(trip => trip.ready).min() else 0,
-    leans: List.filled(legs.trips.size, 0),
+    first_ready: legs.itineraries.map(itinerary => itinerary.ready).min() else 0,
+    leans: SideTable.filled(legs.itineraries, 0),
     choices: [],
   }
 }
 
 fn Beam.first_draft(edit self) -> Draft {
   var draft = Draft {
-    stopped_at: @legs.trips.map(trip => trip.ready),
-    runs: @legs.trips.map(trip => Run {
-      first_leg: trip.first_leg,
+    stopped_at: SideTable.filled_by(@legs.itineraries, itinerary => itinerary.ready),
+    runs: SideTable.filled_by(@legs.itineraries, itinerary => Run {
+      first_leg: itinerary.first_leg,
       end_leg: 0,
       begins: 0,
       ends: 0,
     }),
-    uses: List.filled(@legs.resources.size, Use { loader: 0, free_from: 0, waiting: 0 }),
+    uses: List.filled(@legs.resources.size, Use { mover: Mover(0), free_from: 0, waiting: 0 }),
     choice: none,
     outlook: (0.0, 0),
   }
@@ -143,18 +150,16 @@ fn Beam.first_draft(edit self) -> Draft {
 // Nobody has gone yet in the draft. Returns how many legs were booked.
 fn Beam.give_way(edit self, edit draft: Draft, right: RightOfWay, favour: Favour) -> Int {
   span = i128(right.deadline - @first_ready)
-  @leans[right.loader] = Int(span * min(favour, half_favour) / half_favour)
+  @leans[right.mover] = Int(span * min(favour, half_favour) / half_favour)
   if 0 < favour <= half_favour {
     draft.due = @legs.holds_by_resource.map(holds => right.deadline - @seconds_needed(holds))
   }
 
   // What's booked ends at a station, where waiting takes nobody's room.
-  trip = @legs.trips[right.loader]
-  var count = (trip.end_leg - trip.first_leg) * max(favour - half_favour, 0) / half_favour
-  while count > 0 and @rooms[trip.first_leg + count - 1] is not none { count -= 1 }
-  if count > 0 {
-    @book(edit draft, right.loader, Trip { ..trip, end_leg: trip.first_leg + count })
-  }
+  itinerary = @legs.itineraries[right.mover]
+  var count = (itinerary.end_leg - itinerary.first_leg) * max(favour - half_favour, 0) / half_favour
+  while count > 0 and @rooms[itinerary.first_leg + count - 1] is not none { count -= 1 }
+  if count > 0 { @book(edit draft, right.mover, itinerary.first_leg + count) }
 
   count
 }
@@ -166,43 +171,44 @@ fn Beam.seconds_needed(self, holds: [Hold]) -> Int {
   holds.sum(hold => hold.seconds()) + (to_arrive else panic("some leg holds each resource"))
 }
 
-// Plans the loader's first legs, which are those of `trip`, without a pause.
-fn Beam.book(edit self, edit draft: Draft, loader: Size, trip: Trip) {
+// Plans the loader's first legs, up to `end_leg`, without a pause.
+fn Beam.book(edit self, edit draft: Draft, mover: Mover, end_leg: Size) {
+  itinerary = @legs.itineraries[mover]
   starts = Schedule.new(@legs).starts
   @bookings = List.filled(@legs.resources.size, List<Span>())
-  for leg in trip.first_leg..trip.end_leg {
+  for leg in itinerary.first_leg..end_leg {
     for hold in @legs.all[leg].holds {
       booking = Span { first: starts[leg] + hold.first, last: starts[leg] + hold.last }
       @bookings[hold.resource].push(booking)
     }
   }
 
-  ends = @legs.arrival(starts, trip)
-  run = Run { first_leg: trip.first_leg, end_leg: trip.end_leg, begins: trip.ready, ends }
-  draft.stopped_at[loader] = ends
-  draft.runs[loader].first_leg = trip.end_leg
+  ends = starts[end_leg - 1] + @legs.all[end_leg - 1].seconds
+  run = Run { first_leg: itinerary.first_leg, end_leg, begins: itinerary.ready, ends }
+  draft.stopped_at[mover] = ends
+  draft.runs[mover].first_leg = end_leg
   draft.choice = Choice { run, previous: none }
   @look_ahead(edit draft)
 }
 
 // Returns the loader that could go soonest, and the others that it would hold up by going.
-fn Beam.rivals(self, draft: Draft) -> List<Size> {
-  var loaders = List.filled_by(draft.runs.size, loader => Size(loader))
-  loaders.retain(loader => draft.runs[loader].first_leg < draft.runs[loader].end_leg)
-  soonest = draft.runs[loaders.min_by(loader => @turn(draft, loader)) else return []]
-  loaders.retain(
-    loader => draft.runs[loader].begins <= soonest.ends and @overlap(soonest, draft.runs[loader])
+fn Beam.rivals(self, draft: Draft) -> List<Mover> {
+  var movers = @legs.movers()
+  movers.retain(mover => draft.runs[mover].first_leg < draft.runs[mover].end_leg)
+  soonest = draft.runs[movers.min_by(mover => @turn(draft, mover)) else return []]
+  movers.retain(
+    mover => draft.runs[mover].begins <= soonest.ends and @overlap(soonest, draft.runs[mover])
   )
-  loaders.sort_by(loader => @turn(draft, loader))
-  loaders.truncate(max_rivals)
-  loaders
+  movers.sort_by(mover => @turn(draft, mover))
+  movers.truncate(max_rivals)
+  movers
 }
 
 // Of two that could go at once, the one with more left to do is tried first. A lean counts as more
 // to do, or in a long queue the loader with right of way would never be among the rivals.
-fn Beam.turn(self, draft: Draft, loader: Size) -> (Int, Int) {
-  run = draft.runs[loader]
-  (run.begins, -@seconds_left[run.first_leg] - @leans[loader])
+fn Beam.turn(self, draft: Draft, mover: Mover) -> (Int, Int) {
+  run = draft.runs[mover]
+  (run.begins, -@seconds_left[run.first_leg] - @leans[mover])
 }
 
 fn Beam.overlap(self, one: Run, other: Run) -> Bool {
@@ -216,12 +222,12 @@ fn Beam.overlap(self, one: Run, other: Run) -> Bool {
 }
 
 // Returns the draft in which this loader makes its run next.
-fn Beam.let_go(edit self, take draft: Draft, loader: Size, previous: Size?) -> Draft {
-  run = draft.runs[loader]
+fn Beam.let_go(edit self, take draft: Draft, mover: Mover, previous: Size?) -> Draft {
+  run = draft.runs[mover]
   var now = run.begins
   for leg in @legs.all[run.first_leg..run.end_leg] {
     for hold in leg.holds {
-      draft.uses[hold.resource].loader = loader
+      draft.uses[hold.resource].mover = mover
       draft.uses[hold.resource].free_from = now + hold.last + 1
       if edit draft.due.get(hold.resource) is some(due) {
         due += hold.seconds()
@@ -237,8 +243,8 @@ fn Beam.let_go(edit self, take draft: Draft, loader: Size, previous: Size?) -> D
   }
 
   if @rooms[run.end_leg - 1] is not none { draft.uses[@mouth_after(run.end_leg - 1)].waiting += 1 }
-  draft.stopped_at[loader] = run.ends
-  draft.runs[loader].first_leg = run.end_leg
+  draft.stopped_at[mover] = run.ends
+  draft.runs[mover].first_leg = run.end_leg
   draft.choice = Choice { run, previous }
   @look_ahead(edit draft)
   draft
@@ -255,25 +261,25 @@ fn Beam.mouth_after(self, leg: Size) -> Size {
 // the longest shift fall behind. A sum of eighth powers did best on mines with 4 to 30 loaders.
 fn Beam.look_ahead(edit self, edit draft: Draft) {
   var powers = 0.0, total: i128 = 0
-  for loader in 0..draft.runs.size {
-    run = @next_run(draft, loader)
+  for mover: Mover, _ in @legs.itineraries {
+    run = @next_run(draft, mover)
     left = if run.first_leg < run.end_leg { @seconds_left[run.first_leg] } else { 0 }
     arrival = run.begins + left - @first_ready
-    powers += F64(arrival + @leans[loader]).powi(8)
+    powers += F64(arrival + @leans[mover]).powi(8)
     total += arrival
-    draft.runs[loader] = run
+    draft.runs[mover] = run
   }
 
   draft.outlook = (powers, total)
 }
 
-fn Beam.next_run(edit self, draft: Draft, loader: Size) -> Run {
-  first_leg = draft.runs[loader].first_leg
-  var end_leg = first_leg, begins = draft.stopped_at[loader], seconds = 0
-  for leg in first_leg..@legs.trips[loader].end_leg {
+fn Beam.next_run(edit self, draft: Draft, mover: Mover) -> Run {
+  first_leg = draft.runs[mover].first_leg
+  var end_leg = first_leg, begins = draft.stopped_at[mover], seconds = 0
+  for leg in first_leg..@legs.itineraries[mover].end_leg {
     for hold in @legs.all[leg].holds {
       use = draft.uses[hold.resource]
-      if use.loader != loader { begins = max(begins, use.free_from - hold.first - seconds) }
+      if use.mover != mover { begins = max(begins, use.free_from - hold.first - seconds) }
     }
 
     seconds += @legs.all[leg].seconds

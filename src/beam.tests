@@ -1,4 +1,3 @@
-import ./legs { RightOfWay }
 import ./old_dispatch { OldDispatch }
 import ./replay { replay }
 import ./running_order
@@ -30,8 +29,8 @@ test "once it says that it's wide enough, a wider one finds the same plan" (seed
 
 test "the others fit in around a loader that has right of way" {
   (loader, starts) = each<(Size, List<Int>)>((0, [0, 90, 10, 91]), (1, [161, 251, 10, 70]))
-  right = RightOfWay { loader, deadline: 1000 }
-  expect propose(Legs.of(one_bay(), OldDispatch.find_routes(one_bay()), right), 4).starts == starts
+  legs = Legs.of(one_bay(), OldDispatch.find_routes(one_bay()))
+  expect propose(legs, 4, RightOfWay.of(legs, loader, 1000)).starts == starts
 }
 
 test "a loader with right of way never waits, and the plan is safe and has no slack" (
@@ -42,8 +41,8 @@ test "a loader with right of way never waits, and the plan is safe and has no sl
   mine = with_shifts(random_mine(seed, 8, others + 1), seed, 3)
   routes = OldDispatch.find_routes(mine)
   loader = pick % mine.loaders.size
-  legs = Legs.of(mine, routes, RightOfWay { loader, deadline: 1000 })
-  starts = propose(legs, each(1, 5)).starts
+  legs = Legs.of(mine, routes)
+  starts = propose(legs, each(1, 5), RightOfWay.of(legs, loader, 1000)).starts
   replay(mine, routes, legs.timetable(starts))
   expect running_order.close_up(legs, starts) == starts
   expect legs.timetable(starts).arrival(mine, loader)
@@ -53,9 +52,9 @@ test "a loader with right of way never waits, and the plan is safe and has no sl
 test "with any favour, its plan is safe and has no slack" (seed: u64, favour: Favour, pick: u8) {
   mine = with_shifts(random_mine(seed, 8, each(2, 6)), seed, 3)
   routes = OldDispatch.find_routes(mine)
-  right = RightOfWay { loader: pick % mine.loaders.size, deadline: 1000 }
-  legs = Legs.of(mine, routes, right)
-  starts = propose(legs, each(1, 5), favour).starts
+  legs = Legs.of(mine, routes)
+  right = RightOfWay.of(legs, pick % mine.loaders.size, 1000)
+  starts = propose(legs, each(1, 5), right, favour).starts
   replay(mine, routes, legs.timetable(starts))
   expect running_order.close_up(legs, starts) == starts
 }
@@ -63,6 +62,6 @@ test "with any favour, its plan is safe and has no slack" (seed: u64, favour: Fa
 test "with no favour, it plans as if nobody had right of way" (seed: u64) {
   mine = with_shifts(random_mine(seed, 8, 5), seed, 3)
   routes = OldDispatch.find_routes(mine)
-  legs = Legs.of(mine, routes, RightOfWay { loader: 1, deadline: 1000 })
-  expect propose(legs, 1, 0) == propose(Legs.of(mine, routes), 1)
+  legs = Legs.of(mine, routes)
+  expect propose(legs, 1, RightOfWay.of(legs, 1, 1000), 0) == propose(legs, 1)
 }

@@ -1,4 +1,5 @@
 import ./mine { Loader }
+import ./old_dispatch { Step }
 import ./samples { one_bay, random_mine, with_shifts }
 import ./timetable { Journey }
 
@@ -81,4 +82,14 @@ test "naming a parked loader leaves the others' plan as it is with no name" (see
   named = Comparison.plan(mine, Int(extra) + 1, 1)
   unnamed = Comparison.plan(mine, Int(extra) + 1)
   expect (named.new_plan, named.is_best) == (unnamed.new_plan, unnamed.is_best)
+}
+
+test "no plan is made if the old module sends a parked loader out and back" {
+  var mine = one_bay()
+  mine.loaders[0].to = mine.loaders[0].from
+  var routes = OldDispatch.find_routes(one_bay())
+  out = routes[0].steps[0]
+  routes[0].steps[1] = Step { ..out, from: out.to, to: out.from }
+  OldDispatch.find_routes.answer_next(routes)
+  expect Comparison.plan(mine, 100) fails Rejected.new_plan(:broken_trip(0))
 }

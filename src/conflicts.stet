@@ -1,15 +1,15 @@
 // Finds a conflict in a schedule, and the decisions that could settle it. Every safe plan meets at
 // least one of a conflict's choices, so a search that tries them all misses no plan.
-import ./legs { Bay, Hold, Legs }
+import ./legs { Bay, Hold, Legs, Mover }
 import ./schedule { Decision }
 
 pub data Conflict { choices: List<Decision> }
 
 // Looks along each of these loaders' routes in turn, and returns none if they're all in the clear.
-pub fn find(legs: Legs, starts: [Int], loaders: [Size]) -> Conflict? {
-  for loader in loaders {
-    trip = legs.trips[loader]
-    for leg in legs.all[trip.first_leg..trip.end_leg] {
+pub fn find(legs: Legs, starts: [Int], movers: [Mover]) -> Conflict? {
+  for mover in movers {
+    itinerary = legs.itineraries[mover]
+    for leg in legs.all[itinerary.first_leg..itinerary.end_leg] {
       for hold in leg.holds {
         if clash(legs, starts, hold) is some(conflict) { return conflict }
       }
@@ -31,7 +31,7 @@ pub fn earliest(legs: Legs, starts: [Int]) -> Conflict? {
     queue.sort_by_int(hold => starts[hold.leg] + hold.first)
     for i in 1..queue.size {
       (ahead, behind) = (queue[i - 1], queue[i])
-      if ahead.loader == behind.loader or goes_first(ahead, behind).is_met(starts) { continue }
+      if ahead.mover == behind.mover or goes_first(ahead, behind).is_met(starts) { continue }
       found.push((starts[behind.leg] + behind.first, either_first(ahead, behind)))
       break
     }
@@ -70,7 +70,7 @@ fn clash(legs: Legs, starts: [Int], hold: Hold) -> Conflict? {
   last = starts[hold.leg] + hold.last
   for other in legs.holds_by_resource[hold.resource] {
     start = starts[other.leg]
-    if start + other.first <= last and first <= start + other.last and other.loader != hold.loader {
+    if start + other.first <= last and first <= start + other.last and other.mover != hold.mover {
       return either_first(other, hold)
     }
   }

@@ -45,11 +45,10 @@ test "a conflict is found just when a replay fails, and its choices leave out no
   is_by_time = each(false, true)
   routes = OldDispatch.find_routes(mine)
   legs = Legs.of(mine, routes)
-  everyone = List.filled_by(mine.loaders.size, loader => Size(loader))
   var safe_plans = List<List<Int>>(), conflicts = Set<Conflict>()
   for starts in all_starts(mine.loaders.size) {
     is_safe = passes_replay(mine, routes, legs.timetable(starts))
-    found = if is_by_time { earliest(legs, starts) } else { find(legs, starts, everyone) }
+    found = if is_by_time { earliest(legs, starts) } else { find(legs, starts, legs.movers()) }
     expect (found is none) == is_safe
     if found is some(conflict) {
       expect not conflict.choices.any(choice => choice.is_met(starts))
@@ -75,8 +74,10 @@ test "in a shift, a conflict is found just when a replay fails" (seed: u64) {
   var starts = beam.propose(legs, 1).starts, rng = random.new(seed)
   for _ in 0..10 {
     expect (earliest(legs, starts) is none) == passes_replay(mine, routes, legs.timetable(starts))
-    trip = rng.choice(legs.trips) else return
-    for leg in rng.between(trip.first_leg, trip.end_leg)..trip.end_leg { starts[leg] += 1 }
+    itinerary = rng.choice(legs.itineraries) else return
+    for leg in rng.between(itinerary.first_leg, itinerary.end_leg)..itinerary.end_leg {
+      starts[leg] += 1
+    }
   }
 }
 

@@ -13,11 +13,12 @@ test "a trip is left out until a delayed loader is in the mine with it" {
   }
 
   var focus = Focus.new(Legs.of(mine, OldDispatch.find_routes(mine)))
+  movers = focus.legs.movers()
   focus.aim([0, 90, 10, 91, 182, 272, 400, 490])
-  expect focus.loaders == [0, 1] and focus.contenders == [0, 1]
+  expect focus.movers == movers[..2] and focus.contenders == movers[..2]
 
   expect focus.widen([0, 90, 10, 92, 182, 272, 400, 490])
-  expect focus.loaders == [0, 1, 2] and focus.contenders == [0, 1]
+  expect focus.movers == movers[..3] and focus.contenders == movers[..2]
   expect not focus.widen([0, 90, 10, 92, 182, 272, 400, 490])
 }
 
@@ -35,8 +36,8 @@ test "until it has to widen, it has the same times and conflicts as the whole mi
   var whole = running_order.keep(legs, plan, group)
   while not focus.widen(narrow.starts) {
     expect narrow.starts == whole.starts
-    found = conflicts.find(focus.legs, narrow.starts, focus.loaders)
-    expect found == conflicts.find(legs, whole.starts, everyone(legs))
+    found = conflicts.find(focus.legs, narrow.starts, focus.movers)
+    expect found == conflicts.find(legs, whole.starts, legs.movers())
     conflict = found else return
     decision = conflict.choices[rng.below(conflict.choices.size)]
     is_possible = whole.decide(decision)

@@ -1,89 +1,82 @@
 // Cuts routes into legs. A leg runs from one place where a loader may wait to the next, so the
 // second in which it starts fixes all of its moves. A loading or a tipping is a leg of its own. A
 // plan is then just a start for each leg.
-//
-// Parked loaders are left out, so that they can't sway the search. Here and in the search, a loader
-// is known by its position in Legs.trips.
 import ./mine { Mine, Spot }
 import ./old_dispatch { Route, Step }
 import ./timetable { Journey, Move, Timetable }
 
+// A mover is a loader that isn't parked. The search knows only these, so that a parked loader can't
+// sway it, and numbers them apart from the mine's loaders.
+pub type Mover = index of Legs.itineraries
+
 // A leg's use of a section, a mouth or a station, in seconds from the leg's start, including both
 // ends. `resource` is a position in Legs.holds_by_resource.
-pub data Hold { resource: Size, loader: Size, leg: Size, first: Int, last: Int }
+pub data Hold { resource: Size, mover: Mover, leg: Size, first: Int, last: Int }
 
 pub fn Hold.seconds(self) -> Int { @last + 1 - @first }
 
-pub data Leg { loader: Size, steps: List<Step>, seconds: Int, holds: List<Hold> }
+pub data Leg { mover: Mover, steps: List<Step>, seconds: Int, holds: List<Hold> }
 
-// A loader's legs, for one trip or a whole shift, are those from `first_leg` up to, but not
-// including, `end_leg`.
-pub data Trip { ready: Int, first_leg: Size, end_leg: Size }
+// A mover's legs, for one trip or a whole shift, are those from `first_leg` up to, but not
+// including, `end_leg`. `loader` is its position in the mine.
+pub data Itinerary { loader: Size, ready: Int, first_leg: Size, end_leg: Size }
 
 // Each of `arriving_legs` ends here, and the leg after it starts here.
 pub data Bay { room: Size, arriving_legs: List<Size> }
 
-// The others give way to `loader`, so long as everyone still arrives by `deadline`.
-pub data RightOfWay { loader: Size, deadline: Int }
-
 pub data Legs {
   has_shift: Bool,
-  right_of_way: RightOfWay?,
+  loader_count: Size,  // including those that are parked
   all: List<Leg>,
-  trips: List<Trip>,
-  is_parked: List<Bool>,       // by position in the mine
+  itineraries: List<Itinerary>,
   resources: Map<Spot, Size>,  // numbers the spots that some leg holds
   holds_by_resource: List<List<Hold>>,
   bays: Map<Size, Bay>,  // those that some leg ends at, by place
 }
 
-// The routes have to have passed a replay. `right_of_way` has the loader's position in the mine.
-pub fn Legs.of(mine: Mine, routes: [Route], right_of_way: RightOfWay? = none) -> Legs {
+// The routes have to have passed a replay.
+pub fn Legs.of(mine: Mine, routes: [Route]) -> Legs {
   var legs = Legs {
     has_shift: mine.loaders.any(loader => loader.shift is not none),
-    right_of_way: none,
+    loader_count: mine.loaders.size,
     all: [],
-    trips: [],
-    is_parked: routes.map(route => route.steps.is_empty()),
+    itineraries: [],
     resources: Map(),
     holds_by_resource: [],
     bays: Map(),
   }
 
-  for position, route in routes {
-    if legs.is_parked[position] { continue }
-    loader = legs.trips.size
-    if right_of_way is some(right) and right.loader == position {
-      legs.right_of_way = RightOfWay { ..right, loader }
-    }
-
+  for loader, route in routes {
+    if mine.loaders[loader].is_parked() { continue }
+    mover = Mover(legs.itineraries.size)
     first_leg = legs.all.size
     var first_step = 0
     for index, step in route.steps {
       if mine.places[step.to].kind is :junction { continue }
-      legs.add(mine, loader, route.steps[first_step..index + 1])
+      legs.add(mine, mover, route.steps[first_step..index + 1])
       first_step = index + 1
     }
 
-    legs.trips.push(Trip { ready: mine.loaders[position].ready, first_leg, end_leg: legs.all.size })
+    ready = mine.loaders[loader].ready
+    legs.itineraries.push(Itinerary { loader, ready, first_leg, end_leg: legs.all.size })
   }
 
   legs
 }
 
-fn Legs.add(edit self, mine: Mine, loader: Size, steps: [Step]) {
+fn Legs.add(edit self, mine: Mine, mover: Mover, steps: [Step]) {
   leg = @all.size
   var holds = List<Hold>(), seconds = 0
   if @mouth(mine, steps[0].from) is some(resource) {
-    holds.push(Hold { resource, loader, leg, first: 0, last: 0 })
+    holds.push(Hold { resource, mover, leg, first: 0, last: 0 })
   }
 
   for step in steps {
     end = seconds + step.seconds
     spot: Spot = if step.action is :drive(section) { :section(section) } else { :station(step.to) }
-    holds.push(Hold { resource: @resource(spot), loader, leg, first: seconds, last: end })
+    holds.push(Hold { resource: @resource(spot), mover, leg, first: seconds, last: end })
     if @mouth(mine, step.to) is some(resource) {
-      holds.push(Hold { resource, loader, leg, first: end, last: end })
+      holds.push(Hold { resource, mover, leg, first: end, last: end })
     }
 
     seconds = end
@@ -95,7 +88,7 @@ fn Legs.add(edit self, mine: Mine, loader: Size, steps: [Step]) {
     @bays.get_or_insert(stop, Bay { room, arriving_legs: [] }).arriving_legs.push(leg)
   }
 
-  @all.push(Leg { loader, steps, seconds, holds })
+  @all.push(Leg { mover, steps, seconds, holds })
 }
 
 // Anyone may drive through a station, so there's nothing to hold there.
@@ -110,12 +103,19 @@ fn Legs.resource(edit self, spot: Spot) -> Size {
   @holds_by_resource.size - 1
 }
 
-// Lists just these loaders' legs at each resource and bay, though the others' stay in `all`.
-pub fn Legs.list_only(edit self, loaders: [Size]) {
+pub fn Legs.movers(self) -> List<Mover> { List.filled_by(@itineraries.size, index => Mover(index)) }
+
+// Returns none if the loader at this position in the mine is parked.
+pub fn Legs.mover_of(self, loader: Size) -> Mover? {
+  Mover(try @itineraries.find_where(itinerary => itinerary.loader == loader))
+}
+
+// Lists just these movers' legs at each resource and bay, though the others' stay in `all`.
+pub fn Legs.list_only(edit self, movers: [Mover]) {
   for edit holds in @holds_by_resource { holds.clear() }
   for _, edit bay in @bays { bay.arriving_legs.clear() }
-  for loader in loaders {
-    for index in @trips[loader].first_leg..@trips[loader].end_leg {
+  for mover in movers {
+    for index in @itineraries[mover].first_leg..@itineraries[mover].end_leg {
       leg = @all[index]
       for hold in leg.holds { @holds_by_resource[hold.resource].push(hold) }
       if edit @bays.get(leg.steps[leg.steps.size - 1].to) is some(bay) {
@@ -125,28 +125,24 @@ pub fn Legs.list_only(edit self, loaders: [Size]) {
   }
 }
 
-pub fn Legs.section_count(self, loader: Size) -> Int {
-  trip = @trips[loader]
-  @all[trip.first_leg..trip.end_leg].sum(leg => leg.steps.size)
+pub fn Legs.section_count(self, mover: Mover) -> Int {
+  itinerary = @itineraries[mover]
+  @all[itinerary.first_leg..itinerary.end_leg].sum(leg => leg.steps.size)
 }
 
-pub fn Legs.arrival(self, starts: [Int], trip: Trip) -> Int {
-  last = trip.end_leg - 1
+pub fn Legs.arrival(self, starts: [Int], itinerary: Itinerary) -> Int {
+  last = itinerary.end_leg - 1
   starts[last] + @all[last].seconds
 }
 
 pub fn Legs.timetable(self, starts: [Int]) -> Timetable {
-  var journeys = List.filled(@trips.size, Journey { moves: [] })
+  var journeys = List.filled(@loader_count, Journey { moves: [] })
   for index, leg in @all {
     var now = starts[index]
     for step in leg.steps {
-      journeys[leg.loader].moves.push(Move.through(step, now))
+      journeys[@itineraries[leg.mover].loader].moves.push(Move.through(step, now))
       now += step.seconds
     }
-  }
-
-  for position, is_parked in @is_parked {
-    if is_parked { journeys.insert(position, Journey { moves: [] }) }
   }
 
   Timetable { journeys }
@@ -155,7 +151,8 @@ pub fn Legs.timetable(self, starts: [Int]) -> Timetable {
 // Returns the second in which each leg starts, in a timetable for the same routes.
 pub fn Legs.starts_in(self, timetable: Timetable) -> List<Int> {
   var starts = List<Int>()
-  for journey in timetable.journeys {
+  for itinerary in @itineraries {
+    journey = timetable.journeys[itinerary.loader]
     var move = 0
     while move < journey.moves.size {
       step_count = @all[starts.size].steps.size

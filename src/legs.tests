@@ -9,7 +9,7 @@ fn holds_of(legs: Legs, leg: Size) -> List<(Spot, Int, Int)> {
 
 test "a leg runs on through a junction, and holds it for one second" {
   legs = legs_of(crossroads(:junction))
-  expect legs.all.map(leg => (leg.loader, leg.seconds)) == [(0, 20), (1, 20)]
+  expect legs.all.map(leg => (Int(leg.mover), leg.seconds)) == [(0, 20), (1, 20)]
   expect holds_of(legs, 0) == [(:section(0), 0, 10), (:mouth(4), 10, 10), (:section(1), 10, 20)]
 }
 

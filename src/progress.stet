@@ -1,9 +1,10 @@
 // What every search keeps track of: the best plan so far, and how many branches it has left.
+import ./cost { Cost, RightOfWay }
 import ./legs { Legs }
-import ./schedule { Cost }
 
 pub type Progress {
   pub readonly legs: read Legs,
+  pub readonly right_of_way: RightOfWay?,
   pub readonly best_starts: List<Int>,
   pub readonly best_cost: Cost,
   pub branches_left: Size,
@@ -23,16 +24,22 @@ Nobody is Onlooker {
 default Onlooker = Nobody {}
 
 // `starts` is the plan to beat, and has to be safe.
-pub fn Progress.new(legs: Legs, starts: [Int], max_branches: Size) -> Progress {
+pub fn Progress.new(
+  legs: Legs,
+  starts: [Int],
+  max_branches: Size,
+  right_of_way: RightOfWay? = none,
+) -> Progress {
   Progress {
     legs,
+    right_of_way,
     best_starts: starts,
-    best_cost: Cost.of(legs, starts),
+    best_cost: Cost.of(legs, starts, right_of_way),
     branches_left: max_branches,
   }
 }
 
-pub fn Progress.cost_of(self, starts: [Int]) -> Cost { Cost.of(@legs, starts) }
+pub fn Progress.cost_of(self, starts: [Int]) -> Cost { Cost.of(@legs, starts, @right_of_way) }
 
 // Takes all that's left, if that's less than the price.
 pub fn Progress.spend(edit self, price: Int) { @branches_left = max(@branches_left - price, 0) }

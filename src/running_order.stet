@@ -2,14 +2,16 @@
 // rest. The rest keep their order everywhere, but not their times: they move up into any gap that's
 // left, and can be pushed back.
 import ./conflicts
-import ./legs { Bay, Hold, Legs }
+import ./legs { Bay, Hold, Legs, Mover }
 import ./schedule { Decision, Schedule }
+
+type IsKept = SideTable<Mover, Bool>
 
 // Returns a schedule in which every conflict involves one of the `freed` loaders. `starts` has to
 // be a safe plan.
-pub fn keep(legs: Legs, starts: [Int], freed: [Size]) -> Schedule {
-  var is_kept = List.filled(legs.trips.size, true), decisions = List<Decision>()
-  for loader in freed { is_kept[loader] = false }
+pub fn keep(legs: Legs, starts: [Int], freed: [Mover]) -> Schedule {
+  var is_kept = IsKept.filled(legs.itineraries, true), decisions = List<Decision>()
+  for mover in freed { is_kept[mover] = false }
   for holds in legs.holds_by_resource { decisions.append(queue_order(starts, is_kept, holds)) }
   for _, bay in legs.bays { decisions.append(bay_order(legs, starts, is_kept, bay)) }
 
@@ -26,11 +28,11 @@ pub fn keep(legs: Legs, starts: [Int], freed: [Size]) -> Schedule {
 // Returns the plan in which every leg starts as early as it can, while the order at each section,
 // mouth and station stays as it is in `starts`. That has to be a safe plan.
 pub fn close_up(legs: Legs, starts: [Int]) -> List<Int> {
-  is_kept = List.filled(legs.trips.size, true)
+  is_kept = IsKept.filled(legs.itineraries, true)
   var decisions = legs.holds_by_resource.flat_map(holds => queue_order(starts, is_kept, holds))
   for _, bay in legs.bays { decisions.append(when_full(legs, starts, bay)) }
-  for trip in legs.trips {
-    for later in trip.first_leg + 1..trip.end_leg {
+  for itinerary in legs.itineraries {
+    for later in itinerary.first_leg + 1..itinerary.end_leg {
       decisions.push(Decision { earlier: later - 1, later, gap: legs.all[later - 1].seconds })
     }
   }
@@ -66,11 +68,11 @@ fn when_full(legs: Legs, starts: [Int], bay: Bay) -> List<Decision> {
 }
 
 // At a section, a mouth or a station, each loader follows the one that it followed before.
-fn queue_order(starts: [Int], is_kept: [Bool], holds: [Hold]) -> List<Decision> {
-  var queue = holds.filter(hold => is_kept[hold.loader]), decisions = List<Decision>()
+fn queue_order(starts: [Int], is_kept: IsKept, holds: [Hold]) -> List<Decision> {
+  var queue = holds.filter(hold => is_kept[hold.mover]), decisions = List<Decision>()
   queue.sort_by_int(hold => starts[hold.leg] + hold.first)
   for i in 1..queue.size {
-    if queue[i - 1].loader != queue[i].loader {
+    if queue[i - 1].mover != queue[i].mover {
       decisions.push(conflicts.goes_first(queue[i - 1], queue[i]))
     }
   }
@@ -80,8 +82,8 @@ fn queue_order(starts: [Int], is_kept: [Bool], holds: [Hold]) -> List<Decision> 
 
 // A loader that drove past the bay still does. One that waited there takes an unused berth, or else
 // the one that was emptied first.
-fn bay_order(legs: Legs, starts: [Int], is_kept: [Bool], bay: Bay) -> List<Decision> {
-  var queue = bay.arriving_legs.filter(leg => is_kept[legs.all[leg].loader])
+fn bay_order(legs: Legs, starts: [Int], is_kept: IsKept, bay: Bay) -> List<Decision> {
+  var queue = bay.arriving_legs.filter(leg => is_kept[legs.all[leg].mover])
   queue.sort_by_int(leg => starts[leg] + legs.all[leg].seconds)
 
   var berths = List<Size>(), decisions = List<Decision>()

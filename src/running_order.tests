@@ -7,7 +7,7 @@ import ./timetable { Timetable }
 test "a kept loader moves up into the gap that a freed one leaves" {
   legs = Legs.of(one_bay(), OldDispatch.find_routes(one_bay()))
   expect keep(legs, [0, 90, 500, 560], []).starts == [0, 90, 151, 211]
-  expect keep(legs, [0, 90, 500, 560], [0]).starts == [0, 90, 10, 70]
+  expect keep(legs, [0, 90, 500, 560], [Mover(0)]).starts == [0, 90, 10, 70]
 }
 
 test "kept loaders have no conflicts with each other, and are no later" (seed: u64) {
@@ -15,7 +15,7 @@ test "kept loaders have no conflicts with each other, and are no later" (seed: u
   baseline = Timetable.in_stages(routes, OldDispatch.reserve_routes(mine, routes))
   legs = Legs.of(mine, routes)
   before = legs.starts_in(search.improve(mine, routes, baseline, 500).timetable)
-  freed: List<Size> = if legs.is_parked[7] { [] } else { [legs.trips.size - 1] }
+  freed: List<Mover> = if legs.mover_of(7) is some(last) { [last] } else { [] }
   after = keep(legs, before, freed).starts
   for leg, start in after { expect start <= before[leg] }
 

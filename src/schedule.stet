@@ -6,35 +6,6 @@ pub data Decision { earlier: Size, later: Size, gap: Int }
 
 pub fn Decision.is_met(self, starts: [Int]) -> Bool { starts[@later] >= starts[@earlier] + @gap }
 
-// Plans are ranked by these fields, in order. A decision can only delay loaders, so it never lowers
-// a cost. The first two are 0 unless a loader has right of way.
-pub data Cost {
-  overrun: Int = 0,           // how far the last arrival is past the deadline
-  favoured_arrival: Int = 0,  // of the loader that has right of way
-  last_arrival: Int,
-  total: i128,
-}
-
-Cost is Ordered
-
-pub fn Cost.of(legs: Legs, starts: [Int]) -> Cost {
-  var cost = Cost { last_arrival: 0, total: 0 }
-  for trip in legs.trips {
-    arrival = legs.arrival(starts, trip)
-    cost.last_arrival = max(cost.last_arrival, arrival)
-    cost.total += arrival
-  }
-
-  if legs.right_of_way is some(right) {
-    cost.overrun = max(cost.last_arrival - right.deadline, 0)
-    cost.favoured_arrival = legs.arrival(starts, legs.trips[right.loader])
-  }
-
-  cost
-}
-
-pub fn Cost.is_in_time(self) -> Bool { @overrun == 0 }
-
 type Change = decided(earlier: Size) | delayed(leg: Size, previous_start: Int)
 
 data Delay { leg: Size, seconds: Int, start: Int }
@@ -50,11 +21,11 @@ pub type Schedule {
 // Each loader drives as if it were alone in the mine.
 pub fn Schedule.new(legs: Legs) -> Schedule {
   var starts = List<Int>(), decisions_from = List.filled(legs.all.size, List<Decision>())
-  for trip in legs.trips {
-    var now = trip.ready
-    for leg in trip.first_leg..trip.end_leg {
+  for itinerary in legs.itineraries {
+    var now = itinerary.ready
+    for leg in itinerary.first_leg..itinerary.end_leg {
       gap = legs.all[leg].seconds
-      if leg + 1 < trip.end_leg {
+      if leg + 1 < itinerary.end_leg {
         decisions_from[leg].push(Decision { earlier: leg, later: leg + 1, gap })
       }
 

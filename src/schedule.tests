@@ -1,3 +1,4 @@
+import ./cost { Cost }
 import ./old_dispatch { OldDispatch }
 import ./samples { one_bay }
 

@@ -2,7 +2,8 @@
 // there it takes turns with a beam search.
 import ./beam
 import ./conflicts
-import ./legs { Legs, RightOfWay }
+import ./cost { RightOfWay }
+import ./legs { Legs, Mover }
 import ./mine { Mine }
 import ./old_dispatch { Route }
 import ./progress { Onlooker, Progress }
@@ -43,9 +44,14 @@ pub fn improve(
   max_branches: Size,
   first: Size? = none,
 ) -> Found {
-  deadline = baseline.last_arrival(mine)
-  legs = Legs.of(mine, routes, first.map(loader => RightOfWay { loader, deadline }))
-  var search = Search.new(legs, baseline, max_branches)
+  legs = Legs.of(mine, routes)
+  right_of_way = if first is some(loader) {
+    RightOfWay.of(legs, loader, baseline.last_arrival(mine))
+  } else {
+    none
+  }
+
+  var search = Search.new(legs, baseline, max_branches, right_of_way)
 
   // Even with no branches, the tree would take a plan in which nobody meets.
   if first is not none and max_branches == 0 {
@@ -58,8 +64,8 @@ pub fn improve(
   is_best = search.run(legs)
 
   // A search that favours nobody may happen to do more for that loader, unless nothing could.
-  if legs.right_of_way is some(right) and not is_best and not search.has_clear_way {
-    unfavoured = best_unfavoured(Legs.of(mine, routes), baseline, max_branches, right.loader)
+  if right_of_way is some(right) and not is_best and not search.has_clear_way {
+    unfavoured = best_unfavoured(legs, baseline, max_branches, right.mover)
     _ = search.progress.consider(unfavoured)
   }
 
@@ -68,10 +74,10 @@ pub fn improve(
 
 // Runs the search in which nobody goes first, and returns the plan along its way that's best for
 // this loader. Its last plan wouldn't do, since more branches can make any one loader later there.
-fn best_unfavoured(legs: Legs, baseline: Timetable, max_branches: Size, loader: Size) -> List<Int> {
+fn best_unfavoured(legs: Legs, baseline: Timetable, max_branches: Size, mover: Mover) -> List<Int> {
   var search = Search.new(legs, baseline, max_branches)
   var watch = Watch {
-    last_leg: legs.trips[loader].end_leg - 1,
+    last_leg: legs.itineraries[mover].end_leg - 1,
     starts: search.progress.best_starts,
   }
 
@@ -79,8 +85,13 @@ fn best_unfavoured(legs: Legs, baseline: Timetable, max_branches: Size, loader: 
   watch.starts
 }
 
-fn Search.new(legs: Legs, baseline: Timetable, max_branches: Size) -> Search {
-  Search { progress: Progress.new(legs, legs.starts_in(baseline), max_branches) }
+fn Search.new(
+  legs: Legs,
+  baseline: Timetable,
+  max_branches: Size,
+  right_of_way: RightOfWay? = none,
+) -> Search {
+  Search { progress: Progress.new(legs, legs.starts_in(baseline), max_branches, right_of_way) }
 }
 
 // Returns true if it tried everything.
@@ -88,8 +99,9 @@ fn Search.run(edit self, legs: Legs) -> Bool {
   if legs.has_shift { return @replan_shift(legs) }
 
   // In a large mine, the groups might never get round to the loader that goes first.
-  if legs.right_of_way is not none {
-    @has_clear_way = @progress.consider(beam.propose(legs, 1).starts).is_in_time()
+  if @progress.right_of_way is not none {
+    @has_clear_way =
+      @progress.consider(beam.propose(legs, 1, @progress.right_of_way).starts).is_in_time()
   }
 
   trip_search.run(edit @progress)
@@ -122,10 +134,10 @@ fn Search.replan_shift(edit self, legs: Legs) -> Bool {
   var tree = full_tree(legs), width = 1, turn = 0
   while not explore(edit @progress, edit tree, turn) {
     // One branch is enough for the narrowest beam, so that even the largest mine gets its plan.
-    turn = width * (legs.all.size * legs.trips.size).ceil_div(looks_per_branch)
+    turn = width * (legs.all.size * legs.itineraries.size).ceil_div(looks_per_branch)
     if @progress.branches_left < (if width == 1 { 1 } else { turn }) { return false }
     @progress.spend(turn)
-    proposal = beam.propose(legs, width)
+    proposal = beam.propose(legs, width, @progress.right_of_way)
     is_in_time = @progress.consider(proposal.starts).is_in_time()
     if width == 1 { @has_clear_way = is_in_time }
     if not is_in_time and not @compromise(legs, width, turn) { return false }
@@ -147,7 +159,9 @@ fn Search.compromise(edit self, legs: Legs, width: Size, turn: Int) -> Bool {
   while enough + 1 < too_much {
     if @progress.branches_left < price { return false }
     @progress.branches_left -= price
-    is_in_time = @progress.consider(beam.propose(legs, width, favour).starts).is_in_time()
+    is_in_time = @progress.consider(
+      beam.propose(legs, width, @progress.right_of_way, favour).starts
+    ).is_in_time()
     if is_in_time { enough = favour } else if favour > 0 { too_much = favour }
     favour = (enough + too_much) / 2
     price = turn

@@ -24,8 +24,13 @@ fn rank(mine: Mine, timetable: Timetable) -> (Int, Int) {
 }
 
 // Runs the full tree, with no groups or beams to help it.
-fn tree_alone(legs: Legs, baseline: Timetable, max_branches: Size = 1_000_000) -> Found {
-  var progress = Progress.new(legs, legs.starts_in(baseline), max_branches)
+fn tree_alone(
+  legs: Legs,
+  baseline: Timetable,
+  max_branches: Size = 1_000_000,
+  right: RightOfWay? = none,
+) -> Found {
+  var progress = Progress.new(legs, legs.starts_in(baseline), max_branches, right)
   is_best = if legs.has_shift {
     var tree = full_tree(legs)
     explore(edit progress, edit tree, max_branches)
@@ -122,13 +127,13 @@ test "wherever it's stopped, no step of a shift could begin sooner" (seed: u64, 
   max_branches = each(1, Int(extra) + 1)
   found = each(plan(mine, max_branches), plan_with_first(mine, 1, max_branches))
   starts = legs.starts_in(found.timetable)
-  for trip in legs.trips {
-    for first in trip.first_leg..trip.end_leg {
+  for itinerary in legs.itineraries {
+    for first in itinerary.first_leg..itinerary.end_leg {
       var sooner = copy starts
-      for leg in first..trip.end_leg {
+      for leg in first..itinerary.end_leg {
         sooner[leg] -= 1
         expect replay(mine, routes, legs.timetable(sooner)) fails
-        if leg + 1 < trip.end_leg and starts[leg + 1] > starts[leg] + legs.all[leg].seconds {
+        if leg + 1 < itinerary.end_leg and starts[leg + 1] > starts[leg] + legs.all[leg].seconds {
           break
         }
       }
@@ -316,9 +321,9 @@ test "it finds the best plan that there is with one loader first" (seed: u64, pi
   expect found.is_best and rank_with_first(mine, first, found.timetable) == best
 
   // The full tree has to get there alone too, since `is_best` relies on that.
-  right = RightOfWay { loader: first, deadline: old_plan(mine).last_arrival(mine) }
-  legs = Legs.of(mine, OldDispatch.find_routes(mine), right)
-  alone = tree_alone(legs, old_plan(mine))
+  legs = Legs.of(mine, OldDispatch.find_routes(mine))
+  right = RightOfWay.of(legs, first, old_plan(mine).last_arrival(mine))
+  alone = tree_alone(legs, old_plan(mine), right: right)
   expect alone.is_best and rank_with_first(mine, first, alone.timetable) == best
 }
 

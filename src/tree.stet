@@ -4,8 +4,9 @@
 //
 // The search that uses a tree gives it `next_conflict`, which picks the conflict to settle next.
 import ./conflicts { Conflict }
+import ./cost { Cost }
 import ./progress { Progress }
-import ./schedule { Cost, Decision, Schedule }
+import ./schedule { Decision, Schedule }
 
 pub type Tree {
   schedule: Schedule,

@@ -4,6 +4,7 @@
 import random
 import ./conflicts
 import ./focus { Focus }
+import ./legs { Mover }
 import ./progress { Progress }
 import ./running_order
 import ./schedule { Schedule }
@@ -26,18 +27,18 @@ pub fn run(edit progress: Progress) -> Bool {
 fn replan_groups(edit progress: Progress, edit focus: Focus) {
   var rng = random.new(1)  // The seed is fixed, so that one mine always gets the same plan.
   focus.aim(progress.best_starts)
-  var loaders = copy focus.contenders, largest_group = 1, idle_rounds = 0
-  while largest_group < loaders.size and progress.branches_left > 0 {
+  var movers = copy focus.contenders, largest_group = 1, idle_rounds = 0
+  while largest_group < movers.size and progress.branches_left > 0 {
     progress.spend(1)  // The choice of a group is a branch too, so every round costs something.
-    rng.shuffle(edit loaders)
-    group = loaders[..rng.between(1, largest_group)]
+    rng.shuffle(edit movers)
+    group = movers[..rng.between(1, largest_group)]
     idle_rounds += 1
     if replan_group(edit progress, edit focus, group) is :better(starts) {
       progress.adopt(starts)
       focus.aim(starts)
-      loaders = copy focus.contenders
+      movers = copy focus.contenders
       idle_rounds = 0
-    } else if idle_rounds == idle_rounds_per_loader * loaders.size {
+    } else if idle_rounds == idle_rounds_per_loader * movers.size {
       idle_rounds = 0
       largest_group += 1
     }
@@ -46,9 +47,9 @@ fn replan_groups(edit progress: Progress, edit focus: Focus) {
 
 // Plans the group again around the rest. If the focus widens, the loaders that it takes in have to
 // keep their order too, so this starts over, and gets back the branches that it had spent.
-fn replan_group(edit progress: Progress, edit focus: Focus, group: [Size]) -> Outcome {
+fn replan_group(edit progress: Progress, edit focus: Focus, group: [Mover]) -> Outcome {
   // A loader has to get past each of the others, and through each section of its route.
-  obstacles = group.sum(loader => focus.legs.trips.size + focus.legs.section_count(loader))
+  obstacles = group.sum(mover => focus.legs.itineraries.size + focus.legs.section_count(mover))
   branches_left = progress.branches_left
   loop {
     var tree = Tree.new(running_order.keep(focus.legs, progress.best_starts, group))
@@ -72,7 +73,7 @@ pub fn replan_everyone(edit progress: Progress, edit focus: Focus) -> Bool {
     progress.branches_left,
     next_conflict: starts => {
       while focus.widen(starts) {}
-      conflicts.find(focus.legs, starts, focus.loaders)
+      conflicts.find(focus.legs, starts, focus.movers)
     },
     // Closing the plan up, as a shift's is, would change the reports that these mines get.
     finish: starts => starts,
