@@ -35,5 +35,3 @@ pub fn Cost.of(legs: Legs, starts: [Int], right_of_way: RightOfWay? = none) -> C
 
   cost
 }
-
-pub fn Cost.is_in_time(self) -> Bool { @overrun == 0 }

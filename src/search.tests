@@ -30,10 +30,11 @@ fn tree_alone(
   max_branches: Size = 1_000_000,
   right: RightOfWay? = none,
 ) -> Found {
-  var progress = Progress.new(legs, legs.starts_in(baseline), max_branches, right)
+  var progress = Progress.new(legs, legs.starts_in(baseline), max_branches)
+  if right is some(given) { progress.rank_by(given) }
   is_best = if legs.has_shift {
-    var tree = full_tree(legs)
-    explore(edit progress, edit tree, max_branches)
+    var tree = shift_search.full_tree(legs)
+    shift_search.explore(edit progress, edit tree, max_branches)
   } else {
     var focus = Focus.new(legs)
     trip_search.replan_everyone(edit progress, edit focus)
@@ -243,7 +244,7 @@ test "a busy mine gains, though its tree is far too large to finish" {
 test "no single branch makes a long shift worse" {
   var mine = with_shifts(random_mine(each(1, 2, 3), 12, 4), 1, 12)
   var before = rank(mine, plan(mine, 0).timetable)
-  expect Legs.of(mine, OldDispatch.find_routes(mine)).all.size > legs_per_branch
+  expect Legs.of(mine, OldDispatch.find_routes(mine)).all.size > shift_search.legs_per_branch
   for max_branches in 1..300 {
     after = rank(mine, plan(mine, max_branches).timetable)
     expect after <= before
