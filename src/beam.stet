@@ -4,14 +4,10 @@
 //
 // A draft can't deadlock, since a loader that finds a bay full drives on to the next stop with
 // room.
-//
-// A loader with right of way books its legs before anyone else goes, with no waits. The others fit
-// their runs into the gaps that it leaves, and it doesn't need the bays where they wait for one.
-// If that would end the plan too late, it can be given less. A tunnel then stands idle for it only
-// so long as all that's still to go through would fit before the deadline.
+import ./bookings { Bookings }
 import ./cost { Cost, RightOfWay }
-import ./legs { Hold, Legs, Mover }
-import ./schedule { Schedule }
+import ./legs { Itinerary, Legs, Mover }
+import ./pace { Pace }
 
 // Every leg starts as early as the plan's order allows. If `could_widen` is false, no draft was
 // dropped for lack of room.
@@ -36,20 +32,13 @@ data Use { mover: Mover, free_from: Int, waiting: Size }
 // Drafts share their past, as a chain of these in Beam.choices.
 data Choice { run: Run, previous: Size? }
 
-// Some seconds, including both ends.
-data Span { first: Int, last: Int }
-
 data Draft {
   stopped_at: SideTable<Mover, Int>,
   runs: SideTable<Mover, Run>,
   uses: List<Use>,  // by resource
   choice: Choice?,
   outlook: (F64, i128),
-
-  // By resource, the second by which its latest hold has to end, to leave time for those that are
-  // still to be planned. It's empty unless drafts are judged by the deadline.
-  due: List<Int> = [],
-  overrun: Int = 0,  // the most by which any hold has missed that
+  pace: Pace? = none,  // if drafts are judged by a deadline
 }
 
 type Beam {
@@ -59,8 +48,7 @@ type Beam {
   first_ready: Int,
   leans: SideTable<Mover, Int>,  // seconds that are added to each arrival to judge a draft
   choices: List<Choice>,
-  bookings: List<List<Span>> = [],  // by resource and in order of time, if anyone has booked
-  no_gaps: Map<(Size, Size), Span> = Map(),  // when a run of legs is known to meet a booking
+  bookings: Bookings? = none,
 }
 
 // With hundreds of loaders queuing for one tunnel, trying each of them would be too slow.
@@ -100,7 +88,7 @@ pub fn propose(
 // Puts the most promising first. Where every loader has got equally far in two, it keeps one.
 fn distinct(take drafts: List<Draft>) -> List<Draft> {
   var seen = Set<List<Size>>(), kept = List<Draft>()
-  drafts.sort_by(draft => (draft.overrun, draft.outlook))
+  drafts.sort_by(draft => (draft.pace?.overrun else 0, draft.outlook))
   for draft in take drafts {
     progress = draft.runs.items.map(run => run.first_leg)
     if seen.has(progress) { continue }
@@ -112,17 +100,10 @@ fn distinct(take drafts: List<Draft>) -> List<Draft> {
 }
 
 fn Beam.new(legs: Legs) -> Beam {
-  var seconds_left = legs.all.map(leg => leg.seconds)
-  for itinerary in legs.itineraries {
-    for leg in reverse itinerary.first_leg + 1..itinerary.end_leg {
-      seconds_left[leg - 1] += seconds_left[leg]
-    }
-  }
-
   Beam {
     legs,
-    rooms: legs.all.map(leg => legs.bays.get(leg.steps[leg.steps.size - 1].to)?.room),
-    seconds_left,
+    rooms: legs.all.map(leg => legs.room_after(leg)),
+    seconds_left: legs.seconds_left(),
     first_ready: legs.itineraries.map(itinerary => itinerary.ready).min() else 0,
     leans: SideTable.filled(legs.itineraries, 0),
     choices: [],
@@ -151,44 +132,18 @@ fn Beam.first_draft(edit self) -> Draft {
 fn Beam.give_way(edit self, edit draft: Draft, right: RightOfWay, favour: Favour) -> Int {
   span = i128(right.deadline - @first_ready)
   @leans[right.mover] = Int(span * min(favour, half_favour) / half_favour)
-  if 0 < favour <= half_favour {
-    draft.due = @legs.holds_by_resource.map(holds => right.deadline - @seconds_needed(holds))
-  }
+  if 0 < favour <= half_favour { draft.pace = Pace.new(@legs, right.deadline) }
 
-  // What's booked ends at a station, where waiting takes nobody's room.
-  itinerary = @legs.itineraries[right.mover]
-  var count = (itinerary.end_leg - itinerary.first_leg) * max(favour - half_favour, 0) / half_favour
-  while count > 0 and @rooms[itinerary.first_leg + count - 1] is not none { count -= 1 }
-  if count > 0 { @book(edit draft, right.mover, itinerary.first_leg + count) }
-
-  count
-}
-
-// Returns how long it takes, at the least, for a resource's holds to follow each other and for the
-// loader that comes last to arrive.
-fn Beam.seconds_needed(self, holds: [Hold]) -> Int {
-  to_arrive = holds.map(hold => @seconds_left[hold.leg] - hold.last).min()
-  holds.sum(hold => hold.seconds()) + (to_arrive else panic("some leg holds each resource"))
-}
-
-// Plans the loader's first legs, up to `end_leg`, without a pause.
-fn Beam.book(edit self, edit draft: Draft, mover: Mover, end_leg: Size) {
-  itinerary = @legs.itineraries[mover]
-  starts = Schedule.new(@legs).starts
-  @bookings = List.filled(@legs.resources.size, List<Span>())
-  for leg in itinerary.first_leg..end_leg {
-    for hold in @legs.all[leg].holds {
-      booking = Span { first: starts[leg] + hold.first, last: starts[leg] + hold.last }
-      @bookings[hold.resource].push(booking)
-    }
-  }
-
-  ends = starts[end_leg - 1] + @legs.all[end_leg - 1].seconds
-  run = Run { first_leg: itinerary.first_leg, end_leg, begins: itinerary.ready, ends }
-  draft.stopped_at[mover] = ends
-  draft.runs[mover].first_leg = end_leg
+  Itinerary { ready, first_leg, end_leg, .. } = @legs.itineraries[right.mover]
+  most_legs = (end_leg - first_leg) * max(favour - half_favour, 0) / half_favour
+  @bookings = Bookings.of(@legs, right.mover, most_legs)
+  booked = @bookings else return 0
+  run = Run { first_leg, end_leg: booked.end_leg, begins: ready, ends: booked.ends }
+  draft.stopped_at[right.mover] = run.ends
+  draft.runs[right.mover].first_leg = run.end_leg
   draft.choice = Choice { run, previous: none }
   @look_ahead(edit draft)
+  run.end_leg - run.first_leg
 }
 
 // Returns the loader that could go soonest, and the others that it would hold up by going.
@@ -229,10 +184,7 @@ fn Beam.let_go(edit self, take draft: Draft, mover: Mover, previous: Size?) -> D
     for hold in leg.holds {
       draft.uses[hold.resource].mover = mover
       draft.uses[hold.resource].free_from = now + hold.last + 1
-      if edit draft.due.get(hold.resource) is some(due) {
-        due += hold.seconds()
-        draft.overrun = max(draft.overrun, now + hold.last - due)
-      }
+      if edit draft.pace is some(pace) { pace.add(hold, now) }
     }
 
     now += leg.seconds
@@ -288,44 +240,8 @@ fn Beam.next_run(edit self, draft: Draft, mover: Mover) -> Run {
     if draft.uses[@mouth_after(leg)].waiting < room { break }
   }
 
-  if not @bookings.is_empty() { begins = @first_gap(first_leg, end_leg, begins) }
+  if edit @bookings is some(bookings) { begins = bookings.first_gap(first_leg, end_leg, begins) }
   Run { first_leg, end_leg, begins, ends: begins + seconds }
-}
-
-// Returns the first second from `earliest` on in which a run of these legs meets no booking. That
-// may be a whole shift away, and each draft asks again, so the last answer is remembered.
-fn Beam.first_gap(edit self, first_leg: Size, end_leg: Size, earliest: Int) -> Int {
-  var begins = earliest
-  while @delay_by_booking(first_leg, end_leg, begins) is some(delay) {
-    begins += delay
-    if @no_gaps.get((first_leg, end_leg)) is some(span) and span.first <= begins <= span.last {
-      begins = span.last + 1
-    }
-  }
-
-  if begins > earliest {
-    @no_gaps[(first_leg, end_leg)] = Span { first: earliest, last: begins - 1 }
-  }
-
-  begins
-}
-
-// If a run of these legs would meet a booking, returns how much later it has to begin to follow it.
-fn Beam.delay_by_booking(self, first_leg: Size, end_leg: Size, begins: Int) -> Int? {
-  var now = begins
-  for leg in @legs.all[first_leg..end_leg] {
-    for hold in leg.holds {
-      bookings = @bookings[hold.resource]
-      next = bookings.partition_point(booking => booking.last < now + hold.first)
-      if bookings.get(next) is some(booking) and booking.first <= now + hold.last {
-        return booking.last + 1 - (now + hold.first)
-      }
-    }
-
-    now += leg.seconds
-  }
-
-  none
 }
 
 // Returns the choice's position in `choices`.

@@ -130,6 +130,23 @@ pub fn Legs.section_count(self, mover: Mover) -> Int {
   @all[itinerary.first_leg..itinerary.end_leg].sum(leg => leg.steps.size)
 }
 
+// If the leg ends at a bay, returns how many that holds.
+pub fn Legs.room_after(self, leg: Leg) -> Size? {
+  @bays.get(leg.steps[leg.steps.size - 1].to)?.room
+}
+
+// Returns, by leg, the seconds from its start until its loader arrives if it never waits.
+pub fn Legs.seconds_left(self) -> List<Int> {
+  var seconds = @all.map(leg => leg.seconds)
+  for itinerary in @itineraries {
+    for leg in reverse itinerary.first_leg + 1..itinerary.end_leg {
+      seconds[leg - 1] += seconds[leg]
+    }
+  }
+
+  seconds
+}
+
 pub fn Legs.arrival(self, starts: [Int], itinerary: Itinerary) -> Int {
   last = itinerary.end_leg - 1
   starts[last] + @all[last].seconds
