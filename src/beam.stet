@@ -5,26 +5,29 @@
 // A draft can't deadlock, since a loader that finds a bay full drives on to the next stop with
 // room.
 import ./bookings { Bookings }
-import ./cost { Cost, RightOfWay }
-import ./legs { Itinerary, Legs, Mover }
+import ./cost { Cost }
+import ./legs { Legs, Mover }
 import ./pace { Pace }
 
 // Every leg starts as early as the plan's order allows. If `could_widen` is false, no draft was
 // dropped for lack of room.
 pub data Proposal { starts: List<Int>, could_widen: Bool }
 
-// How much the beam does for a loader with right of way, since doing all that it can may end the
-// plan too late. At 0 it does nothing. Up to `half_favour`, that loader's waits count for more and
-// more, but less than the deadline. Beyond that, it books more and more of its legs, whatever the
-// deadline.
-pub type Favour = Int where 0 <= it <= full_favour
+// What a caller can add to the plain beam.
+pub data Bias {
+  lean: Lean? = none,
+  pace: Pace? = none,          // Drafts that keep to it come first.
+  bookings: Bookings? = none,  // These legs are planned before any others.
+}
 
-pub const full_favour = 256
-const half_favour = full_favour / 2
+// The beam treats this loader as if it had so many seconds more to do.
+pub data Lean { mover: Mover, seconds: Int }
 
 // A loader's next legs, up to but not including `end_leg`, which it would take without a pause.
 // There are none if it has arrived.
 data Run { first_leg: Size, end_leg: Size, begins: Int, ends: Int }
+
+fn Run.leg_count(self) -> Int { @end_leg - @first_leg }
 
 // `mover` was the last to hold the resource. At a bay's mouth, `waiting` counts those in the bay.
 data Use { mover: Mover, free_from: Int, waiting: Size }
@@ -38,7 +41,7 @@ data Draft {
   uses: List<Use>,  // by resource
   choice: Choice?,
   outlook: (F64, i128),
-  pace: Pace? = none,  // if drafts are judged by a deadline
+  pace: Pace?,
 }
 
 type Beam {
@@ -46,24 +49,30 @@ type Beam {
   rooms: List<Size?>,       // by leg, if it ends at a bay
   seconds_left: List<Int>,  // by leg, until its loader arrives if it never waits
   first_ready: Int,
-  leans: SideTable<Mover, Int>,  // seconds that are added to each arrival to judge a draft
+  leans: SideTable<Mover, Int>,  // in seconds
+  bookings: Bookings?,
   choices: List<Choice>,
-  bookings: Bookings? = none,
 }
 
 // With hundreds of loaders queuing for one tunnel, trying each of them would be too slow.
 const max_rivals = 6
 
 // Keeps up to `width` drafts at a time.
-pub fn propose(
+pub fn propose(legs: Legs, width: Size) -> Proposal {
+  propose_with(legs, width, Bias {}, plan => Cost.of(legs, plan))
+}
+
+// `cost_of` chooses among the drafts that get to the end.
+pub fn propose_with(
   legs: Legs,
   width: Size,
-  right_of_way: RightOfWay? = none,
-  favour: Favour = full_favour,
+  take bias: Bias,
+  cost_of: fn([Int]) -> Cost,
 ) -> Proposal {
-  var beam = Beam.new(legs), could_widen = false
-  var first_draft = beam.first_draft(), booked = 0
-  if right_of_way is some(right) { booked = beam.give_way(edit first_draft, right, favour) }
+  Bias { lean, pace, bookings } = take bias
+  var beam = Beam.new(legs, lean, bookings), could_widen = false
+  first_draft = beam.first_draft(pace)
+  booked = first_draft.choice?.run.leg_count() else 0
   var by_legs_planned = List.filled(legs.all.size + 1, List<Draft>())
   by_legs_planned[booked].push(first_draft)
   for planned in 0..legs.all.size {
@@ -72,16 +81,14 @@ pub fn propose(
     for draft in drafts.first_items(width) {
       previous = beam.remember(draft.choice)
       for mover in beam.rivals(draft) {
-        run = draft.runs[mover]
         child = beam.let_go(draft, mover, previous)
-        by_legs_planned[planned + run.end_leg - run.first_leg].push(child)
+        by_legs_planned[planned + draft.runs[mover].leg_count()].push(child)
       }
     }
   }
 
   plans = by_legs_planned[legs.all.size].map(draft => beam.starts_of(draft))
-  starts =
-    plans.min_by(plan => Cost.of(legs, plan, right_of_way)) else panic("a draft can always grow")
+  starts = plans.min_by(plan => cost_of(plan)) else panic("a draft can always grow")
   Proposal { starts, could_widen }
 }
 
@@ -99,18 +106,21 @@ fn distinct(take drafts: List<Draft>) -> List<Draft> {
   kept
 }
 
-fn Beam.new(legs: Legs) -> Beam {
+fn Beam.new(legs: Legs, lean: Lean?, take bookings: Bookings?) -> Beam {
+  var leans = SideTable<Mover, Int>.filled(legs.itineraries, 0)
+  if lean is some(given) { leans[given.mover] = given.seconds }
   Beam {
     legs,
     rooms: legs.all.map(leg => legs.room_after(leg)),
     seconds_left: legs.seconds_left(),
-    first_ready: legs.itineraries.map(itinerary => itinerary.ready).min() else 0,
-    leans: SideTable.filled(legs.itineraries, 0),
+    first_ready: legs.first_ready(),
+    leans,
+    bookings,
     choices: [],
   }
 }
 
-fn Beam.first_draft(edit self) -> Draft {
+fn Beam.first_draft(edit self, take pace: Pace?) -> Draft {
   var draft = Draft {
     stopped_at: SideTable.filled_by(@legs.itineraries, itinerary => itinerary.ready),
     runs: SideTable.filled_by(@legs.itineraries, itinerary => Run {
@@ -122,28 +132,25 @@ fn Beam.first_draft(edit self) -> Draft {
     uses: List.filled(@legs.resources.size, Use { mover: Mover(0), free_from: 0, waiting: 0 }),
     choice: none,
     outlook: (0.0, 0),
+    pace,
+  }
+
+  if @bookings is some(booked) {
+    itinerary = @legs.itineraries[booked.mover]
+    draft.stopped_at[booked.mover] = booked.ends
+    draft.runs[booked.mover].first_leg = booked.end_leg
+    run = Run {
+      first_leg: itinerary.first_leg,
+      end_leg: booked.end_leg,
+      begins: itinerary.ready,
+      ends: booked.ends,
+    }
+
+    draft.choice = Choice { run, previous: none }
   }
 
   @look_ahead(edit draft)
   draft
-}
-
-// Nobody has gone yet in the draft. Returns how many legs were booked.
-fn Beam.give_way(edit self, edit draft: Draft, right: RightOfWay, favour: Favour) -> Int {
-  span = i128(right.deadline - @first_ready)
-  @leans[right.mover] = Int(span * min(favour, half_favour) / half_favour)
-  if 0 < favour <= half_favour { draft.pace = Pace.new(@legs, right.deadline) }
-
-  Itinerary { ready, first_leg, end_leg, .. } = @legs.itineraries[right.mover]
-  most_legs = (end_leg - first_leg) * max(favour - half_favour, 0) / half_favour
-  @bookings = Bookings.of(@legs, right.mover, most_legs)
-  booked = @bookings else return 0
-  run = Run { first_leg, end_leg: booked.end_leg, begins: ready, ends: booked.ends }
-  draft.stopped_at[right.mover] = run.ends
-  draft.runs[right.mover].first_leg = run.end_leg
-  draft.choice = Choice { run, previous: none }
-  @look_ahead(edit draft)
-  run.end_leg - run.first_leg
 }
 
 // Returns the loader that could go soonest, and the others that it would hold up by going.
@@ -160,7 +167,7 @@ fn Beam.rivals(self, draft: Draft) -> List<Mover> {
 }
 
 // Of two that could go at once, the one with more left to do is tried first. A lean counts as more
-// to do, or in a long queue the loader with right of way would never be among the rivals.
+// to do, or in a long queue the loader that has it would never be among the rivals.
 fn Beam.turn(self, draft: Draft, mover: Mover) -> (Int, Int) {
   run = draft.runs[mover]
   (run.begins, -@seconds_left[run.first_leg] - @leans[mover])

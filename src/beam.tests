@@ -26,42 +26,3 @@ test "once it says that it's wide enough, a wider one finds the same plan" (seed
   while propose(legs, width).could_widen { width += 1 }
   expect propose(legs, width) == propose(legs, 1000)
 }
-
-test "the others fit in around a loader that has right of way" {
-  (loader, starts) = each<(Size, List<Int>)>((0, [0, 90, 10, 91]), (1, [161, 251, 10, 70]))
-  legs = Legs.of(one_bay(), OldDispatch.find_routes(one_bay()))
-  expect propose(legs, 4, RightOfWay.of(legs, loader, 1000)).starts == starts
-}
-
-test "a loader with right of way never waits, and the plan is safe and has no slack" (
-  seed: u64,
-  others: SomeLoaders,
-  pick: u8,
-) {
-  mine = with_shifts(random_mine(seed, 8, others + 1), seed, 3)
-  routes = OldDispatch.find_routes(mine)
-  loader = pick % mine.loaders.size
-  legs = Legs.of(mine, routes)
-  starts = propose(legs, each(1, 5), RightOfWay.of(legs, loader, 1000)).starts
-  replay(mine, routes, legs.timetable(starts))
-  expect running_order.close_up(legs, starts) == starts
-  expect legs.timetable(starts).arrival(mine, loader)
-    == mine.loaders[loader].ready + routes[loader].steps.sum(step => step.seconds)
-}
-
-test "with any favour, its plan is safe and has no slack" (seed: u64, favour: Favour, pick: u8) {
-  mine = with_shifts(random_mine(seed, 8, each(2, 6)), seed, 3)
-  routes = OldDispatch.find_routes(mine)
-  legs = Legs.of(mine, routes)
-  right = RightOfWay.of(legs, pick % mine.loaders.size, 1000)
-  starts = propose(legs, each(1, 5), right, favour).starts
-  replay(mine, routes, legs.timetable(starts))
-  expect running_order.close_up(legs, starts) == starts
-}
-
-test "with no favour, it plans as if nobody had right of way" (seed: u64) {
-  mine = with_shifts(random_mine(seed, 8, 5), seed, 3)
-  routes = OldDispatch.find_routes(mine)
-  legs = Legs.of(mine, routes)
-  expect propose(legs, 1, RightOfWay.of(legs, 1, 1000), 0) == propose(legs, 1)
-}

@@ -147,6 +147,8 @@ pub fn Legs.seconds_left(self) -> List<Int> {
   seconds
 }
 
+pub fn Legs.first_ready(self) -> Int { @itineraries.map(itinerary => itinerary.ready).min() else 0 }
+
 pub fn Legs.arrival(self, starts: [Int], itinerary: Itinerary) -> Int {
   last = itinerary.end_leg - 1
   starts[last] + @all[last].seconds

@@ -1,7 +1,7 @@
 // The search for --first. It's the usual one for the kind of mine, but plans are ranked by the
 // named loader's arrival, and the beams favour that loader.
-import ./beam
 import ./cost { RightOfWay }
+import ./favour { Favour }
 import ./progress { Onlooker, Progress }
 import ./search
 import ./shift_search
@@ -31,7 +31,7 @@ pub fn run(edit progress: Progress, right: RightOfWay) -> Bool {
 
 fn plan_trips(edit progress: Progress, right: RightOfWay) -> Attempt {
   // In a large mine, the groups might never get round to the named loader.
-  has_clear_way = try_favour(edit progress, right, 1, beam.full_favour).is_in_time
+  has_clear_way = try_favour(edit progress, right, 1, favour.clear_way).is_in_time
   Attempt { is_best: trip_search.run(edit progress), has_clear_way }
 }
 
@@ -62,10 +62,10 @@ fn try_width(
   fallback_price: Int,
 ) -> Tried {
   progress.spend(shift_search.beam_price(progress.legs, width))
-  clear_way = try_favour(edit progress, right, width, beam.full_favour)
+  clear_way = try_favour(edit progress, right, width, favour.clear_way)
   if not clear_way.is_in_time {
     progress.pay(fallback_price)
-    _ = try_favour(edit progress, right, width, 0)
+    _ = try_favour(edit progress, right, width, :nothing)
     compromise(edit progress, right, width)
   }
 
@@ -74,22 +74,17 @@ fn try_width(
 
 // Looks for the most that the beam can do for the named loader and still end in time, by bisection.
 fn compromise(edit progress: Progress, right: RightOfWay, width: Size) {
-  var enough = 0, too_much = beam.full_favour
+  var enough = 0, too_much = favour.degrees.size - 1
   while enough + 1 < too_much {
     progress.pay(shift_search.beam_price(progress.legs, width))
     middle = (enough + too_much) / 2
-    tried = try_favour(edit progress, right, width, middle)
+    tried = try_favour(edit progress, right, width, favour.degrees[middle])
     if tried.is_in_time { enough = middle } else { too_much = middle }
   }
 }
 
-fn try_favour(
-  edit progress: Progress,
-  right: RightOfWay,
-  width: Size,
-  favour: beam.Favour,
-) -> Tried {
-  proposal = beam.propose(progress.legs, width, right, favour)
+fn try_favour(edit progress: Progress, right: RightOfWay, width: Size, degree: Favour) -> Tried {
+  proposal = degree.propose(progress.legs, right, width)
   cost = progress.consider(proposal.starts)
   Tried { is_in_time: cost.overrun == 0, could_widen: proposal.could_widen }
 }
