@@ -29,8 +29,13 @@ data Run { first_leg: Size, end_leg: Size, begins: Int, ends: Int }
 
 fn Run.leg_count(self) -> Int { @end_leg - @first_leg }
 
-// `mover` was the last to hold the resource. At a bay's mouth, `waiting` counts those in the bay.
-data Use { mover: Mover, free_from: Int, waiting: Size }
+// `holder` was the last to hold the resource. At a bay's mouth, `waiting` counts those in the bay.
+data Use { holder: Mover?, free_from: Int, waiting: Size }
+
+const unused = Use { holder: none, free_from: 0, waiting: 0 }
+
+// Lower is more promising.
+type Outlook = (F64, i128)
 
 // Drafts share their past, as a chain of these in Beam.choices.
 data Choice { run: Run, previous: Size? }
@@ -40,7 +45,7 @@ data Draft {
   runs: SideTable<Mover, Run>,
   uses: List<Use>,  // by resource
   choice: Choice?,
-  outlook: (F64, i128),
+  outlook: Outlook,
   pace: Pace?,
 }
 
@@ -76,7 +81,8 @@ pub fn propose_with(
   var by_legs_planned = List.filled(legs.all.size + 1, List<Draft>())
   by_legs_planned[booked].push(first_draft)
   for planned in 0..legs.all.size {
-    drafts = distinct(replace(edit by_legs_planned[planned], []))
+    // One more than there's room for shows whether a wider beam would differ.
+    drafts = most_promising(replace(edit by_legs_planned[planned], []), width + 1)
     if drafts.size > width { could_widen = true }
     for draft in drafts.first_items(width) {
       previous = beam.remember(draft.choice)
@@ -92,15 +98,14 @@ pub fn propose_with(
   Proposal { starts, could_widen }
 }
 
-// Puts the most promising first. Where every loader has got equally far in two, it keeps one.
-fn distinct(take drafts: List<Draft>) -> List<Draft> {
+// Returns up to `limit` of them, best first. Where every loader has got equally far in two, it
+// keeps one.
+fn most_promising(take drafts: List<Draft>, limit: Size) -> List<Draft> {
   var seen = Set<List<Size>>(), kept = List<Draft>()
   drafts.sort_by(draft => (draft.pace?.overrun else 0, draft.outlook))
   for draft in take drafts {
-    progress = draft.runs.items.map(run => run.first_leg)
-    if seen.has(progress) { continue }
-    seen.add(progress)
-    kept.push(draft)
+    if seen.add(draft.runs.items.map(run => run.first_leg)) { kept.push(draft) }
+    if kept.size == limit { break }
   }
 
   kept
@@ -120,36 +125,29 @@ fn Beam.new(legs: Legs, lean: Lean?, take bookings: Bookings?) -> Beam {
   }
 }
 
+// Nobody has gone yet, apart from the legs that are booked.
 fn Beam.first_draft(edit self, take pace: Pace?) -> Draft {
-  var draft = Draft {
-    stopped_at: SideTable.filled_by(@legs.itineraries, itinerary => itinerary.ready),
-    runs: SideTable.filled_by(@legs.itineraries, itinerary => Run {
-      first_leg: itinerary.first_leg,
-      end_leg: 0,
-      begins: 0,
-      ends: 0,
-    }),
-    uses: List.filled(@legs.resources.size, Use { mover: Mover(0), free_from: 0, waiting: 0 }),
-    choice: none,
-    outlook: (0.0, 0),
-    pace,
-  }
+  uses = List.filled(@legs.resources.size, unused)
+  stopped_at = SideTable<Mover, Int>.filled_by(@legs.itineraries, itinerary => itinerary.ready)
+  runs = SideTable<Mover, Run>.filled_by(@legs.movers(), mover => {
+    @next_run(uses, mover, @legs.itineraries[mover].first_leg, stopped_at[mover])
+  })
 
+  outlook = @outlook(runs)
+  var draft = Draft { stopped_at, runs, uses, choice: none, outlook, pace }
   if @bookings is some(booked) {
-    itinerary = @legs.itineraries[booked.mover]
-    draft.stopped_at[booked.mover] = booked.ends
-    draft.runs[booked.mover].first_leg = booked.end_leg
+    mover = booked.mover
+    first_leg = @legs.itineraries[mover].first_leg
     run = Run {
-      first_leg: itinerary.first_leg,
+      first_leg,
       end_leg: booked.end_leg,
-      begins: itinerary.ready,
+      begins: draft.stopped_at[mover],
       ends: booked.ends,
     }
 
-    draft.choice = Choice { run, previous: none }
+    @move_on(edit draft, mover, Choice { run, previous: none })
   }
 
-  @look_ahead(edit draft)
   draft
 }
 
@@ -158,8 +156,9 @@ fn Beam.rivals(self, draft: Draft) -> List<Mover> {
   var movers = @legs.movers()
   movers.retain(mover => draft.runs[mover].first_leg < draft.runs[mover].end_leg)
   soonest = draft.runs[movers.min_by(mover => @turn(draft, mover)) else return []]
+  is_held = @held_by(soonest)
   movers.retain(
-    mover => draft.runs[mover].begins <= soonest.ends and @overlap(soonest, draft.runs[mover])
+    mover => draft.runs[mover].begins <= soonest.ends and @needs_any(draft.runs[mover], is_held)
   )
   movers.sort_by(mover => @turn(draft, mover))
   movers.truncate(max_rivals)
@@ -173,14 +172,18 @@ fn Beam.turn(self, draft: Draft, mover: Mover) -> (Int, Int) {
   (run.begins, -@seconds_left[run.first_leg] - @leans[mover])
 }
 
-fn Beam.overlap(self, one: Run, other: Run) -> Bool {
-  for leg in @legs.all[one.first_leg..one.end_leg] {
-    for other_leg in @legs.all[other.first_leg..other.end_leg] {
-      if leg.holds.any(a => other_leg.holds.any(b => a.resource == b.resource)) { return true }
-    }
+// Says, by resource, whether the run holds it.
+fn Beam.held_by(self, run: Run) -> List<Bool> {
+  var is_held = List.filled(@legs.resources.size, false)
+  for leg in @legs.all[run.first_leg..run.end_leg] {
+    for hold in leg.holds { is_held[hold.resource] = true }
   }
 
-  false
+  is_held
+}
+
+fn Beam.needs_any(self, run: Run, is_held: [Bool]) -> Bool {
+  @legs.all[run.first_leg..run.end_leg].any(leg => leg.holds.any(hold => is_held[hold.resource]))
 }
 
 // Returns the draft in which this loader makes its run next.
@@ -189,7 +192,7 @@ fn Beam.let_go(edit self, take draft: Draft, mover: Mover, previous: Size?) -> D
   var now = run.begins
   for leg in @legs.all[run.first_leg..run.end_leg] {
     for hold in leg.holds {
-      draft.uses[hold.resource].mover = mover
+      draft.uses[hold.resource].holder = mover
       draft.uses[hold.resource].free_from = now + hold.last + 1
       if edit draft.pace is some(pace) { pace.add(hold, now) }
     }
@@ -202,11 +205,28 @@ fn Beam.let_go(edit self, take draft: Draft, mover: Mover, previous: Size?) -> D
   }
 
   if @rooms[run.end_leg - 1] is not none { draft.uses[@mouth_after(run.end_leg - 1)].waiting += 1 }
-  draft.stopped_at[mover] = run.ends
-  draft.runs[mover].first_leg = run.end_leg
-  draft.choice = Choice { run, previous }
-  @look_ahead(edit draft)
+  @move_on(edit draft, mover, Choice { run, previous })
   draft
+}
+
+// Puts this loader at the end of the run that was chosen, and works out everyone's next run.
+fn Beam.move_on(edit self, edit draft: Draft, moved: Mover, choice: Choice) {
+  draft.choice = choice
+  draft.stopped_at[moved] = choice.run.ends
+  for mover: Mover, _ in @legs.itineraries {
+    next_leg = if mover == moved { choice.run.end_leg } else { draft.runs[mover].first_leg }
+    draft.runs[mover] = @next_run(draft.uses, mover, next_leg, draft.stopped_at[mover])
+  }
+
+  if edit @bookings is some(bookings) {
+    for edit run in draft.runs.items {
+      delay = bookings.first_gap(run.first_leg, run.end_leg, run.begins) - run.begins
+      run.begins += delay
+      run.ends += delay
+    }
+  }
+
+  draft.outlook = @outlook(draft.runs)
 }
 
 // The leg has to end at a bay.
@@ -215,39 +235,37 @@ fn Beam.mouth_after(self, leg: Size) -> Size {
   holds[holds.size - 1].resource
 }
 
-// Works out each loader's next run, and judges the draft by when they would arrive with no more
-// waits. The last arrival alone would see no harm in holding up the others, and the total would let
-// the longest shift fall behind. A sum of eighth powers did best on mines with 4 to 30 loaders.
-fn Beam.look_ahead(edit self, edit draft: Draft) {
+// Judges a draft by when the loaders would arrive if they didn't wait once their next runs began.
+// The last arrival alone would see no harm in holding up the others, and the total would let the
+// longest shift fall behind. A sum of eighth powers did best on mines with 4 to 30 loaders.
+fn Beam.outlook(self, runs: SideTable<Mover, Run>) -> Outlook {
   var powers = 0.0, total: i128 = 0
   for mover: Mover, _ in @legs.itineraries {
-    run = @next_run(draft, mover)
+    run = runs[mover]
     left = if run.first_leg < run.end_leg { @seconds_left[run.first_leg] } else { 0 }
     arrival = run.begins + left - @first_ready
     powers += F64(arrival + @leans[mover]).powi(8)
     total += arrival
-    draft.runs[mover] = run
   }
 
-  draft.outlook = (powers, total)
+  (powers, total)
 }
 
-fn Beam.next_run(edit self, draft: Draft, mover: Mover) -> Run {
-  first_leg = draft.runs[mover].first_leg
-  var end_leg = first_leg, begins = draft.stopped_at[mover], seconds = 0
+// It takes no account of bookings.
+fn Beam.next_run(self, uses: [Use], mover: Mover, first_leg: Size, earliest: Int) -> Run {
+  var end_leg = first_leg, begins = earliest, seconds = 0
   for leg in first_leg..@legs.itineraries[mover].end_leg {
     for hold in @legs.all[leg].holds {
-      use = draft.uses[hold.resource]
-      if use.mover != mover { begins = max(begins, use.free_from - hold.first - seconds) }
+      use = uses[hold.resource]
+      if use.holder != mover { begins = max(begins, use.free_from - hold.first - seconds) }
     }
 
     seconds += @legs.all[leg].seconds
     end_leg = leg + 1
     room = @rooms[leg] else break
-    if draft.uses[@mouth_after(leg)].waiting < room { break }
+    if uses[@mouth_after(leg)].waiting < room { break }
   }
 
-  if edit @bookings is some(bookings) { begins = bookings.first_gap(first_leg, end_leg, begins) }
   Run { first_leg, end_leg, begins, ends: begins + seconds }
 }
 
