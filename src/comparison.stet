@@ -2,7 +2,7 @@
 // both plans are replayed here, and the claims say that no Comparison can skip that.
 import ./mine { Mine }
 import ./old_dispatch { NoRoute, OldDispatch, Route }
-import ./replay { Violation, check_trips, replay }
+import ./replay { Violation, check_journeys, replay }
 import ./rules
 import ./search
 import ./timetable { Timetable }
@@ -64,7 +64,7 @@ fn check_routes(mine: Mine, routes: [Route]) {
   if seconds > max_seconds { fail Rejected.times_too_large }
 
   unhindered = Timetable.nonstop(routes, mine.loaders.map(loader => Int(loader.ready)))
-  check_trips(mine, routes, unhindered) catch violation { fail Rejected.old_plan(violation) }
+  check_journeys(mine, routes, unhindered) catch violation { fail Rejected.old_plan(violation) }
 }
 
 // Makes a timetable from departures that nothing has checked yet.
@@ -74,7 +74,7 @@ fn lay_out(routes: [Route], departures: [List<Int>]) -> Timetable {
   if departures.size != routes.size { fail Rejected.old_plan(:wrong_loader_count) }
   for loader, seconds in departures {
     stages = max(2 * routes[loader].steps.count(step => step.action.is_work()), 1)
-    if seconds.size != stages { fail Rejected.old_plan(:broken_trip(loader)) }
+    if seconds.size != stages { fail Rejected.old_plan(:broken_journey(loader)) }
     if seconds.any(second => second > max_seconds) { fail Rejected.times_too_large }
   }
 

@@ -91,5 +91,5 @@ test "no plan is made if the old module sends a parked loader out and back" {
   out = routes[0].steps[0]
   routes[0].steps[1] = Step { ..out, from: out.to, to: out.from }
   OldDispatch.find_routes.answer_next(routes)
-  expect Comparison.plan(mine, 100) fails Rejected.new_plan(:broken_trip(0))
+  expect Comparison.plan(mine, 100) fails Rejected.new_plan(:broken_journey(0))
 }

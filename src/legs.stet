@@ -125,7 +125,8 @@ pub fn Legs.list_only(edit self, movers: [Mover]) {
   }
 }
 
-pub fn Legs.section_count(self, mover: Mover) -> Int {
+// A step is a drive through one section, a loading or a tipping.
+pub fn Legs.step_count(self, mover: Mover) -> Int {
   itinerary = @itineraries[mover]
   @all[itinerary.first_leg..itinerary.end_leg].sum(leg => leg.steps.size)
 }

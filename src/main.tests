@@ -534,7 +534,7 @@ test "an empty loader waits in a bay for a loaded one" {
     """
 }
 
-test "a loader drives from where it's parked, and one without loads drives through the busy tip" {
+test "a loader drives from its start, and one without loads drives through the busy tip" {
   file = """
     \{
       "stations": ["face", "tip", "shop"],
@@ -687,7 +687,7 @@ test "a shift that would tip where it loads exits with 2" {
   expect complains(`mine.json: L2 has "loads", so its "from" and "to" must differ`)
 }
 
-test "a loader that's parked where it has no route exits with 1" {
+test "a loader with no route from its start exits with 1" {
   file = with_fields(two_loads + `, "start": "shop"`)
   expect run_on(with_entry(file, "stations", `"shop"`)) == 1
   expect complains("L2 has no route from shop to tip")

@@ -7,14 +7,14 @@ import ./timetable { Move, Timetable }
 
 pub type Violation =
   | wrong_loader_count
-  | broken_trip(loader: Size)
+  | broken_journey(loader: Size)
   | too_fast(loader: Size, section: Size)
   | crowded(spot: Spot, second: Int)
 
 pub fn replay(mine: Mine, routes: [Route], timetable: Timetable) {
   claim succeeds == rules.is_safe(mine, routes, timetable)
 
-  check_trips(mine, routes, timetable)
+  check_journeys(mine, routes, timetable)
   for section in 0..mine.sections.size { check_room(timetable, :section(section), 1) }
   for index, place in mine.places {
     check_room(timetable, if place.kind is :station { :station(index) } else { :mouth(index) }, 1)
@@ -31,7 +31,7 @@ fn check_room(timetable: Timetable, spot: Spot, room: Size) {
 }
 
 // This is the part of a replay that looks at each loader alone.
-pub fn check_trips(mine: Mine, routes: [Route], timetable: Timetable) {
+pub fn check_journeys(mine: Mine, routes: [Route], timetable: Timetable) {
   claim succeeds == rules.delivers_everyone(mine, routes, timetable)
 
   if routes.size != mine.loaders.size or timetable.journeys.size != mine.loaders.size {
@@ -41,7 +41,7 @@ pub fn check_trips(mine: Mine, routes: [Route], timetable: Timetable) {
   for index, loader in mine.loaders {
     moves = timetable.journeys[index].moves
     if not drives_route(mine, loader, routes[index].steps, moves) or not does_work(loader, moves) {
-      fail Violation.broken_trip(index)
+      fail Violation.broken_journey(index)
     }
 
     if first_too_fast(mine, loader, moves) is some(section) {
@@ -114,7 +114,7 @@ fn is_too_fast(mine: Mine, kmh: Positive, section: Size, move: Move) -> Bool {
 
 // Follows one loader from its start, keeping track of where it is and since when.
 fn drives_route(mine: Mine, loader: Loader, steps: [Step], moves: [Move]) -> Bool {
-  claim result == rules.completes_trip(mine, loader, steps, moves)
+  claim result == rules.completes_journey(mine, loader, steps, moves)
 
   for end in [loader.start(), loader.from, loader.to] {
     if mine.places.get(end)?.kind != :station { return false }

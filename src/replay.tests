@@ -52,19 +52,19 @@ test "a bay takes as many as it holds, and no more" {
 test "nobody can stop at a junction" {
   var mine = one_bay()
   mine.places[2].kind = :junction
-  expect replay_entries(mine, [[0, 90], [200, 261]]) fails :broken_trip(1)
+  expect replay_entries(mine, [[0, 90], [200, 261]]) fails :broken_journey(1)
 }
 
 test "a trip can't begin or end where the loader would stand uncounted" {
   var mine = one_bay()
   mine.places[each(0, 1)].kind = each(:junction, :bay(1))
-  expect replay_entries(mine, [[0, 90], [10, 91]]) fails :broken_trip(0)
+  expect replay_entries(mine, [[0, 90], [10, 91]]) fails :broken_journey(0)
 }
 
 test "nobody can leave early, be in two sections, stop short or be left out" {
-  expect replay_entries(one_bay(), [[200, 290], [9, 69]]) fails :broken_trip(1)
-  expect replay_entries(one_bay(), [[0, 89], [200, 260]]) fails :broken_trip(0)
-  expect replay_entries(one_bay(), [[0], [200, 260]]) fails :broken_trip(0)
+  expect replay_entries(one_bay(), [[200, 290], [9, 69]]) fails :broken_journey(1)
+  expect replay_entries(one_bay(), [[0, 89], [200, 260]]) fails :broken_journey(0)
+  expect replay_entries(one_bay(), [[0], [200, 260]]) fails :broken_journey(0)
   expect replay_entries(one_bay(), [[0, 90]]) fails :wrong_loader_count
 }
 
@@ -72,7 +72,7 @@ test "nobody can drive faster than the old module says" {
   routes = OldDispatch.find_routes(one_bay())
   var timetable = Timetable.nonstop(routes, [0, 200])
   timetable.journeys[1].moves[1].leaves -= 1
-  expect replay(one_bay(), routes, timetable) fails :broken_trip(1)
+  expect replay(one_bay(), routes, timetable) fails :broken_journey(1)
 }
 
 // The old module gives L2 this long for the 300 m from the bay to the face.
@@ -97,7 +97,7 @@ test "a route that goes through rock, or ends in the wrong place, is refused" {
     [Step { action: :drive(9), from: 0, to: 1, seconds: 90 }],
     [Step { action: :drive(0), from: 0, to: 2, seconds: 90 }],
   )
-  expect replay(one_bay(), routes, Timetable.nonstop(routes, [0, 200])) fails :broken_trip(0)
+  expect replay(one_bay(), routes, Timetable.nonstop(routes, [0, 200])) fails :broken_journey(0)
 }
 
 // L1 loads at north for 5 s, and tips at the middle for 20 s. L2 does the same from east.
@@ -140,7 +140,7 @@ test "nobody can leave before it has loaded, or tip before it gets there" {
   expect replay_entries(one_tip(), [
     each<List<Int>>([0, 4, 14], [0, 5, 14]),
     [0, 5, 36],
-  ]) fails :broken_trip(0)
+  ]) fails :broken_journey(0)
 }
 
 // L1's real steps are a loading, two drives and a tipping, two drives back, and the first four
@@ -167,8 +167,8 @@ test "each load is loaded, hauled and tipped just once, whatever the old module 
     [0, 0, 1, 2, 3, 3],
     [1, 2, 3, 4, 5, 0, 0, 1, 2, 3],
   )
-  expect replay_steps(kept) fails :broken_trip(0)
-  expect replay_steps(whole_shift, one_bay()) fails :broken_trip(0)
+  expect replay_steps(kept) fails :broken_journey(0)
+  expect replay_steps(whole_shift, one_bay()) fails :broken_journey(0)
 }
 
 test "loading and tipping take their full time, each at its own station" {
@@ -182,16 +182,16 @@ test "loading and tipping take their full time, each at its own station" {
     routes[0].steps.insert(at - 2, step)
   }
 
-  expect replay(one_bay_shift(), routes, Timetable.nonstop(routes, [0, 10_000])) fails :broken_trip(
-    0
-  )
+  expect replay(one_bay_shift(), routes, Timetable.nonstop(routes, [
+    0, 10_000,
+  ])) fails :broken_journey(0)
 }
 
-test "a shift begins where the loader is parked" {
+test "a shift begins at the loader's start" {
   var mine = one_bay_shift()
   if edit mine.loaders[0].shift is some(shift) { shift.start = 1 }
   replay_steps([4, 5] + whole_shift, mine)
-  expect replay_steps(whole_shift, mine) fails :broken_trip(0)
+  expect replay_steps(whole_shift, mine) fails :broken_journey(0)
 }
 
 test "a loader keeps to one speed when it's loaded, and to the other when it's empty" {

@@ -156,7 +156,7 @@ pub fn rejection(mine: Mine, rejected: Rejected) -> Text {
 fn violation(mine: Mine, broken: Violation) -> Text {
   match broken {
     :wrong_loader_count => "it doesn't have one trip for each loader"
-    :broken_trip(loader) => "{mine.loaders[loader].name} can't make its trip as planned"
+    :broken_journey(loader) => "{mine.loaders[loader].name} can't make its trip as planned"
     :too_fast(loader, section) =>
       "{mine.loaders[loader].name} has too little time to drive {between_ends(mine, section)}"
     :crowded(:section(section), second) =>

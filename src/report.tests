@@ -34,7 +34,7 @@ test "a loader with nowhere to go still has a row" {
 }
 
 test "a violation is told by name" {
-  expect violation(one_bay(), :broken_trip(1)) == "L2 can't make its trip as planned"
+  expect violation(one_bay(), :broken_journey(1)) == "L2 can't make its trip as planned"
   expect violation(one_bay(), :crowded(:mouth(2), 61)) == "two loaders pass bay at 0:01:01"
   expect violation(one_bay(), :crowded(:bay(2), 61)) == "bay is overfull at 0:01:01"
   expect violation(one_bay(), :crowded(:station(1), 61))

@@ -11,7 +11,7 @@ pub spec fn delivers_everyone(mine: Mine, routes: [Route], timetable: Timetable)
     and timetable.journeys.size == mine.loaders.size
     and every i in 0..mine.loaders.size {
       moves = timetable.journeys[i].moves
-      completes_trip(mine, mine.loaders[i], routes[i].steps, moves)
+      completes_journey(mine, mine.loaders[i], routes[i].steps, moves)
         and does_its_work(mine.loaders[i], moves)
         and every j in 0..moves.size {
           keeps_to_speed(mine, speed(mine.loaders[i], is_loaded(moves, j)), moves[j])
@@ -19,7 +19,7 @@ pub spec fn delivers_everyone(mine: Mine, routes: [Route], timetable: Timetable)
     }
 }
 
-pub spec fn completes_trip(mine: Mine, loader: Loader, steps: [Step], moves: [Move]) -> Bool {
+pub spec fn completes_journey(mine: Mine, loader: Loader, steps: [Step], moves: [Move]) -> Bool {
   start = if loader.shift is some(shift) { shift.start } else { loader.from }
   is_station(mine, start)
     and is_station(mine, loader.from)

@@ -73,7 +73,7 @@ pub fn random_mine(seed: u64, stops: Size, loader_count: Size) -> Mine {
   mine
 }
 
-// Gives most of a random mine's loaders a shift. Some are parked away from their face, and some are
+// Gives most of a random mine's loaders a shift. Some start away from their face, and some are
 // slower when they're empty.
 pub fn with_shifts(take mine: Mine, seed: u64, most_loads: Int) -> Mine {
   var rng = random.new(seed +% 1)

@@ -48,8 +48,8 @@ fn replan_groups(edit progress: Progress, edit focus: Focus) {
 // Plans the group again around the rest. If the focus widens, the loaders that it takes in have to
 // keep their order too, so this starts over, and gets back the branches that it had spent.
 fn replan_group(edit progress: Progress, edit focus: Focus, group: [Mover]) -> Outcome {
-  // A loader has to get past each of the others, and through each section of its route.
-  obstacles = group.sum(mover => focus.legs.itineraries.size + focus.legs.section_count(mover))
+  // A loader has to get past each of the others, and through each step of its route.
+  obstacles = group.sum(mover => focus.legs.itineraries.size + focus.legs.step_count(mover))
   branches_left = progress.branches_left
   loop {
     var tree = Tree.new(running_order.keep(focus.legs, progress.best_starts, group))
