@@ -1,17 +1,15 @@
 import system { FakeDisk, FakeEnv, FakeLog, FakeStdout }
 import ./old_dispatch { Action, OldDispatch, Route, Step }
-
-const one_bay: [u8] = embed "../examples/one-bay.json"
-const real_shift: [u8] = embed "../examples/level-940-shift.json"
+import ./sample_files { bay_layout, file_of, head_on, one_bay, real_shift, with_entry }
 
 with Env = FakeEnv.new(),
   Fs, Disk = FakeDisk.new(),
   Log = FakeLog.new(),
   Stdout, Console = FakeStdout.new()
 
-fn run_on(contents: [u8]) -> u8 {
-  Fs.files["mine.json"] = contents
-  Env.arguments = ["mine.json"]
+fn run_on(file: [u8], options: List<Text> = []) -> u8 {
+  Fs.files["mine.json"] = file
+  Env.arguments = options + ["mine.json"]
   main()
 }
 
@@ -53,9 +51,7 @@ test "both timetables are printed and compared" {
 }
 
 test "a search that's cut short says so" {
-  Fs.files["mine.json"] = one_bay
-  Env.arguments = ["--branches", "0", "mine.json"]
-  expect main() == 0
+  expect run_on(one_bay, ["--branches", "0"]) == 0
   expect Stdout.out.ends_with("""
     The last load arrives at 0:05:01, the same as in the old plan.
     The search stopped at its limit. A higher --branches may find a better plan.
@@ -90,11 +86,6 @@ test "a mistake in the names exits with 2" {
   expect complains("mine.json: {message}")
 }
 
-// Puts an entry at the start of one of the file's lists.
-fn with_entry(file: [u8], list: Str, entry: Str) -> List<u8> {
-  file.replace("\"{list}\": [", "\"{list}\": [{entry}, ")
-}
-
 test "a section that's listed twice exits with 2, in either direction and at any length" {
   again = each(
     `{"from": "bay", "to": "face", "metres": 30}`,
@@ -114,12 +105,17 @@ test "a section that's listed twice exits with 2 even if no route uses it" {
 const dead_end = "is a dead end: put the bay on the tunnel itself, between two sections"
 
 test "a bay that's entered as a stub off a junction exits with 2" {
-  file = `{"stations": ["face", "tip"], "junctions": ["J"], "bays": [{"name": "bay", "holds": 1}], `
-    + `"sections": [{"from": "face", "to": "J", "metres": 300}, `
-    + `{"from": "J", "to": "tip", "metres": 200}, {"from": "J", "to": "bay", "metres": 15}], `
-    + `"loaders": [{"name": "L1", "from": "face", "to": "tip", "kmh": 12}, `
-    + `{"name": "L2", "from": "tip", "to": "face", "kmh": 12, "ready": 10}]}`
-  expect run_on(file) == 2 and complains("mine.json: bay {dead_end}")
+  layout = `
+    "stations": ["face", "tip"],
+    "junctions": ["J"],
+    "bays": [{"name": "bay", "holds": 1}],
+    "sections": [
+      {"from": "face", "to": "J", "metres": 300},
+      {"from": "J", "to": "tip", "metres": 200},
+      {"from": "J", "to": "bay", "metres": 15}
+    ]
+    `
+  expect run_on(file_of(layout, head_on)) == 2 and complains("mine.json: bay {dead_end}")
 }
 
 test "a bay with no sections exits with 2" {
@@ -140,15 +136,22 @@ test "a place's name that prints like another exits with 2" {
 }
 
 test "a second way through a bay, a dead-end junction and spaces inside names are accepted" {
-  file = `{"stations": ["stope 1", "ore pass", "shop"], "junctions": ["old heading"], `
-    + `"bays": [{"name": "bay A", "holds": 1}], `
-    + `"sections": [{"from": "stope 1", "to": "ore pass", "metres": 100}, `
-    + `{"from": "stope 1", "to": "bay A", "metres": 100}, `
-    + `{"from": "bay A", "to": "ore pass", "metres": 100}, `
-    + `{"from": "ore pass", "to": "old heading", "metres": 50}], `
-    + `"loaders": [{"name": "LH 1", "from": "stope 1", "to": "ore pass", "kmh": 12}, `
-    + `{"name": "LH 2", "from": "ore pass", "to": "stope 1", "kmh": 12, "ready": 10}]}`
-  expect run_on(file) == 0
+  layout = `
+    "stations": ["stope 1", "ore pass", "shop"],
+    "junctions": ["old heading"],
+    "bays": [{"name": "bay A", "holds": 1}],
+    "sections": [
+      {"from": "stope 1", "to": "ore pass", "metres": 100},
+      {"from": "stope 1", "to": "bay A", "metres": 100},
+      {"from": "bay A", "to": "ore pass", "metres": 100},
+      {"from": "ore pass", "to": "old heading", "metres": 50}
+    ]
+    `
+  loaders = `
+    {"name": "LH 1", "from": "stope 1", "to": "ore pass", "kmh": 12},
+    {"name": "LH 2", "from": "ore pass", "to": "stope 1", "kmh": 12, "ready": 10}
+    `
+  expect run_on(file_of(layout, loaders)) == 0
   expect Stdout.out == """
     Old plan: each loader waits until its entire route is clear
 
@@ -177,13 +180,20 @@ test "a second way through a bay, a dead-end junction and spaces inside names ar
 }
 
 test "a bay with three sections and an accent in its name is accepted" {
-  file = `{"stations": ["face", "tip", "shop"], "bays": [{"name": "mötesplats", "holds": 1}], `
-    + `"sections": [{"from": "face", "to": "mötesplats", "metres": 300}, `
-    + `{"from": "mötesplats", "to": "tip", "metres": 200}, `
-    + `{"from": "shop", "to": "mötesplats", "metres": 40}], `
-    + `"loaders": [{"name": "L1", "from": "face", "to": "tip", "kmh": 12}, `
-    + `{"name": "L2", "from": "tip", "to": "face", "kmh": 12, "ready": 29}]}`
-  expect run_on(file) == 0
+  layout = `
+    "stations": ["face", "tip", "shop"],
+    "bays": [{"name": "mötesplats", "holds": 1}],
+    "sections": [
+      {"from": "face", "to": "mötesplats", "metres": 300},
+      {"from": "mötesplats", "to": "tip", "metres": 200},
+      {"from": "shop", "to": "mötesplats", "metres": 40}
+    ]
+    `
+  loaders = `
+    {"name": "L1", "from": "face", "to": "tip", "kmh": 12},
+    {"name": "L2", "from": "tip", "to": "face", "kmh": 12, "ready": 29}
+    `
+  expect run_on(file_of(layout, loaders)) == 0
   expect Stdout.out == """
     Old plan: each loader waits until its entire route is clear
 
@@ -216,9 +226,8 @@ test "a bay with three sections and an accent in its name is accepted" {
 }
 
 test "a bad option exits with 2" {
-  Fs.files["mine.json"] = one_bay
-  Env.arguments = [each("--branches=-1", "--branches=many", "--twigs=1"), "mine.json"]
-  expect main() == 2 and Stdout.out == "" and Log.lines.size == 1
+  option = each("--branches=-1", "--branches=many", "--twigs=1")
+  expect run_on(one_bay, [option]) == 2 and Stdout.out == "" and Log.lines.size == 1
 }
 
 test "lost output exits with 3" {
@@ -349,21 +358,11 @@ test "the old module's times may go up to the limit, and no further" {
 }
 
 test "a loader loads, hauls, tips and drives back until its loads are done" {
-  file = """
-    \{
-      "stations": ["face", "tip"],
-      "bays": [\{"name": "bay", "holds": 1}],
-      "sections": [
-        \{"from": "face", "to": "bay", "metres": 300},
-        \{"from": "bay", "to": "tip", "metres": 200}
-      ],
-      "loaders": [
-        \{"name": "L1", "from": "face", "to": "tip", "kmh": 12, "loads": 2,
-          "load_seconds": 40, "tip_seconds": 15, "empty_kmh": 18, "ready": 5}
-      ]
-    }
-    """
-  expect run_on(file) == 0
+  loaders = `
+    {"name": "L1", "from": "face", "to": "tip", "kmh": 12, "ready": 5,
+      "loads": 2, "load_seconds": 40, "tip_seconds": 15, "empty_kmh": 18}
+    `
+  expect run_on(file_of(bay_layout(), loaders)) == 0
   expect Stdout.out == """
     Old plan: each loader waits until its entire route is clear
 
@@ -405,22 +404,20 @@ test "a loader loads, hauls, tips and drives back until its loads are done" {
 }
 
 test "a loader that reaches the tip first may let another tip before it" {
-  file = """
-    \{
-      "stations": ["east", "west", "tip"],
-      "sections": [
-        \{"from": "east", "to": "tip", "metres": 100},
-        \{"from": "west", "to": "tip", "metres": 100}
-      ],
-      "loaders": [
-        \{"name": "L1", "from": "east", "to": "tip", "kmh": 12, "loads": 1,
-          "load_seconds": 30, "tip_seconds": 20},
-        \{"name": "L2", "from": "west", "to": "tip", "kmh": 12, "loads": 2,
-          "load_seconds": 35, "tip_seconds": 20}
-      ]
-    }
-    """
-  expect run_on(file) == 0
+  layout = `
+    "stations": ["east", "west", "tip"],
+    "sections": [
+      {"from": "east", "to": "tip", "metres": 100},
+      {"from": "west", "to": "tip", "metres": 100}
+    ]
+    `
+  loaders = `
+    {"name": "L1", "from": "east", "to": "tip", "kmh": 12,
+      "loads": 1, "load_seconds": 30, "tip_seconds": 20},
+    {"name": "L2", "from": "west", "to": "tip", "kmh": 12,
+      "loads": 2, "load_seconds": 35, "tip_seconds": 20}
+    `
+  expect run_on(file_of(layout, loaders)) == 0
   expect Stdout.out == """
     Old plan: each loader waits until its entire route is clear
 
@@ -465,23 +462,13 @@ test "a loader that reaches the tip first may let another tip before it" {
 }
 
 test "an empty loader waits in a bay for a loaded one" {
-  file = """
-    \{
-      "stations": ["face", "tip"],
-      "bays": [\{"name": "bay", "holds": 1}],
-      "sections": [
-        \{"from": "face", "to": "bay", "metres": 300},
-        \{"from": "bay", "to": "tip", "metres": 200}
-      ],
-      "loaders": [
-        \{"name": "L1", "from": "face", "to": "tip", "kmh": 12, "loads": 2,
-          "load_seconds": 40, "tip_seconds": 15, "empty_kmh": 18},
-        \{"name": "L2", "from": "face", "to": "tip", "kmh": 12, "loads": 1,
-          "load_seconds": 50, "tip_seconds": 15, "ready": 120}
-      ]
-    }
-    """
-  expect run_on(file) == 0
+  loaders = `
+    {"name": "L1", "from": "face", "to": "tip", "kmh": 12,
+      "loads": 2, "load_seconds": 40, "tip_seconds": 15, "empty_kmh": 18},
+    {"name": "L2", "from": "face", "to": "tip", "kmh": 12, "ready": 120,
+      "loads": 1, "load_seconds": 50, "tip_seconds": 15}
+    `
+  expect run_on(file_of(bay_layout(), loaders)) == 0
   expect Stdout.out == """
     Old plan: each loader waits until its entire route is clear
 
@@ -535,21 +522,19 @@ test "an empty loader waits in a bay for a loaded one" {
 }
 
 test "a loader drives from its start, and one without loads drives through the busy tip" {
-  file = """
-    \{
-      "stations": ["face", "tip", "shop"],
-      "sections": [
-        \{"from": "face", "to": "tip", "metres": 100},
-        \{"from": "tip", "to": "shop", "metres": 50}
-      ],
-      "loaders": [
-        \{"name": "L1", "from": "face", "to": "tip", "kmh": 12, "loads": 1,
-          "load_seconds": 20, "tip_seconds": 60, "start": "shop", "empty_kmh": 18},
-        \{"name": "L2", "from": "face", "to": "shop", "kmh": 12, "ready": 90}
-      ]
-    }
-    """
-  expect run_on(file) == 0
+  layout = `
+    "stations": ["face", "tip", "shop"],
+    "sections": [
+      {"from": "face", "to": "tip", "metres": 100},
+      {"from": "tip", "to": "shop", "metres": 50}
+    ]
+    `
+  loaders = `
+    {"name": "L1", "from": "face", "to": "tip", "kmh": 12,
+      "loads": 1, "load_seconds": 20, "tip_seconds": 60, "start": "shop", "empty_kmh": 18},
+    {"name": "L2", "from": "face", "to": "shop", "kmh": 12, "ready": 90}
+    `
+  expect run_on(file_of(layout, loaders)) == 0
   expect Stdout.out == """
     Old plan: each loader waits until its entire route is clear
 
@@ -586,22 +571,20 @@ test "a loader drives from its start, and one without loads drives through the b
 }
 
 test "the loader with further to go loads first" {
-  file = """
-    \{
-      "stations": ["face", "near", "far"],
-      "sections": [
-        \{"from": "face", "to": "near", "metres": 50},
-        \{"from": "face", "to": "far", "metres": 400}
-      ],
-      "loaders": [
-        \{"name": "L1", "from": "face", "to": "near", "kmh": 12, "loads": 1,
-          "load_seconds": 30, "tip_seconds": 10},
-        \{"name": "L2", "from": "face", "to": "far", "kmh": 12, "loads": 1,
-          "load_seconds": 30, "tip_seconds": 10}
-      ]
-    }
-    """
-  expect run_on(file) == 0
+  layout = `
+    "stations": ["face", "near", "far"],
+    "sections": [
+      {"from": "face", "to": "near", "metres": 50},
+      {"from": "face", "to": "far", "metres": 400}
+    ]
+    `
+  loaders = `
+    {"name": "L1", "from": "face", "to": "near", "kmh": 12,
+      "loads": 1, "load_seconds": 30, "tip_seconds": 10},
+    {"name": "L2", "from": "face", "to": "far", "kmh": 12,
+      "loads": 1, "load_seconds": 30, "tip_seconds": 10}
+    `
+  expect run_on(file_of(layout, loaders)) == 0
   expect Stdout.out == """
     Old plan: each loader waits until its entire route is clear
 
@@ -639,9 +622,7 @@ test "the loader with further to go loads first" {
 
 // A script runs it with the default, and more branches never give a worse plan.
 test "a real shift ends within eight hours, where the old plan takes over twenty-two" {
-  Fs.files["mine.json"] = real_shift
-  Env.arguments = ["--branches", "2000", "mine.json"]
-  expect main() == 0
+  expect run_on(real_shift, ["--branches", "2000"]) == 0
   verdict = Stdout.out.utf8_lossy().lines().first_where(line => line.starts_with("The last load"))
   expect verdict is some(line)
     and line.starts_with("The last load arrives at 6:")
@@ -693,22 +674,25 @@ test "a loader with no route from its start exits with 1" {
   expect complains("L2 has no route from shop to tip")
 }
 
-fn run_with(options: List<Text>, contents: [u8]) -> u8 {
-  Fs.files["mine.json"] = contents
-  Env.arguments = options + ["mine.json"]
-  main()
+fn two_bays() -> List<u8> {
+  layout = `
+    "stations": ["face", "tip"],
+    "bays": [{"name": "bay 1", "holds": 1}, {"name": "bay 2", "holds": 1}],
+    "sections": [
+      {"from": "face", "to": "bay 1", "metres": 100},
+      {"from": "bay 1", "to": "bay 2", "metres": 300},
+      {"from": "bay 2", "to": "tip", "metres": 150}
+    ]
+    `
+  loaders = `
+    {"name": "L1", "from": "face", "to": "tip", "kmh": 12},
+    {"name": "L2", "from": "tip", "to": "face", "kmh": 12, "ready": 20}
+    `
+  file_of(layout, loaders)
 }
 
-const two_bays = `{"stations": ["face", "tip"], `
-  + `"bays": [{"name": "bay 1", "holds": 1}, {"name": "bay 2", "holds": 1}], `
-  + `"sections": [{"from": "face", "to": "bay 1", "metres": 100}, `
-  + `{"from": "bay 1", "to": "bay 2", "metres": 300}, `
-  + `{"from": "bay 2", "to": "tip", "metres": 150}], `
-  + `"loaders": [{"name": "L1", "from": "face", "to": "tip", "kmh": 12}, `
-  + `{"name": "L2", "from": "tip", "to": "face", "kmh": 12, "ready": 20}]}`
-
 test "the loader that --first names drives through, and the other waits in a bay" {
-  expect run_with(["--first", "L2"], two_bays) == 0
+  expect run_on(two_bays(), ["--first", "L2"]) == 0
   expect Stdout.out == """
     Old plan: each loader waits until its entire route is clear
 
@@ -746,7 +730,7 @@ test "the loader that --first names drives through, and the other waits in a bay
 }
 
 test "without --first, that loader is the one that waits" {
-  expect run_on(two_bays) == 0
+  expect run_on(two_bays()) == 0
   expect Stdout.out.ends_with("""
     New plan: loaders may wait in bays
 
@@ -772,7 +756,7 @@ test "without --first, that loader is the one that waits" {
 }
 
 test "the named loader may gain nothing, while the others still do" {
-  expect run_with(["--first", "L1"], one_bay) == 0
+  expect run_on(one_bay, ["--first", "L1"]) == 0
   expect Stdout.out.ends_with("""
     New plan: loaders may wait in bays
 
@@ -797,13 +781,12 @@ test "the named loader may gain nothing, while the others still do" {
 }
 
 test "the named loader goes ahead of those that were ready before it" {
-  file = `{"stations": ["face", "tip"], "bays": [{"name": "bay", "holds": 1}], `
-    + `"sections": [{"from": "face", "to": "bay", "metres": 200}, `
-    + `{"from": "bay", "to": "tip", "metres": 200}], `
-    + `"loaders": [{"name": "L1", "from": "face", "to": "tip", "kmh": 12}, `
-    + `{"name": "L2", "from": "face", "to": "tip", "kmh": 18, "ready": 5}, `
-    + `{"name": "fuel truck", "from": "face", "to": "tip", "kmh": 12, "ready": 10}]}`
-  expect run_with(["--first", "fuel truck"], file) == 0
+  loaders = `
+    {"name": "L1", "from": "face", "to": "tip", "kmh": 12},
+    {"name": "L2", "from": "face", "to": "tip", "kmh": 18, "ready": 5},
+    {"name": "fuel truck", "from": "face", "to": "tip", "kmh": 12, "ready": 10}
+    `
+  expect run_on(file_of(bay_layout(from_face: 200), loaders), ["--first", "fuel truck"]) == 0
   expect Stdout.out.ends_with("""
     New plan: loaders may wait in bays
 
@@ -833,17 +816,13 @@ test "the named loader goes ahead of those that were ready before it" {
 }
 
 test "in a shift, the others give way at loading and tipping too" {
-  shift = `"loads": 2, "empty_kmh": 18, "load_seconds": 30, "tip_seconds": 20`
-  file = `{"stations": ["face", "tip"], "bays": [{"name": "bay", "holds": 1}], `
-    + `"sections": [{"from": "face", "to": "bay", "metres": 150}, `
-    + `{"from": "bay", "to": "tip", "metres": 100}], `
-    + `"loaders": [{"name": "L1", "from": "face", "to": "tip", "kmh": 12, `
-    + shift
-    + `}, `
-    + `{"name": "L2", "from": "face", "to": "tip", "kmh": 12, "ready": 10, `
-    + shift
-    + `}]}`
-  expect run_with(["--first", "L2"], file) == 0
+  loaders = `
+    {"name": "L1", "from": "face", "to": "tip", "kmh": 12,
+      "loads": 2, "empty_kmh": 18, "load_seconds": 30, "tip_seconds": 20},
+    {"name": "L2", "from": "face", "to": "tip", "kmh": 12, "ready": 10,
+      "loads": 2, "empty_kmh": 18, "load_seconds": 30, "tip_seconds": 20}
+    `
+  expect run_on(file_of(bay_layout(from_face: 150, to_tip: 100), loaders), ["--first", "L2"]) == 0
   expect Stdout.out.ends_with("""
     New plan: loaders may wait in bays
 
@@ -887,7 +866,7 @@ test "in a shift, the others give way at loading and tipping too" {
 }
 
 test "with --first and no branches, the old plan stands" {
-  expect run_with(["--first", "L2", "--branches", "0"], two_bays) == 0
+  expect run_on(two_bays(), ["--first", "L2", "--branches", "0"]) == 0
   expect Stdout.out.ends_with("""
     New plan: loaders may wait in bays
 
@@ -915,7 +894,7 @@ test "with --first and no branches, the old plan stands" {
 
 // Driving straight through, L2 would be in at 0:02:40, and L1 ten seconds after the old plan ends.
 test "the named loader still waits if the plan would otherwise end later than the old one" {
-  expect run_with(["--first", "L2"], one_bay) == 0
+  expect run_on(one_bay, ["--first", "L2"]) == 0
   expect Stdout.out.ends_with("""
     L2 arrives at 0:03:01, 0:02:00 sooner than the old plan's 0:05:01.
     The last load arrives at 0:03:01, 0:02:00 sooner than the old plan's 0:05:01.
@@ -925,28 +904,23 @@ test "the named loader still waits if the plan would otherwise end later than th
 }
 
 test "a named loader with nowhere to go arrives when it's ready" {
-  expect run_with(["--first", "L2"], one_bay.replace(`"to": "face"`, `"to": "tip"`)) == 0
+  expect run_on(one_bay.replace(`"to": "face"`, `"to": "tip"`), ["--first", "L2"]) == 0
   expect Stdout.out.contains("\nL2 arrives at 0:00:10, the same as in the old plan.\n")
 }
 
 test "a name that no loader has exits with 2, and is repeated" {
   name = each("L9", "l2", "L2 ", "L", "", "face", "lastare å")
-  expect run_with(["--first", name], two_bays) == 2
+  expect run_on(two_bays(), ["--first", name]) == 2
   expect complains("--first: no loader is named \"{name}\"")
 }
 
 // A script runs it with the default. 5:32:01 is L3's time with no waits.
 test "in a real shift L3 can go first, and the shift still ends within nine hours" {
-  expect run_with(["--first", "L3", "--branches", "2000"], real_shift) == 0
+  expect run_on(real_shift, ["--first", "L3", "--branches", "2000"]) == 0
   [own, last, _] = Stdout.out.utf8_lossy().lines().last_items(3) else panic("a report is longer")
   expect own == "L3 arrives at 5:32:01, 16:30:36 sooner than the old plan's 22:02:37."
   expect last.starts_with("The last load arrives at 7:")
 }
-
-const with_spare = one_bay.replace(
-  `"ready": 10}`,
-  `"ready": 10}, {"name": "spare", "from": "tip", "to": "tip", "kmh": 9, "ready": 600}`,
-)
 
 test "a parked loader keeps its rows, but isn't the last load" {
   (options, own, outlook) = each<(List<Text>, Text, Text)>(
@@ -962,7 +936,8 @@ test "a parked loader keeps its rows, but isn't the last load" {
       "does better with spare first",
     ),
   )
-  expect run_with(options, with_spare) == 0
+  spare = `{"name": "spare", "from": "tip", "to": "tip", "kmh": 9, "ready": 600}`
+  expect run_on(file_of(bay_layout(), "{head_on}, {spare}"), options) == 0
   expect Stdout.out == """
     Old plan: each loader waits until its entire route is clear
 
@@ -998,14 +973,13 @@ test "a parked loader keeps its rows, but isn't the last load" {
 }
 
 test "a parked loader doesn't hide what a shift gains" {
-  file = `{"stations": ["face", "tip"], "bays": [{"name": "bay", "holds": 1}], `
-    + `"sections": [{"from": "face", "to": "bay", "metres": 300}, `
-    + `{"from": "bay", "to": "tip", "metres": 200}], `
-    + `"loaders": [{"name": "spare", "from": "face", "to": "face", "kmh": 9, "ready": 3600}, `
-    + `{"name": "L1", "from": "face", "to": "tip", "kmh": 9, "empty_kmh": 14, `
-    + `"loads": 2, "load_seconds": 45, "tip_seconds": 20}, `
-    + `{"name": "L2", "from": "face", "to": "tip", "kmh": 15, "ready": 40}]}`
-  expect run_on(file) == 0
+  loaders = `
+    {"name": "spare", "from": "face", "to": "face", "kmh": 9, "ready": 3600},
+    {"name": "L1", "from": "face", "to": "tip", "kmh": 9,
+      "empty_kmh": 14, "loads": 2, "load_seconds": 45, "tip_seconds": 20},
+    {"name": "L2", "from": "face", "to": "tip", "kmh": 15, "ready": 40}
+    `
+  expect run_on(file_of(bay_layout(), loaders)) == 0
   expect Stdout.out.ends_with("""
     Loader  Old plan  New plan
     spare    1:00:00   1:00:00
@@ -1019,9 +993,14 @@ test "a parked loader doesn't hide what a shift gains" {
 }
 
 test "if every loader is parked, the last load arrives at once" {
-  file = `{"stations": ["tip"], "sections": [], `
-    + `"loaders": [{"name": "spare", "from": "tip", "to": "tip", "kmh": 9, "ready": 600}]}`
-  expect run_on(file) == 0
+  layout = `
+    "stations": ["tip"],
+    "sections": []
+    `
+  loaders = `
+    {"name": "spare", "from": "tip", "to": "tip", "kmh": 9, "ready": 600}
+    `
+  expect run_on(file_of(layout, loaders)) == 0
   expect Stdout.out.ends_with("""
     spare    0:10:00   0:10:00
 
@@ -1032,15 +1011,18 @@ test "if every loader is parked, the last load arrives at once" {
 }
 
 // One tunnel with no bay, and a loader for each entry of `loads`.
-fn one_tunnel(loads: [Int], load_seconds: Int, tip_seconds: Int) -> Text {
+fn one_tunnel(loads: [Int], load_seconds: Int, tip_seconds: Int) -> List<u8> {
+  layout = `"stations": ["face", "tip"], "sections": [{"from": "face", "to": "tip", "metres": 300}]`
+  loader = `
+    {"name": "NAME", "from": "face", "to": "tip", "kmh": 9, "empty_kmh": 14,
+      "loads": LOADS, "load_seconds": LOADING, "tip_seconds": TIPPING}
+    `
+  timed = loader.replace("LOADING", "{load_seconds}").replace("TIPPING", "{tip_seconds}")
   loaders = List.filled_by(loads.size, i => {
-    "\{\"name\": \"L{i + 1}\", \"loads\": {loads[i]}, "
-      + `"from": "face", "to": "tip", "kmh": 9, "empty_kmh": 14, `
-      + "\"load_seconds\": {load_seconds}, \"tip_seconds\": {tip_seconds}}"
+    timed.replace("NAME", "L{i + 1}").replace("LOADS", "{loads[i]}")
   })
 
-  `{"stations": ["face", "tip"], "sections": [{"from": "face", "to": "tip", "metres": 300}], `
-    + "\"loaders\": [{loaders.join(", ")}]}"
+  file_of(layout, loaders.join(", "))
 }
 
 // Reads a time from the report's closing lines. Those under ten hours sort as text does.
@@ -1053,7 +1035,7 @@ fn arrival_of(who: Str) -> Text {
 }
 
 test "right of way doesn't cost L1 the time that it has without it" {
-  expect run_with(["--first", "L1"], one_tunnel([40, 20], 90, 30)) == 0
+  expect run_on(one_tunnel([40, 20], 90, 30), ["--first", "L1"]) == 0
   expect arrival_of("L1") <= "3:40:50"
 }
 
@@ -1063,6 +1045,6 @@ test "any of several equal loaders can gain hours, though the tunnel has no seco
     each((6, 90, 30, "4:58:02", "9:54:05"), (4, 45, 20, "3:16:25", "6:35:48"))
   name = "L{each(1..=count)}"
   file = one_tunnel(List.filled(count, 30), load_seconds, tip_seconds)
-  expect run_with(["--first", name, "--branches", "20000"], file) == 0
+  expect run_on(file, ["--first", name, "--branches", "20000"]) == 0
   expect arrival_of(name) <= own and arrival_of("The last load") == last
 }
