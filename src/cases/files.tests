@@ -1,6 +1,6 @@
 // Mine files for the tests of the whole command. A layout is all of a file but its loaders.
-pub const one_bay: [u8] = embed "../examples/one-bay.json"
-pub const real_shift: [u8] = embed "../examples/level-940-shift.json"
+pub const one_bay: [u8] = embed "../../examples/one-bay.json"
+pub const real_shift: [u8] = embed "../../examples/level-940-shift.json"
 
 pub fn file_of(layout: Str, loaders: Str) -> List<u8> {
   concat([`{`, layout, `, "loaders": [`, loaders, `]}`])
