@@ -96,3 +96,45 @@ test "a named loader with nowhere to go arrives when it's ready" {
   expect run_on(one_bay.replace(`"to": "face"`, `"to": "tip"`), ["--first", "L2"]) == 0
   expect Stdout.out.contains("\nL2 arrives at 0:00:10, the same as in the old plan.\n")
 }
+
+test "naming a parked loader with no branches leaves the old plan, though nobody would meet" {
+  loaders = `
+    {"name": "L1", "from": "face", "to": "tip", "kmh": 12},
+    {"name": "L2", "from": "face", "to": "tip", "kmh": 12, "ready": 100},
+    {"name": "spare", "from": "tip", "to": "tip", "kmh": 9, "ready": 600}
+    `
+  expect run_on(file_of(bay_layout(), loaders), ["--first", "spare", "--branches", "0"]) == 0
+  expect Stdout.out == """
+    Old plan: each loader waits until its entire route is clear
+
+    Loader     From    Until  Movement
+    L1      0:00:00  0:01:30  drives face -> bay
+            0:01:30  0:02:30  drives bay -> tip
+    L2      0:01:40  0:02:31  waits at face
+            0:02:31  0:04:01  drives face -> bay
+            0:04:01  0:05:01  drives bay -> tip
+    spare   0:10:00  0:10:00  is already at tip
+
+    New plan: loaders may wait in bays
+
+    Loader     From    Until  Movement
+    L1      0:00:00  0:01:30  drives face -> bay
+            0:01:30  0:02:30  drives bay -> tip
+    L2      0:01:40  0:02:31  waits at face
+            0:02:31  0:04:01  drives face -> bay
+            0:04:01  0:05:01  drives bay -> tip
+    spare   0:10:00  0:10:00  is already at tip
+
+    Arrivals, with both plans replayed and found safe
+
+    Loader  Old plan  New plan
+    L1       0:02:30   0:02:30
+    L2       0:05:01   0:05:01
+    spare    0:10:00   0:10:00
+
+    spare arrives at 0:10:00, the same as in the old plan.
+    The last load arrives at 0:05:01, the same as in the old plan.
+    The search stopped at its limit. A higher --branches may find a better plan.
+
+    """
+}

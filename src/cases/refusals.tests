@@ -1,6 +1,6 @@
 // Mine files that get no plan, since they have a mistake or a loader has no route.
 import ../main { complains, run_on }
-import ./files { file_of, head_on, one_bay, with_entry }
+import ./files { bay_layout, file_of, head_on, one_bay, with_entry }
 
 with main
 
@@ -25,6 +25,18 @@ test "a number that doesn't fit in 32 bits is refused with its field's own limit
     (one_bay.replace(`"holds": 1`, `"holds": -1`), `"bays[0].holds": must be at least 1`),
   )
   expect run_on(file) == 2 and complains("mine.json: {message}")
+}
+
+test "a speed that's too large is told the highest that it can be" {
+  loader = `{"name": "L1", "from": "face", "to": "tip", "kmh": 4294967296}`
+  expect run_on(file_of(bay_layout(), loader)) == 2
+  expect complains(`mine.json: "loaders[0].kmh": must be 1 to 4294967295`)
+}
+
+test "a misspelled field exits with 2, and is repeated" {
+  loader = `{"name": "L1", "from": "face", "to": "tip", "kmh": 12, "redy": 10}`
+  expect run_on(file_of(bay_layout(), loader)) == 2
+  expect Stdout.out == "" and Log.lines.size == 1 and Log.lines[0].contains("redy")
 }
 
 test "a mistake in the names exits with 2" {
