@@ -3,7 +3,7 @@ import ./beam
 import ./mine { Loader, Mine, Place, Section }
 import ./old_dispatch { OldDispatch, Route }
 import ./replay { replay }
-import ./samples { crossroads, random_mine, with_shifts }
+import ./samples { crossroads, legs_of, random_mine, with_shifts }
 import ./timetable { Timetable }
 
 // Two loaders cross at a bay for one, and each of their four legs takes a second.
@@ -44,7 +44,7 @@ test "a conflict is found just when a replay fails, and its choices leave out no
   mine = each(small_crossroads(), three_way_crossroads())
   is_by_time = each(false, true)
   routes = OldDispatch.find_routes(mine)
-  legs = Legs.of(mine, routes)
+  legs = legs_of(mine)
   var safe_plans = List<List<Int>>(), conflicts = Set<Conflict>()
   for starts in all_starts(mine.loaders.size) {
     is_safe = passes_replay(mine, routes, legs.timetable(starts))
@@ -68,7 +68,7 @@ test "a conflict is found just when a replay fails, and its choices leave out no
 test "in a shift, a conflict is found just when a replay fails" (seed: u64) {
   mine = with_shifts(random_mine(seed, 4, 3), seed, 2)
   routes = OldDispatch.find_routes(mine)
-  legs = Legs.of(mine, routes)
+  legs = legs_of(mine)
 
   // From a safe plan, it delays the rest of someone's shift again and again.
   var starts = beam.propose(legs, 1).starts, rng = random.new(seed)

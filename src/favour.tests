@@ -1,7 +1,7 @@
 import ./old_dispatch { OldDispatch }
 import ./replay { replay }
 import ./running_order
-import ./samples { one_bay, random_mine, with_shifts }
+import ./samples { legs_of, one_bay, random_mine, with_shifts }
 
 // Nobody gives way to a parked loader, so that gets the plain beam.
 fn propose_for(legs: Legs, loader: Size, favour: Favour, width: Size) -> Proposal {
@@ -13,7 +13,7 @@ type SomeLoaders = Int where 0 <= it <= 12
 
 test "the others fit in around a loader that has right of way" {
   (loader, starts) = each<(Size, List<Int>)>((0, [0, 90, 10, 91]), (1, [161, 251, 10, 70]))
-  legs = Legs.of(one_bay(), OldDispatch.find_routes(one_bay()))
+  legs = legs_of(one_bay())
   expect propose_for(legs, loader, clear_way, 4).starts == starts
 }
 
@@ -25,7 +25,7 @@ test "a loader with right of way never waits, and the plan is safe and has no sl
   mine = with_shifts(random_mine(seed, 8, others + 1), seed, 3)
   routes = OldDispatch.find_routes(mine)
   loader = pick % mine.loaders.size
-  legs = Legs.of(mine, routes)
+  legs = legs_of(mine)
   starts = propose_for(legs, loader, clear_way, each(1, 5)).starts
   replay(mine, routes, legs.timetable(starts))
   expect running_order.close_up(legs, starts) == starts
@@ -36,7 +36,7 @@ test "a loader with right of way never waits, and the plan is safe and has no sl
 test "with any favour, its plan is safe and has no slack" (seed: u64, favour: Favour, pick: u8) {
   mine = with_shifts(random_mine(seed, 8, each(2, 6)), seed, 3)
   routes = OldDispatch.find_routes(mine)
-  legs = Legs.of(mine, routes)
+  legs = legs_of(mine)
   starts = propose_for(legs, pick % mine.loaders.size, favour, each(1, 5)).starts
   replay(mine, routes, legs.timetable(starts))
   expect running_order.close_up(legs, starts) == starts
@@ -44,7 +44,6 @@ test "with any favour, its plan is safe and has no slack" (seed: u64, favour: Fa
 
 test "with no favour, it plans as if nobody had right of way" (seed: u64) {
   mine = with_shifts(random_mine(seed, 8, 5), seed, 3)
-  routes = OldDispatch.find_routes(mine)
-  legs = Legs.of(mine, routes)
+  legs = legs_of(mine)
   expect propose_for(legs, 1, :nothing, 1) == beam.propose(legs, 1)
 }

@@ -1,9 +1,8 @@
 import random
 import ./beam
 import ./mine { Loader }
-import ./old_dispatch { OldDispatch }
 import ./running_order
-import ./samples { one_bay, random_mine }
+import ./samples { legs_of, one_bay, random_mine }
 
 // L2 waits in the bay for L1, and arrives at 181. With no waits, it would arrive at 160.
 test "a trip is left out until a delayed loader is in the mine with it" {
@@ -12,7 +11,7 @@ test "a trip is left out until a delayed loader is in the mine with it" {
     mine.loaders.push(Loader { ..mine.loaders[0], ready: u32(ready) })
   }
 
-  var focus = Focus.new(Legs.of(mine, OldDispatch.find_routes(mine)))
+  var focus = Focus.new(legs_of(mine))
   movers = focus.legs.movers()
   focus.aim([0, 90, 10, 91, 182, 272, 400, 490])
   expect focus.movers == movers[..2] and focus.contenders == movers[..2]
@@ -25,7 +24,7 @@ test "a trip is left out until a delayed loader is in the mine with it" {
 test "until it has to widen, it has the same times and conflicts as the whole mine" (seed: u64) {
   var mine = random_mine(seed, 6, 16), rng = random.new(seed)
   for edit loader in mine.loaders[3..] { loader.ready = u32(rng.below(300)) }
-  legs = Legs.of(mine, OldDispatch.find_routes(mine))
+  legs = legs_of(mine)
   plan = beam.propose(legs, 1).starts
   var focus = Focus.new(legs)
   focus.aim(plan)

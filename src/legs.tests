@@ -1,7 +1,4 @@
-import ./old_dispatch { OldDispatch }
-import ./samples { crossroads, one_bay_shift, random_mine, with_shifts }
-
-fn legs_of(mine: Mine) -> Legs { Legs.of(mine, OldDispatch.find_routes(mine)) }
+import ./samples { crossroads, legs_of, old_plan, one_bay_shift, random_mine, with_shifts }
 
 fn holds_of(legs: Legs, leg: Size) -> List<(Spot, Int, Int)> {
   legs.all[leg].holds.map(hold => (legs.resources.keys()[hold.resource], hold.first, hold.last))
@@ -27,8 +24,6 @@ test "a leg ends at a bay or a station" {
 
 test "a timetable can be turned into starts and back" (seed: u64) {
   mine = each(random_mine(seed, 8, 5), with_shifts(random_mine(seed, 8, 5), seed, 3))
-  routes = OldDispatch.find_routes(mine)
-  timetable = Timetable.in_stages(routes, OldDispatch.reserve_routes(mine, routes))
-  legs = Legs.of(mine, routes)
+  (timetable, legs) = (old_plan(mine), legs_of(mine))
   expect legs.timetable(legs.starts_in(timetable)) == timetable
 }

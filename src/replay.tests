@@ -1,6 +1,6 @@
 import ./mine { Shift }
 import ./old_dispatch { OldDispatch }
-import ./samples { crossroads, one_bay, one_bay_shift, random_mine, with_shifts }
+import ./samples { crossroads, old_plan, one_bay, one_bay_shift, random_mine, with_shifts }
 import ./timetable { Journey }
 
 // Makes a timetable from the seconds in which each loader enters each section of its route.
@@ -216,6 +216,5 @@ test "a meeting is found in the middle of a long shift" {
 
 test "the old plan always passes" (seed: u64) {
   mine = each(random_mine(seed, 8, 6), with_shifts(random_mine(seed, 8, 6), seed, 3))
-  routes = OldDispatch.find_routes(mine)
-  replay(mine, routes, Timetable.in_stages(routes, OldDispatch.reserve_routes(mine, routes)))
+  replay(mine, OldDispatch.find_routes(mine), old_plan(mine))
 }

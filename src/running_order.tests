@@ -1,20 +1,18 @@
 import ./old_dispatch { OldDispatch }
 import ./replay { replay }
-import ./samples { one_bay, random_mine }
+import ./samples { legs_of, old_plan, one_bay, random_mine }
 import ./search
-import ./timetable { Timetable }
 
 test "a kept loader moves up into the gap that a freed one leaves" {
-  legs = Legs.of(one_bay(), OldDispatch.find_routes(one_bay()))
+  legs = legs_of(one_bay())
   expect keep(legs, [0, 90, 500, 560], []).starts == [0, 90, 151, 211]
   expect keep(legs, [0, 90, 500, 560], [Mover(0)]).starts == [0, 90, 10, 70]
 }
 
 test "kept loaders have no conflicts with each other, and are no later" (seed: u64) {
   var mine = random_mine(seed, 8, 8), routes = OldDispatch.find_routes(mine)
-  baseline = Timetable.in_stages(routes, OldDispatch.reserve_routes(mine, routes))
-  legs = Legs.of(mine, routes)
-  before = legs.starts_in(search.improve(mine, routes, baseline, 500).timetable)
+  legs = legs_of(mine)
+  before = legs.starts_in(search.improve(mine, routes, old_plan(mine), 500).timetable)
   freed: List<Mover> = if legs.mover_of(7) is some(last) { [last] } else { [] }
   after = keep(legs, before, freed).starts
   for leg, start in after { expect start <= before[leg] }
@@ -27,7 +25,7 @@ test "kept loaders have no conflicts with each other, and are no later" (seed: u
 }
 
 test "closing up lets a loader drive on to a bay, and wait there" {
-  legs = Legs.of(one_bay(), OldDispatch.find_routes(one_bay()))
+  legs = legs_of(one_bay())
   expect close_up(legs, [0, 90, 10, 500]) == [0, 90, 10, 91]
   expect close_up(legs, [300, 390, 10, 70]) == [161, 251, 10, 70]
 }
@@ -37,6 +35,6 @@ test "closing up keeps a loader back if it would have to wait in a full bay" {
   var mine = one_bay()
   mine.loaders.push(mine.loaders[0])
   mine.sections[1].metres = 600
-  legs = Legs.of(mine, OldDispatch.find_routes(mine))
+  legs = legs_of(mine)
   expect close_up(legs, [200, 290, 10, 900, 600, 690]) == [101, 191, 10, 373, 282, 372]
 }

@@ -1,7 +1,10 @@
-// Mines that several modules' tests use.
+// Mines that several modules' tests use, and what they make of them.
 import random
+import ./legs { Legs }
 import ./mine { Kind, Loader, Mine, Place, Positive, Section, Shift }
 import ./mine_file
+import ./old_dispatch { OldDispatch }
+import ./timetable { Timetable }
 
 const one_bay_file: [u8] = embed "../examples/one-bay.json"
 
@@ -93,4 +96,12 @@ pub fn with_shifts(take mine: Mine, seed: u64, most_loads: Int) -> Mine {
 
 fn join(edit mine: Mine, edit rng: random.Rng, from: Size, to: Size) {
   mine.sections.push(Section { from, to, metres: Positive(rng.between(1, 30)) })
+}
+
+pub fn legs_of(mine: Mine) -> Legs { Legs.of(mine, OldDispatch.find_routes(mine)) }
+
+// It hasn't been replayed.
+pub fn old_plan(mine: Mine) -> Timetable {
+  routes = OldDispatch.find_routes(mine)
+  Timetable.in_stages(routes, OldDispatch.reserve_routes(mine, routes))
 }

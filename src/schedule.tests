@@ -1,23 +1,22 @@
 import ./cost { Cost }
-import ./old_dispatch { OldDispatch }
-import ./samples { one_bay }
+import ./samples { legs_of, one_bay }
 
-// L1's legs are 0 and 1, which take 90 s and 60 s. L2's are 2 and 3, which take 60 s and 90 s.
-fn sample_legs() -> Legs { Legs.of(one_bay(), OldDispatch.find_routes(one_bay())) }
+// In one_bay, L1's legs are 0 and 1, which take 90 s and 60 s. L2's are 2 and 3, which take 60 s
+// and 90 s.
 
 test "a delay is passed on, and can be taken back" {
-  var schedule = Schedule.new(sample_legs())
+  var schedule = Schedule.new(legs_of(one_bay()))
   expect schedule.starts == [0, 90, 10, 70]
   mark = schedule.mark()
   expect schedule.decide(Decision { earlier: 1, later: 2, gap: 61 })
   expect schedule.starts == [0, 90, 151, 211]
-  expect Cost.of(sample_legs(), schedule.starts) == Cost { last_arrival: 301, total: 451 }
+  expect Cost.of(legs_of(one_bay()), schedule.starts) == Cost { last_arrival: 301, total: 451 }
   schedule.undo_to(mark)
-  expect schedule == Schedule.new(sample_legs())
+  expect schedule == Schedule.new(legs_of(one_bay()))
 }
 
 test "a deadlock is refused, and changes nothing" {
-  var schedule = Schedule.new(sample_legs())
+  var schedule = Schedule.new(legs_of(one_bay()))
   expect schedule.decide(Decision { earlier: 1, later: 2, gap: 61 })
   before = schedule
   expect not schedule.decide(Decision { earlier: 3, later: 0, gap: 91 })
@@ -39,7 +38,7 @@ fn plain_starts(decisions: [Decision]) -> List<Int>? {
 type LegNumber = Int where 0 <= it < 4
 
 test "it agrees with a plain version" (steps: List<(LegNumber, LegNumber, i8)>) {
-  var schedule = Schedule.new(sample_legs())
+  var schedule = Schedule.new(legs_of(one_bay()))
   var decisions: List<Decision> = [
     Decision { earlier: 0, later: 1, gap: 90 },
     Decision { earlier: 2, later: 3, gap: 60 },

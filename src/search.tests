@@ -4,12 +4,12 @@ import ./mine { Loader, Place, Section, Shift }
 import ./model
 import ./old_dispatch { OldDispatch }
 import ./replay { replay }
-import ./samples { crossroads, one_bay, one_bay_shift, random_mine, with_shifts }
+import ./samples { crossroads, legs_of, old_plan, one_bay, one_bay_shift, random_mine, with_shifts }
 
 // Improves the old plan, and replays the result.
 fn plan(mine: Mine, max_branches: Size = 1_000_000) -> Found {
   routes = OldDispatch.find_routes(mine)
-  baseline = Timetable.in_stages(routes, OldDispatch.reserve_routes(mine, routes))
+  baseline = old_plan(mine)
   found = improve(mine, routes, baseline, max_branches)
   replay(mine, routes, found.timetable)
   expect rank(mine, found.timetable) <= rank(mine, baseline)
@@ -109,8 +109,8 @@ fn expect_best(mine: Mine) {
   expect found.is_best and rank(mine, found.timetable) == best
 
   // The full tree has to get there alone too, since `is_best` relies on that.
-  legs = Legs.of(mine, routes)
-  baseline = Timetable.in_stages(routes, OldDispatch.reserve_routes(mine, routes))
+  legs = legs_of(mine)
+  baseline = old_plan(mine)
   alone = tree_alone(legs, baseline)
   expect alone.is_best and rank(mine, alone.timetable) == best
 }
@@ -123,7 +123,7 @@ test "wherever it's stopped, its plan is safe and no later" (seed: u64, max_bran
 test "wherever it's stopped, no step of a shift could begin sooner" (seed: u64, extra: u8) {
   mine = with_shifts(random_mine(seed, 6, each(2, 5)), seed, 2)
   routes = OldDispatch.find_routes(mine)
-  legs = Legs.of(mine, routes)
+  legs = legs_of(mine)
   if not legs.has_shift { return }
   max_branches = each(1, Int(extra) + 1)
   found = each(plan(mine, max_branches), plan_with_first(mine, 1, max_branches))
@@ -181,8 +181,8 @@ test "no single branch makes it worse, and it's never called best too soon" {
 test "the full tree alone isn't called best too soon either" (seed: u64) {
   mine = each(tiny_mine(seed, 3), tiny_shift(seed, 2))
   routes = OldDispatch.find_routes(mine)
-  legs = Legs.of(mine, routes)
-  baseline = Timetable.in_stages(routes, OldDispatch.reserve_routes(mine, routes))
+  legs = legs_of(mine)
+  baseline = old_plan(mine)
   var found = tree_alone(legs, baseline, 0), max_branches = 0
   while not found.is_best {
     max_branches += 1
@@ -244,7 +244,7 @@ test "a busy mine gains, though its tree is far too large to finish" {
 test "no single branch makes a long shift worse" {
   var mine = with_shifts(random_mine(each(1, 2, 3), 12, 4), 1, 12)
   var before = rank(mine, plan(mine, 0).timetable)
-  expect Legs.of(mine, OldDispatch.find_routes(mine)).all.size > shift_search.legs_per_branch
+  expect legs_of(mine).all.size > shift_search.legs_per_branch
   for max_branches in 1..300 {
     after = rank(mine, plan(mine, max_branches).timetable)
     expect after <= before
@@ -266,14 +266,9 @@ test "the total of arrivals can't overflow" {
   mine.loaders = List.filled(5, mine.loaders[0])
   var routes = OldDispatch.find_routes(mine)
   for edit route in routes { route.steps[0].seconds = 1 << 60 }
-  baseline = Timetable.in_stages(routes, OldDispatch.reserve_routes(mine, routes))
-  found = improve(mine, routes, baseline, 1_000_000)
+  OldDispatch.find_routes.answer_next(routes)
+  found = improve(mine, routes, old_plan(mine), 1_000_000)
   expect found.is_best and found.timetable.last_arrival(mine) == 5 * (1 << 60) + 64
-}
-
-fn old_plan(mine: Mine) -> Timetable {
-  routes = OldDispatch.find_routes(mine)
-  Timetable.in_stages(routes, OldDispatch.reserve_routes(mine, routes))
 }
 
 // Improves the old plan with one loader first, and replays the result.
@@ -322,7 +317,7 @@ test "it finds the best plan that there is with one loader first" (seed: u64, pi
   expect found.is_best and rank_with_first(mine, first, found.timetable) == best
 
   // The full tree has to get there alone too, since `is_best` relies on that.
-  legs = Legs.of(mine, OldDispatch.find_routes(mine))
+  legs = legs_of(mine)
   right = RightOfWay.of(legs, first, old_plan(mine).last_arrival(mine))
   alone = tree_alone(legs, old_plan(mine), right: right)
   expect alone.is_best and rank_with_first(mine, first, alone.timetable) == best
