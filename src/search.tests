@@ -6,32 +6,53 @@ import ./old_dispatch { OldDispatch }
 import ./replay { replay }
 import ./samples { crossroads, legs_of, old_plan, one_bay, one_bay_shift, random_mine, with_shifts }
 
-// Improves the old plan, and replays the result.
-fn plan(mine: Mine, max_branches: Size = 1_000_000) -> Found {
+// The lower rank is the better plan. `own` is the arrival of the loader that goes first, if any.
+// The other two count only the loaders that move.
+data Rank { own: Int = 0, last: Int, total: Int }
+
+Rank is Ordered
+
+fn rank(mine: Mine, timetable: Timetable, first: Size? = none) -> Rank {
+  arrivals = timetable.journeys.filter_map(journey => journey.moves.last()?.leaves)
+  own = first.map(loader => timetable.journeys[loader].arrival(mine.loaders[loader])) else 0
+  Rank { own, last: arrivals.max() else 0, total: arrivals.sum() }
+}
+
+// Asks the slow planner.
+fn best_rank(mine: Mine, first: Size? = none) -> Rank {
+  routes = OldDispatch.find_routes(mine)
+  if first is some(loader) {
+    deadline = old_plan(mine).last_arrival(mine)
+    (own, last, total) = model.best_with_first(mine, routes, loader, deadline)
+    Rank { own, last, total }
+  } else {
+    (last, total) = model.best_arrivals(mine, routes)
+    Rank { last, total }
+  }
+}
+
+const plenty = 1_000_000
+
+// Improves the old plan, and expects the result to be safe and no worse.
+fn plan(mine: Mine, max_branches: Size = plenty, first: Size? = none) -> Found {
   routes = OldDispatch.find_routes(mine)
   baseline = old_plan(mine)
-  found = improve(mine, routes, baseline, max_branches)
+  found = improve(mine, routes, baseline, max_branches, first)
   replay(mine, routes, found.timetable)
-  expect rank(mine, found.timetable) <= rank(mine, baseline)
+  expect found.timetable.last_arrival(mine) <= baseline.last_arrival(mine)
+  expect rank(mine, found.timetable, first) <= rank(mine, baseline, first)
   found
 }
 
-// Returns the last arrival and the total of arrivals, of the loaders that move. The lower pair is
-// the better plan.
-fn rank(mine: Mine, timetable: Timetable) -> (Int, Int) {
-  arrivals = timetable.journeys.filter_map(journey => journey.moves.last()?.leaves)
-  (arrivals.max() else 0, arrivals.sum())
-}
-
 // Runs the full tree, with no groups or beams to help it.
-fn tree_alone(
-  legs: Legs,
-  baseline: Timetable,
-  max_branches: Size = 1_000_000,
-  right: RightOfWay? = none,
-) -> Found {
+fn tree_alone(mine: Mine, max_branches: Size = plenty, first: Size? = none) -> Found {
+  (legs, baseline) = (legs_of(mine), old_plan(mine))
   var progress = Progress.new(legs, legs.starts_in(baseline), max_branches)
-  if right is some(given) { progress.rank_by(given) }
+  deadline = baseline.last_arrival(mine)
+  if first is some(loader) and RightOfWay.of(legs, loader, deadline) is some(right) {
+    progress.rank_by(right)
+  }
+
   is_best = if legs.has_shift {
     var tree = shift_search.full_tree(legs)
     shift_search.explore(edit progress, edit tree, max_branches)
@@ -43,8 +64,78 @@ fn tree_alone(
   Found { timetable: legs.timetable(progress.best_starts), is_best }
 }
 
+// The full tree has to get there alone too, since `is_best` relies on that.
+fn expect_best(mine: Mine, first: Size? = none) {
+  best = best_rank(mine, first)
+  for found in [plan(mine, plenty, first), tree_alone(mine, plenty, first)] {
+    expect found.is_best and rank(mine, found.timetable, first) == best
+  }
+}
+
+// Adds one branch at a time, and expects none to make the plan worse. It stops at `up_to`, or
+// without that, once the plan is called best. Returns the last plan's rank.
+fn branch_by_branch(mine: Mine, first: Size? = none, up_to: Size? = none) -> Rank {
+  var found = plan(mine, 0, first), max_branches = 0
+  while max_branches != up_to and not (up_to is none and found.is_best) {
+    before = rank(mine, found.timetable, first)
+    max_branches += 1
+    found = plan(mine, max_branches, first)
+    expect rank(mine, found.timetable, first) <= before
+  }
+
+  rank(mine, found.timetable, first)
+}
+
 fn entries(found: Found) -> List<List<Int>> {
   found.timetable.journeys.map(journey => journey.moves.map(move => move.enters))
+}
+
+type FewLoaders = Int where 0 <= it <= 4
+
+// It's small enough for the slow planner.
+fn tiny_mine(seed: u64, loaders: FewLoaders) -> Mine {
+  var mine = random_mine(seed, 3, loaders)
+  for edit section in mine.sections { section.metres = section.metres / 2 + 1 }
+  mine
+}
+
+// It has one loader with up to three loads, two with up to two each, or three with one each.
+fn tiny_shift(seed: u64, loaders: FewLoaders) -> Mine {
+  with_shifts(tiny_mine(seed, loaders), seed, 4 - loaders)
+}
+
+// Adds a loader that has a tunnel to itself, and arrives in this second.
+fn with_late_trip(take mine: Mine, arrival: u32) -> Mine {
+  shop = mine.places.size
+  mine.places.push(Place { name: "shop", kind: :station })
+  mine.sections.push(Section { from: 0, to: shop, metres: 10 })
+  mine.loaders.push(Loader { name: "L3", from: 0, to: shop, kmh: 36, ready: arrival - 1 })
+  mine
+}
+
+// Two loaders haul through a tunnel with no bay. Neither can drive it while the other loads or
+// tips, so if one never waited, the other could hardly begin until it had finished.
+fn shared_tunnel(loads: u32) -> Mine {
+  var mine = one_bay()
+  mine.places[2].kind = :junction
+  shift = Shift { start: 0, loads, load_seconds: 60, tip_seconds: 30, empty_kmh: 12 }
+  mine.loaders = List.filled(2, Loader { ..mine.loaders[0], shift })
+  mine
+}
+
+// Loaders with up to 20 loads each share a tunnel. That's too many for the search to try
+// everything, and the old plan leaves little to spare.
+fn crowded_shift(seed: u64) -> Mine {
+  var rng = random.new(seed), mine = shared_tunnel(1)
+  mine.sections = [Section { from: 0, to: 1, metres: u32(rng.between(200, 400)) }]
+  mine.loaders = List.filled(rng.between(2, 3), mine.loaders[0])
+  (load_seconds, tip_seconds) = (u32(rng.between(30, 120)), u32(rng.between(10, 60)))
+  for edit loader in mine.loaders {
+    loads = u32(rng.between(5, 20))
+    loader.shift = Shift { start: 0, loads, load_seconds, tip_seconds, empty_kmh: 18 }
+  }
+
+  mine
 }
 
 test "the loader that reaches the bay first waits in it" {
@@ -80,39 +171,12 @@ test "with no branches to spend, the old plan stands" {
   expect entries(found) == [[0, 90], [151, 211]] and not found.is_best
 }
 
-type FewLoaders = Int where 0 <= it <= 4
-
-// It's small enough for the slow planner.
-fn tiny_mine(seed: u64, loaders: FewLoaders) -> Mine {
-  var mine = random_mine(seed, 3, loaders)
-  for edit section in mine.sections { section.metres = section.metres / 2 + 1 }
-  mine
-}
-
 test "it finds the best plan that there is" (seed: u64, loaders: FewLoaders) {
   expect_best(tiny_mine(seed, loaders))
 }
 
-// It has one loader with up to three loads, two with up to two each, or three with one each.
-fn tiny_shift(seed: u64, loaders: FewLoaders) -> Mine {
-  with_shifts(tiny_mine(seed, loaders), seed, 4 - loaders)
-}
-
 test "it finds the best plan for a shift too" (seed: u64) {
   expect_best(tiny_shift(seed, each(1, 2, 3)))
-}
-
-fn expect_best(mine: Mine) {
-  found = plan(mine)
-  routes = OldDispatch.find_routes(mine)
-  best = model.best_arrivals(mine, routes)
-  expect found.is_best and rank(mine, found.timetable) == best
-
-  // The full tree has to get there alone too, since `is_best` relies on that.
-  legs = legs_of(mine)
-  baseline = old_plan(mine)
-  alone = tree_alone(legs, baseline)
-  expect alone.is_best and rank(mine, alone.timetable) == best
 }
 
 test "wherever it's stopped, its plan is safe and no later" (seed: u64, max_branches: u8) {
@@ -126,7 +190,7 @@ test "wherever it's stopped, no step of a shift could begin sooner" (seed: u64, 
   legs = legs_of(mine)
   if not legs.has_shift { return }
   max_branches = each(1, Int(extra) + 1)
-  found = each(plan(mine, max_branches), plan_with_first(mine, 1, max_branches))
+  found = plan(mine, max_branches, first: each<Size?>(none, 1))
   starts = legs.starts_in(found.timetable)
   for itinerary in legs.itineraries {
     for first in itinerary.first_leg..itinerary.end_leg {
@@ -165,46 +229,21 @@ test "more branches never give a worse plan" (seed: u64, fewer: u8, extra: u8) {
 test "no single branch makes it worse, and it's never called best too soon" {
   seed = u64(each(0..12))
   mine = each(tiny_mine(seed, 3), tiny_shift(seed, 2), tiny_shift(seed, 3))
-  best = model.best_arrivals(mine, OldDispatch.find_routes(mine))
-  var found = plan(mine, 0), max_branches = 0
-  while not found.is_best {
-    before = rank(mine, found.timetable)
-    max_branches += 1
-    found = plan(mine, max_branches)
-    expect rank(mine, found.timetable) <= before
-  }
-
-  expect rank(mine, found.timetable) == best
+  expect branch_by_branch(mine) == best_rank(mine)
 }
 
 // The groups usually find the best plan first, which would hide a tree that boasts too soon.
 test "the full tree alone isn't called best too soon either" (seed: u64) {
   mine = each(tiny_mine(seed, 3), tiny_shift(seed, 2))
-  routes = OldDispatch.find_routes(mine)
-  legs = legs_of(mine)
-  baseline = old_plan(mine)
-  var found = tree_alone(legs, baseline, 0), max_branches = 0
-  while not found.is_best {
-    max_branches += 1
-    found = tree_alone(legs, baseline, max_branches)
-  }
-
-  expect rank(mine, found.timetable) == model.best_arrivals(mine, routes)
-}
-
-// Adds a loader that has a tunnel to itself, and arrives in this second.
-fn with_late_trip(take mine: Mine, arrival: u32) -> Mine {
-  shop = mine.places.size
-  mine.places.push(Place { name: "shop", kind: :station })
-  mine.sections.push(Section { from: 0, to: shop, metres: 10 })
-  mine.loaders.push(Loader { name: "L3", from: 0, to: shop, kmh: 36, ready: arrival - 1 })
-  mine
+  var max_branches = 0
+  while not tree_alone(mine, max_branches).is_best { max_branches += 1 }
+  expect rank(mine, tree_alone(mine, max_branches).timetable) == best_rank(mine)
 }
 
 test "the total of arrivals settles a tie in the last arrival" {
   mine = with_late_trip(one_bay(), 1000)
-  expect rank(mine, plan(mine, 0).timetable) == (1000, 150 + 301 + 1000)
-  expect rank(mine, plan(mine).timetable) == (1000, 150 + 181 + 1000)
+  expect rank(mine, plan(mine, 0).timetable) == Rank { last: 1000, total: 150 + 301 + 1000 }
+  expect rank(mine, plan(mine).timetable) == Rank { last: 1000, total: 150 + 181 + 1000 }
 }
 
 test "a quiet shift with one meeting is settled in a few branches" {
@@ -242,14 +281,9 @@ test "a busy mine gains, though its tree is far too large to finish" {
 
 // Here a conflict counts as several branches, and the beam and the tree have a few turns each.
 test "no single branch makes a long shift worse" {
-  var mine = with_shifts(random_mine(each(1, 2, 3), 12, 4), 1, 12)
-  var before = rank(mine, plan(mine, 0).timetable)
+  mine = with_shifts(random_mine(each(1, 2, 3), 12, 4), 1, 12)
   expect legs_of(mine).all.size > shift_search.legs_per_branch
-  for max_branches in 1..300 {
-    after = rank(mine, plan(mine, max_branches).timetable)
-    expect after <= before
-    before = after
-  }
+  _ = branch_by_branch(mine, up_to: 299)
 }
 
 test "a shift that meets nobody is known to be best, however long it is" {
@@ -267,38 +301,16 @@ test "the total of arrivals can't overflow" {
   var routes = OldDispatch.find_routes(mine)
   for edit route in routes { route.steps[0].seconds = 1 << 60 }
   OldDispatch.find_routes.answer_next(routes)
-  found = improve(mine, routes, old_plan(mine), 1_000_000)
+  found = improve(mine, routes, old_plan(mine), plenty)
   expect found.is_best and found.timetable.last_arrival(mine) == 5 * (1 << 60) + 64
-}
-
-// Improves the old plan with one loader first, and replays the result.
-fn plan_with_first(mine: Mine, first: Size, max_branches: Size = 1_000_000) -> Found {
-  routes = OldDispatch.find_routes(mine)
-  baseline = old_plan(mine)
-  found = improve(mine, routes, baseline, max_branches, first)
-  replay(mine, routes, found.timetable)
-  expect found.timetable.last_arrival(mine) <= baseline.last_arrival(mine)
-  expect rank_with_first(mine, first, found.timetable) <= rank_with_first(mine, first, baseline)
-  found
-}
-
-// Returns that loader's arrival, the last arrival and the total of arrivals.
-fn rank_with_first(mine: Mine, first: Size, timetable: Timetable) -> (Int, Int, Int) {
-  (last, total) = rank(mine, timetable)
-  (timetable.journeys[first].arrival(mine.loaders[first]), last, total)
-}
-
-fn model_with_first(mine: Mine, first: Size) -> (Int, Int, Int) {
-  deadline = old_plan(mine).last_arrival(mine)
-  model.best_with_first(mine, OldDispatch.find_routes(mine), first, deadline)
 }
 
 // If L2 is to drive straight through, L1 can't leave until 161, and arrives at 311. The old plan
 // ends at 301, unless a third loader arrives later than that.
 test "a loader has right of way only if the plan still ends no later than the old one" {
-  expect entries(plan_with_first(with_late_trip(one_bay(), 311), 1))[..2] == [[161, 251], [10, 70]]
+  expect entries(plan(with_late_trip(one_bay(), 311), first: 1))[..2] == [[161, 251], [10, 70]]
 
-  found = plan_with_first(with_late_trip(one_bay(), each(1, 310)), 1)
+  found = plan(with_late_trip(one_bay(), each(1, 310)), first: 1)
   expect found.is_best and entries(found)[..2] == [[0, 90], [10, 91]]
 }
 
@@ -311,31 +323,14 @@ test "it finds the best plan that there is with one loader first" (seed: u64, pi
     tiny_shift(seed, 2),
     tiny_shift(seed, 3),
   )
-  first = pick % mine.loaders.size
-  best = model_with_first(mine, first)
-  found = plan_with_first(mine, first)
-  expect found.is_best and rank_with_first(mine, first, found.timetable) == best
-
-  // The full tree has to get there alone too, since `is_best` relies on that.
-  legs = legs_of(mine)
-  right = RightOfWay.of(legs, first, old_plan(mine).last_arrival(mine))
-  alone = tree_alone(legs, old_plan(mine), right: right)
-  expect alone.is_best and rank_with_first(mine, first, alone.timetable) == best
+  expect_best(mine, pick % mine.loaders.size)
 }
 
 test "with one loader first, no single branch makes it worse, and it's never called best too soon" {
   seed = u64(each(0..12))
   mine = each(tiny_mine(seed, 3), tiny_shift(seed, 2), tiny_shift(seed, 3))
   first = Int(seed) % mine.loaders.size
-  var found = plan_with_first(mine, first, 0), max_branches = 0
-  while not found.is_best {
-    before = rank_with_first(mine, first, found.timetable)
-    max_branches += 1
-    found = plan_with_first(mine, first, max_branches)
-    expect rank_with_first(mine, first, found.timetable) <= before
-  }
-
-  expect rank_with_first(mine, first, found.timetable) == model_with_first(mine, first)
+  expect branch_by_branch(mine, first) == best_rank(mine, first)
 }
 
 test "with one loader first, more branches never give a worse plan" (
@@ -344,74 +339,41 @@ test "with one loader first, more branches never give a worse plan" (
   extra: u8,
 ) {
   mine = each(random_mine(seed, 8, 7), with_shifts(random_mine(seed, 8, 4), seed, 3))
-  worse = rank_with_first(mine, 2, plan_with_first(mine, 2, fewer).timetable)
-  expect rank_with_first(mine, 2, plan_with_first(mine, 2, Int(fewer) + extra).timetable) <= worse
+  worse = rank(mine, plan(mine, fewer, first: 2).timetable, 2)
+  expect rank(mine, plan(mine, Int(fewer) + extra, first: 2).timetable, 2) <= worse
 }
 
 // L2 is far enough behind L1 that they'd never meet, but the old plan holds it back.
 test "with one loader first and no branches, the old plan stands even if nobody would meet" {
   var mine = one_bay()
   mine.loaders[1] = Loader { ..mine.loaders[0], name: "L2", ready: 100 }
-  expect plan_with_first(mine, 1, 0) == Found { timetable: old_plan(mine), is_best: false }
-  expect entries(plan_with_first(mine, 1, 1)) == [[0, 90], [100, 190]]
+  expect plan(mine, 0, first: 1) == Found { timetable: old_plan(mine), is_best: false }
+  expect entries(plan(mine, 1, first: 1)) == [[0, 90], [100, 190]]
 
   mine.loaders[1].ready = 151
-  expect plan_with_first(mine, 1, 0) == Found { timetable: old_plan(mine), is_best: true }
-}
-
-// Two loaders haul through a tunnel with no bay. Neither can drive it while the other loads or
-// tips, so if one never waited, the other could hardly begin until it had finished.
-fn shared_tunnel(loads: u32) -> Mine {
-  var mine = one_bay()
-  mine.places[2].kind = :junction
-  shift = Shift { start: 0, loads, load_seconds: 60, tip_seconds: 30, empty_kmh: 12 }
-  mine.loaders = List.filled(2, Loader { ..mine.loaders[0], shift })
-  mine
+  expect plan(mine, 0, first: 1) == Found { timetable: old_plan(mine), is_best: true }
 }
 
 test "in a long shift that can't spare it a clear way, the first loader gets what can be spared" {
   mine = shared_tunnel(100)
   no_waits = 100 * 390 - 150
-  (without, _, _) = rank_with_first(mine, 1, plan(mine, 2000).timetable)
-  (own, _, _) = rank_with_first(mine, 1, plan_with_first(mine, 1, 2000).timetable)
+  without = plan(mine, 2000).timetable.arrival(mine, 1)
+  own = plan(mine, 2000, first: 1).timetable.arrival(mine, 1)
   expect no_waits < own < without - 3600
 
   // One branch is enough to do as well as with nobody first.
-  expect rank_with_first(mine, 1, plan_with_first(mine, 1, 1).timetable)
-    <= rank_with_first(mine, 1, plan(mine, 1).timetable)
+  expect rank(mine, plan(mine, 1, first: 1).timetable, 1) <= rank(mine, plan(mine, 1).timetable, 1)
 }
 
 test "no single branch makes such a compromise worse" {
-  mine = shared_tunnel(12)
-  var before = rank_with_first(mine, 1, old_plan(mine))
-  for max_branches in 1..200 {
-    after = rank_with_first(mine, 1, plan_with_first(mine, 1, max_branches).timetable)
-    expect after <= before
-    before = after
-  }
+  _ = branch_by_branch(shared_tunnel(12), first: 1, up_to: 199)
 }
 
 test "in a busy mine, one branch is enough to clear the way for any loader" {
   mine = random_mine(each(1, 2, 3), 20, 20)
   first = each(0..20)
   seconds = OldDispatch.find_routes(mine)[first].steps.sum(step => step.seconds)
-  expect plan_with_first(mine, first, 1).timetable.arrival(mine, first)
-    == mine.loaders[first].ready + seconds
-}
-
-// Loaders with up to 20 loads each share a tunnel. That's too many for the search to try
-// everything, and the old plan leaves little to spare.
-fn crowded_shift(seed: u64) -> Mine {
-  var rng = random.new(seed), mine = shared_tunnel(1)
-  mine.sections = [Section { from: 0, to: 1, metres: u32(rng.between(200, 400)) }]
-  mine.loaders = List.filled(rng.between(2, 3), mine.loaders[0])
-  (load_seconds, tip_seconds) = (u32(rng.between(30, 120)), u32(rng.between(10, 60)))
-  for edit loader in mine.loaders {
-    loads = u32(rng.between(5, 20))
-    loader.shift = Shift { start: 0, loads, load_seconds, tip_seconds, empty_kmh: 18 }
-  }
-
-  mine
+  expect plan(mine, 1, first).timetable.arrival(mine, first) == mine.loaders[first].ready + seconds
 }
 
 test "naming a loader never brings it in later, wherever the search is stopped" (
@@ -425,20 +387,13 @@ test "naming a loader never brings it in later, wherever the search is stopped" 
     with_shifts(random_mine(seed, 2, 4), seed, 6),
   )
   (first, max_branches) = (pick % mine.loaders.size, each(1, 8) * (Int(extra) + 1))
-  expect plan_with_first(mine, first, max_branches).timetable.arrival(mine, first)
+  expect plan(mine, max_branches, first).timetable.arrival(mine, first)
     <= plan(mine, max_branches).timetable.arrival(mine, first)
 }
 
 // Without the option, one more branch can make any one loader later. With it, that mustn't show.
 test "in a crowded shift, no single branch makes the plan with one loader first worse" {
-  mine = crowded_shift(u64(each(0..8)))
-  first = each(0, 1)
-  var before = rank_with_first(mine, first, old_plan(mine))
-  for max_branches in 1..120 {
-    after = rank_with_first(mine, first, plan_with_first(mine, first, max_branches).timetable)
-    expect after <= before
-    before = after
-  }
+  _ = branch_by_branch(crowded_shift(u64(each(0..8))), first: each(0, 1), up_to: 119)
 }
 
 // Three such loaders can keep the tunnel busy. So with six or more, the named one and two others
@@ -460,5 +415,5 @@ test "among many equal loaders, the named one is in as soon as if it had only tw
   with_two_rivals = old_plan(mine).last_arrival(mine)
   mine.loaders = List.filled(rng.between(6, 10), mine.loaders[0])
   first = rng.below(mine.loaders.size)
-  expect plan_with_first(mine, first, 5000).timetable.arrival(mine, first) <= with_two_rivals
+  expect plan(mine, 5000, first).timetable.arrival(mine, first) <= with_two_rivals
 }
