@@ -1,8 +1,15 @@
 """Draws mines for the scripts, and runs the built program on them."""
 import json
 import os
+import pathlib
 import random
 import subprocess
+
+EXAMPLES = pathlib.Path(__file__).resolve().parents[1] / "examples"
+
+
+def example(name):
+    return json.loads((EXAMPLES / name).read_text())
 
 
 def main_drift(seed, stops, loaders, longest):
