@@ -19,14 +19,16 @@ def convoy(count, start, gap):
             for i in range(count)]
 
 
-# 30 busy trips, and 1,000 later ones. The digests are from the last build that left no trip out.
+# 30 busy trips, and 1,000 later ones. Each digest is of the report that a search of every trip
+# gives. same_reports.py says what to do if a plan is meant to change.
 for gap, digest in [(180, "43e8598c40af0a6a240b7c0ec318d05cca04fd5a2398af2a2b474342900d81d8"),
                     (5000, "7fccb2c21b7b978431aed5b6744219d027f39b956270e8cb193c0e41b1c30b2d")]:
     mine = main_drift(1, stops=40, loaders=30, longest=300)
     mine["loaders"] += convoy(1000, 30_000, gap)
     report, seconds = timed(mine)
     assert seconds < 10, (gap, seconds)
-    assert hashlib.sha256(report.encode()).hexdigest() == digest, gap
+    found = hashlib.sha256(report.encode()).hexdigest()
+    assert found == digest, (gap, found)
 
 # Wherever the quiet trips are, in the day and in the file, the whole costs about what its parts do.
 # With few busy trips most of the search is in the full tree, and with many it's in the groups.
